@@ -1,0 +1,93 @@
+// Exact fractions of any size. Curves and errors are worked out in these, so that floating-point
+// rounding can never decide whether a table passes.
+import big { Integer }
+
+// Fractions aren't reduced, so compare them with `is_below` and not with `==`.
+pub data Fraction { top: Integer, bottom: Integer } where bottom.sign() > 0
+
+// An exponent has at most three digits, as a double's does, so that a few typed characters can't
+// ask for a number that fills the memory.
+const max_exponent = 999
+
+const shown_places = 4
+
+pub fn whole(number: Int) -> Fraction {
+  claim result.top.value() == number and result.bottom.value() == 1
+
+  Fraction { top: Integer.from_int(number), bottom: Integer.from_int(1) }
+}
+
+// Reads a number such as 12, -0.5 or 2.5e-7, or a quotient of two of them, such as 1/3.
+pub fn parse(text: Str) -> Fraction? {
+  (dividend, divisor) = text.cut('/')
+  number = try parse_decimal(dividend)
+  if divisor is some(rest) { number.divided_by(try parse_decimal(rest)) } else { number }
+}
+
+fn parse_decimal(text: Str) -> Fraction? {
+  lowered = text.trim().lower_ascii()
+  (mantissa, exponent_text) = lowered.cut('e')
+  exponent = try (exponent_text else "0").to_int()
+  if not (-max_exponent <= exponent <= max_exponent) { return none }
+
+  (before_point, after_point) = mantissa.cut('.')
+  places = after_point else ""
+  if not places.bytes.all(byte => byte.is_digit()) { return none }
+
+  digits = try Integer.parse_decimal("{before_point}{places}")
+  Fraction {
+    top: digits.mul(power_of_ten(max(exponent, 0))),
+    bottom: power_of_ten(places.size + max(-exponent, 0)),
+  }
+}
+
+fn power_of_ten(exponent: Size) -> Integer { Integer.from_int(10).pow(exponent) }
+
+pub fn Fraction.is_negative(self) -> Bool { @top.negative }
+
+pub fn Fraction.is_below(self, other: Fraction) -> Bool {
+  claim result == (@top.value() * other.bottom.value() < other.top.value() * @bottom.value())
+
+  @top.mul(other.bottom).compare(other.top.mul(@bottom)) < 0
+}
+
+pub fn Fraction.plus(self, other: Fraction) -> Fraction {
+  Fraction {
+    top: @top.mul(other.bottom).add(other.top.mul(@bottom)),
+    bottom: @bottom.mul(other.bottom),
+  }
+}
+
+pub fn Fraction.minus(self, other: Fraction) -> Fraction {
+  @plus(Fraction { top: other.top.neg(), bottom: other.bottom })
+}
+
+pub fn Fraction.times(self, other: Fraction) -> Fraction {
+  Fraction { top: @top.mul(other.top), bottom: @bottom.mul(other.bottom) }
+}
+
+// Returns none if the divisor is zero.
+pub fn Fraction.divided_by(self, divisor: Fraction) -> Fraction? {
+  if divisor.top.is_zero() { return none }
+  @times(Fraction { top: divisor.bottom.mul_int(divisor.top.sign()), bottom: divisor.top.abs() })
+}
+
+pub fn Fraction.distance_to(self, number: Int) -> Fraction {
+  claim result.top.value() == (number * @bottom.value() - @top.value()).abs()
+  claim result.bottom.value() == @bottom.value()
+
+  Fraction { top: @bottom.mul_int(number).sub(@top).abs(), bottom: @bottom }
+}
+
+pub fn Fraction.rounded(self, rounding: Round) -> Integer {
+  @top.div_rounded(@bottom, rounding) else panic("a fraction's bottom is never zero")
+}
+
+// Writes the number with up to four decimal places.
+pub fn Fraction.decimal(self, rounding: Round) -> Text {
+  scaled = @times(whole(10.pow(shown_places))).rounded(rounding)
+  digits = scaled.abs().decimal().pad_start(shown_places + 1, '0')
+  point = digits.size - shown_places
+  sign = if scaled.negative { "-" } else { "" }
+  "{sign}{digits[..point]}.{digits[point..]}".without_trailing_zeros()
+}
