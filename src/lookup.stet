@@ -1,0 +1,101 @@
+// A lookup table, and the output that the device gets from it.
+import ./device { Device, Entry, Shift }
+
+pub type InputBits = Int where 1 <= it <= 16, "must be from 1 to 16"
+
+pub type Input = Int where 0 <= it < 1 << 16
+
+// The integer types that entries can be stored in.
+pub table Storage | c_name: Str | bytes: Int | lowest: Entry  | highest: Entry {
+  unsigned8       | "uint8_t"   | 1          | 0              | 255
+  signed8         | "int8_t"    | 1          | -128           | 127
+  unsigned16      | "uint16_t"  | 2          | 0              | 65_535
+  signed16        | "int16_t"   | 2          | -32_768        | 32_767
+  unsigned32      | "uint32_t"  | 4          | 0              | 4_294_967_295
+  signed32        | "int32_t"   | 4          | -2_147_483_648 | 2_147_483_647
+}
+
+// The inputs from one entry up to the next. The last segment may reach past the last input.
+pub data Segment { start: Input, shift: Shift }
+
+pub fn Segment.end(self) -> Int { @start + (1 << @shift) }
+
+pub type Spacing =
+  | every_input             // There's an entry for each input, and nothing to interpolate.
+  | even(shift: Shift)      // Every segment has the same length.
+  | crowded(List<Segment>)  // The device searches the segments, so they're stored too.
+
+pub data Table { bits: InputBits, spacing: Spacing, storage: Storage, entries: List<Entry> }
+  where covers_inputs(bits, spacing, entries.size),
+    entries.all(entry => storage.lowest <= entry <= storage.highest)
+
+// Whether each input is in exactly one segment, and each segment has an entry at both ends.
+fn covers_inputs(bits: InputBits, spacing: Spacing, entry_count: Size) -> Bool {
+  match spacing {
+    :every_input => entry_count == 1 << bits
+    :even(shift) => shift <= bits and entry_count == (1 << (bits - shift)) + 1
+    :crowded(segments) => segments.size > 0
+      and entry_count == segments.size + 1
+      and segments[0].start == 0
+      and every i in 1..segments.size { segments[i].start == segments[i - 1].end() }
+      and segments[segments.size - 1].start < 1 << bits <= segments[segments.size - 1].end()
+  }
+}
+
+// The type that holds an input, and so a segment's start.
+pub fn input_storage(bits: InputBits) -> Storage {
+  if bits <= 8 { :unsigned8 } else { :unsigned16 }
+}
+
+// The size of all the table's arrays. A crowded segment needs its start and a byte for its shift.
+pub fn Table.bytes(self) -> Int {
+  segment_count = if @spacing is :crowded(segments) { segments.size } else { 0 }
+  @entries.size * @storage.bytes + segment_count * (input_storage(@bits).bytes + 1)
+}
+
+// Returns the segment that holds an input, and the index of the entry at its start.
+pub fn Table.locate(self, input: Input) -> (Size, Segment) {
+  require input < 1 << @bits
+  claim result.1.start <= input < result.1.end()
+  claim match @spacing {
+    :every_input => result.0 == input
+    :even(shift) => result.1.shift == shift and result.1.start == result.0 << shift
+    :crowded(segments) => segments.get(result.0) == result.1
+  }
+
+  claim result.0 < if @spacing is :every_input { @entries.size } else { @entries.size - 1 }
+
+  match @spacing {
+    :every_input => (input, Segment { start: input, shift: 0 })
+    :even(shift) => (input >> shift, Segment { start: (input >> shift) << shift, shift })
+    :crowded(segments) => {
+      index = segments.partition_point(segment => segment.start <= input) - 1
+      (index, segments[index])
+    }
+  }
+}
+
+// Returns the device's output for an input, or none if any value on the way would overflow.
+pub fn Table.run(self, device: Device, input: Input) -> Int? {
+  require input < 1 << @bits
+  claim (result is not none) == @stays_in_width(device, input)
+  claim if result is some(output) { output == @output(device, input) }
+
+  (index, segment) = @locate(input)
+  if @spacing is :every_input { return device.fit(@entries[index]) }
+  device.interpolate(@entries[index], @entries[index + 1], input - segment.start, segment.shift)
+}
+
+pub spec fn Table.output(self, device: Device, input: Int) -> Int {
+  if not (0 <= input < 1 << @bits) { return 0 }
+  if @spacing is :every_input { return @entries[input] }
+  (index, segment) = @locate(input)
+  device.line(@entries[index], @entries[index + 1], input - segment.start, segment.shift)
+}
+
+pub spec fn Table.stays_in_width(self, device: Device, input: Int) -> Bool {
+  if not (0 <= input < 1 << @bits) { return false }
+  if @spacing is :every_input { return device.holds(@entries[input]) }
+  (index, segment) = @locate(input)
+  device.holds_line(@entries[index], @entries[index + 1], input - segment.start, segment.shift)
+}
