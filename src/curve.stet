@@ -70,9 +70,33 @@ fn value_at(points: [Point], input: Fraction) -> Fraction? {
 
 // Level stretches are allowed, so a constant curve both only rises and only falls.
 pub fn Curve.only_rises(self) -> Bool {
-  every input in 1..@values.size { not @values[input].is_below(@values[input - 1]) }
+  claim result == @never_falls()
+
+  for input in 1..@values.size {
+    if @values[input].is_below(@values[input - 1]) { return false }
+  }
+
+  true
 }
 
 pub fn Curve.only_falls(self) -> Bool {
-  every input in 1..@values.size { not @values[input - 1].is_below(@values[input]) }
+  claim result == @never_rises()
+
+  for input in 1..@values.size {
+    if @values[input - 1].is_below(@values[input]) { return false }
+  }
+
+  true
+}
+
+pub spec fn Curve.never_falls(self) -> Bool {
+  every input in 1..@values.size { is_at_most(@values[input - 1], @values[input]) }
+}
+
+pub spec fn Curve.never_rises(self) -> Bool {
+  every input in 1..@values.size { is_at_most(@values[input], @values[input - 1]) }
+}
+
+spec fn is_at_most(a: Fraction, b: Fraction) -> Bool {
+  a.top.value() * b.bottom.value() <= b.top.value() * a.bottom.value()
 }

@@ -1,0 +1,107 @@
+// Decides whether a table passes, by running every input through the device's arithmetic. Nothing
+// here trusts the search that proposed the table.
+import ./curve { Curve }
+import ./device { Device }
+import ./fraction { Fraction }
+import ./lookup { Input, Table }
+
+// What the user asked for.
+pub data Job { curve: Curve, allowed_error: Fraction, device: Device }
+
+pub type Fault = overflows(Input) | too_far(Input) | falls(Input) | rises(Input)
+
+// A table that has passed. Only `verify` makes one.
+pub type Passed {
+  pub readonly job: read Job,
+  pub readonly table: Table,
+  pub readonly worst: Reading,
+}
+  claim passes(@job, @table)
+  claim is_worst(@job, @table, @worst)
+
+// What the device gives for one input, and how far that is from the curve.
+pub data Reading { input: Input, output: Int, error: Fraction }
+
+spec fn passes(job: Job, table: Table) -> Bool {
+  table.bits == job.curve.bits
+    and every input in 0..job.curve.values.size { passes_at(job, table, input) }
+}
+
+spec fn passes_at(job: Job, table: Table, input: Int) -> Bool {
+  output = table.output(job.device, input)
+  previous = table.output(job.device, max(input - 1, 0))
+  table.stays_in_width(job.device, input)
+    and is_within(job, table, input, job.allowed_error)
+    and (if job.curve.never_falls() { output >= previous } else { true })
+    and (if job.curve.never_rises() { output <= previous } else { true })
+}
+
+// Says that |output - curve| <= limit, with both sides multiplied by the fractions' bottoms.
+spec fn is_within(job: Job, table: Table, input: Int, limit: Fraction) -> Bool {
+  exact = job.curve.values.get(input) else return false
+  scaled_error(table.output(job.device, input), exact) * limit.bottom.value()
+    <= limit.top.value() * exact.bottom.value()
+}
+
+spec fn scaled_error(output: Int, exact: Fraction) -> Int {
+  (output * exact.bottom.value() - exact.top.value()).abs()
+}
+
+spec fn is_true_reading(job: Job, table: Table, reading: Reading) -> Bool {
+  exact = job.curve.values.get(reading.input) else return false
+  reading.output == table.output(job.device, reading.input)
+    and reading.error.top.value() == scaled_error(reading.output, exact)
+    and reading.error.bottom.value() == exact.bottom.value()
+}
+
+spec fn is_worst(job: Job, table: Table, worst: Reading) -> Bool {
+  is_true_reading(job, table, worst)
+    and every input in 0..job.curve.values.size { is_within(job, table, input, worst.error) }
+}
+
+// If the curve only rises, a higher input never gets a lower output, however far apart they are.
+pub proof fn output_never_falls(passed: Passed, lower: Int, higher: Int) {
+  require passed.job.curve.never_falls(), 0 <= lower <= higher < passed.job.curve.values.size
+  claim passed.table.output(passed.job.device, lower)
+    <= passed.table.output(passed.job.device, higher)
+  decreases higher - lower
+
+  if lower < higher { output_never_falls(passed, lower, higher - 1) }
+}
+
+// Fails with the first input that breaks a rule. Of equally bad inputs, the lowest is the worst.
+pub fn verify(job: Job, take table: Table) -> Passed {
+  require table.bits == job.curve.bits
+  claim succeeds == passes(job, old table)
+  claim if succeeds { result.table == old table and result.job == job }
+
+  (only_rises, only_falls) = (job.curve.only_rises(), job.curve.only_falls())
+  var worst = read_input(job, table, 0), previous = worst.output
+  for input in 0..job.curve.values.size {
+    invariant previous == table.output(job.device, max(input - 1, 0))
+    invariant is_true_reading(job, table, worst)
+    invariant every done in 0..input { passes_at(job, table, done) }
+    invariant every done in 0..input { is_within(job, table, done, worst.error) }
+
+    reading = read_input(job, table, input)
+    if job.allowed_error.is_below(reading.error) { fail Fault.too_far(input) }
+    if only_rises and reading.output < previous { fail Fault.falls(input) }
+    if only_falls and reading.output > previous { fail Fault.rises(input) }
+
+    previous = reading.output
+    if worst.error.is_below(reading.error) { worst = reading }
+  }
+
+  Passed { job, table, worst }
+}
+
+fn read_input(job: Job, table: Table, input: Input) -> Reading {
+  require table.bits == job.curve.bits, input < job.curve.values.size
+  claim succeeds == table.stays_in_width(job.device, input)
+  claim if succeeds {
+    result.input == input and is_true_reading(job, table, result)
+  }
+
+  output = table.run(job.device, input) else fail Fault.overflows(input)
+  Reading { input, output, error: job.curve.values[input].distance_to(output) }
+}

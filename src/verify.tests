@@ -1,0 +1,40 @@
+import ./device { Entry }
+import ./samples { job_for, polynomial, through }
+
+fn listed(take entries: List<Entry>) -> Table {
+  Table { bits: 2, spacing: :every_input, storage: :signed32, entries }
+}
+
+test "an error of exactly the limit passes, and a hair more doesn't" {
+  thirds = polynomial(2, "0 1/3")
+  expect verify(job_for(thirds, "1/3"), listed([0, 0, 1, 1])).worst.input == 1
+  expect verify(job_for(thirds, "0.33333333333333333333333"), listed([0, 0, 1, 1])) fails :too_far(
+    1
+  )
+}
+
+test "the first and the last input are checked" {
+  job = job_for(polynomial(2, "0 10"), "1")
+  expect verify(job, listed([-2, 10, 20, 30])) fails :too_far(0)
+  expect verify(job, listed([0, 10, 20, 32])) fails :too_far(3)
+}
+
+test "the worst input is found among fractions with different bottoms" {
+  job = job_for(through(2, [("0", "0.1"), ("1", "2/7"), ("2", "0.3"), ("3", "0.29")]), "1")
+  worst = verify(job, listed([0, 0, 0, 0])).worst
+  expect (worst.input, worst.output, worst.error.decimal(:ceiling)) == (2, 0, "0.3")
+}
+
+test "an output may turn back only if the curve does" {
+  wobbly = listed([0, 2, 1, 3])
+  expect verify(job_for(polynomial(2, "0 1"), "9"), wobbly) fails :falls(2)
+  expect verify(job_for(polynomial(2, "0 -1"), "9"), wobbly) fails :rises(1)
+  expect verify(job_for(polynomial(2, "0 3 -1"), "9"), wobbly).table == wobbly
+}
+
+test "a table that is accurate still fails if it overflows" {
+  line = polynomial(4, "0 1")
+  table = Table { bits: 4, spacing: :even(4), storage: :unsigned8, entries: [0, 16] }
+  expect verify(job_for(line, "0", width: 16), table).worst.error.top.is_zero()
+  expect verify(job_for(line, "0", width: 8), table) fails :overflows(8)
+}
