@@ -1,0 +1,132 @@
+// Turns a job into the whole numbers that each input may give, so that the search needs no
+// fractions.
+import big { Integer }
+import ./device { Device, Entry }
+import ./fraction { Fraction }
+import ./lookup { Input, InputBits, Segment, Storage }
+import ./verify { Job }
+
+// The reasons that no table at all can pass.
+pub type Impossible =
+  | between_whole_numbers(Input)  // No whole number is close enough to the curve.
+  | outside_width(Input)
+  | outside_storage  // No one type of entry holds all the outputs.
+
+// Both ends are included.
+pub data Range { low: Entry, high: Entry } where low <= high
+
+// The outputs that one input may have, and the one of them that's closest to the curve.
+pub data Window { low: Entry, best: Entry, high: Entry } where low <= best <= high
+
+// Every input's window, for a table whose entries are of one type.
+pub data Corridor {
+  bits: InputBits,
+  device: Device,
+  storage: Storage,
+  only_rises: Bool,
+  only_falls: Bool,
+  windows: List<Window>,
+}
+
+// The same as a Window, before it's cut down to what can be stored.
+data WideWindow { low: Integer, best: Integer, high: Integer }
+
+// Returns a corridor for each type of entry that a passing table could have. There's at least one.
+pub fn all_for(job: Job) -> List<Corridor> {
+  var wide = List<WideWindow>()
+  for input, exact in job.curve.values { wide.push(wide_window(job, input, exact)) }
+
+  corridors = Storage.all.filter_map(storage => narrowed(job, wide, storage))
+  if corridors.is_empty() { fail Impossible.outside_storage }
+  corridors
+}
+
+fn wide_window(job: Job, input: Input, exact: Fraction) -> WideWindow {
+  low = exact.minus(job.allowed_error).rounded(:ceiling)
+  high = exact.plus(job.allowed_error).rounded(:floor)
+  if low.compare(high) > 0 { fail Impossible.between_whole_numbers(input) }
+  if is_above(low, job.device.highest()) or is_under(high, job.device.lowest()) {
+    fail Impossible.outside_width(input)
+  }
+
+  WideWindow { low, best: exact.rounded(:half_even), high }
+}
+
+// Returns none if some input has no output that this type can store.
+fn narrowed(job: Job, wide: [WideWindow], storage: Storage) -> Corridor? {
+  usable = usable_entries(job.device, storage)
+  var windows = List<Window>()
+  for window in wide {
+    if is_above(window.low, usable.high) or is_under(window.high, usable.low) { return none }
+    windows.push(Window {
+      low: usable.closest_to(window.low),
+      best: usable.closest_to(window.best),
+      high: usable.closest_to(window.high),
+    })
+  }
+
+  Corridor {
+    bits: job.curve.bits,
+    device: job.device,
+    storage,
+    only_rises: job.curve.only_rises(),
+    only_falls: job.curve.only_falls(),
+    windows,
+  }
+}
+
+fn usable_entries(device: Device, storage: Storage) -> Range {
+  Range { low: max(storage.lowest, device.lowest()), high: min(storage.highest, device.highest()) }
+}
+
+fn Range.closest_to(self, number: Integer) -> Entry {
+  if is_under(number, @low) { return @low }
+  if is_above(number, @high) { return @high }
+  number.to_int() else panic("a number between two Ints is an Int")
+}
+
+fn is_above(number: Integer, limit: Int) -> Bool { number.compare(Integer.from_int(limit)) > 0 }
+
+fn is_under(number: Integer, limit: Int) -> Bool { number.compare(Integer.from_int(limit)) < 0 }
+
+// The offset of the last input in a segment, which may reach past the inputs.
+pub fn Corridor.last_offset(self, segment: Segment) -> Int {
+  min(segment.end(), @windows.size) - 1 - segment.start
+}
+
+// Given the entry at a segment's start, returns the entries at its end that keep each input between
+// them in its window, with no overflow, and that don't go against the curve's direction.
+pub fn Corridor.right_entries(self, segment: Segment, left: Entry) -> Range? {
+  var (low, high) = try @safe_rises(segment, left)
+  step = 1 << segment.shift
+  bias = @device.bias(segment.shift)
+
+  // The far offsets limit the rise most, so starting there saves most of the divisions.
+  for offset in reverse 1..@last_offset(segment) + 1 {
+    window = @windows[segment.start + offset]
+    least_product = (window.low - left) * step - bias
+    greatest_product = (window.high - left + 1) * step - 1 - bias
+    if low * offset < least_product { low = least_product.ceil_div(offset) }
+    if high * offset > greatest_product { high = greatest_product.floor_div(offset) }
+    if low > high { return none }
+  }
+
+  Range { low: left + low, high: left + high }
+}
+
+// Returns the lowest and highest rise across a segment, whatever the windows inside it.
+fn Corridor.safe_rises(self, segment: Segment, left: Entry) -> (Int, Int)? {
+  _ = try @device.fit((1 << segment.shift) - 1)
+  usable = usable_entries(@device, @storage)
+  var low = max(usable.low - left, @device.lowest())
+  var high = min(usable.high - left, @device.highest())
+
+  // The product is largest at the last offset.
+  last_offset = @last_offset(segment)
+  if last_offset > 0 {
+    low = max(low, @device.lowest() / last_offset)
+    high = min(high, (@device.highest() - @device.bias(segment.shift)) / last_offset)
+  }
+
+  (if @only_rises { 0 } else { low }, if @only_falls { 0 } else { high })
+}

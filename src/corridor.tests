@@ -1,0 +1,58 @@
+import ./device { Rounding }
+import ./samples { job_for, polynomial, through }
+
+fn storages(job: Job) -> List<Storage> { all_for(job).map(corridor => corridor.storage) }
+
+test "a window has the whole numbers within the error, as far as they can be stored" {
+  corridors = all_for(job_for(polynomial(1, "0.25 254"), "1.25"))
+  expect corridors[0].windows
+    == [Window { low: 0, best: 0, high: 1 }, Window { low: 253, best: 254, high: 255 }]
+  expect (try corridors.last()).windows[0] == Window { low: -1, best: 0, high: 1 }
+}
+
+test "a type of entry is tried if the error lets it hold every output" {
+  expect storages(job_for(polynomial(1, "-1 40000"), "0")) == [:signed32]
+  expect storages(job_for(polynomial(1, "-1 40000"), "1")) == [:unsigned16, :unsigned32, :signed32]
+  expect storages(job_for(polynomial(1, "1e90"), "1e99")) == Storage.all
+}
+
+test "says why no table can pass" {
+  expect all_for(job_for(polynomial(2, "0 0.25"), "0.49")) fails :between_whole_numbers(2)
+  expect all_for(job_for(polynomial(2, "0 64"), "0.9", width: 8)) fails :outside_width(2)
+  expect all_for(job_for(polynomial(2, "0 -64"), "0", width: 8)) fails :outside_width(3)
+  expect all_for(job_for(polynomial(1, "1e90"), "1", width: 64)) fails :outside_width(0)
+  expect all_for(job_for(polynomial(1, "-1 3e9"), "0", width: 64)) fails :outside_storage
+}
+
+type Small = Int where 0 <= it <= 3
+
+test "the right entries are just those that the device can use" (
+  heights: [i8; 3],
+  error: u8,
+  rounding: Rounding,
+  start: Small,
+  shift: Small,
+) {
+  curve = through(3, [("0", "{heights[0]}"), ("4", "{heights[1]}"), ("7", "{heights[2]}")])
+  job = job_for(curve, "{error / 8}.5", width: 8, rounding)
+  corridor = try all_for(job).first_where(corridor => corridor.storage is :signed8)
+  segment = Segment { start: start * 2 + 1, shift }
+  left = corridor.windows[segment.start].high
+  found = corridor.right_entries(segment, left)
+
+  for right in -128..=127 {
+    var works = not (curve.only_rises() and right < left or curve.only_falls() and right > left)
+    for input in segment.start..min(segment.end(), 8) {
+      window = corridor.windows[input]
+      output = job.device.interpolate(left, right, input - segment.start, shift)
+      if not (output is some(value) and window.low <= value <= window.high) { works = false }
+    }
+
+    expect works == (found is some(range) and range.low <= right <= range.high)
+  }
+}
+
+test "a segment with one input can rise by the whole width" {
+  corridor = all_for(job_for(polynomial(3, "0 1/7"), "1", width: 8))[0]
+  expect corridor.right_entries(Segment { start: 7, shift: 2 }, 0) == Range { low: 0, high: 127 }
+}
