@@ -1,0 +1,32 @@
+import ./corridor { all_for }
+import ./samples { job_for, polynomial, through }
+import ./verify { Job }
+
+fn signed16(job: Job) -> Corridor {
+  all_for(job).first_where(corridor => corridor.storage is :signed16) else panic("too wide")
+}
+
+test "entries stay on the curve if they can" {
+  chain = try shortest(signed16(job_for(polynomial(8, "10 3"), "50")), _ => true)
+  expect chain == Chain { segments: [Segment { start: 0, shift: 8 }], entries: [10, 778] }
+}
+
+test "entries leave the curve if that saves a segment" {
+  // The chord of this arch is 16 from its top, so its middle has to move up to 8, once rounded.
+  arch = signed16(job_for(through(3, [("0", "0"), ("4", "16"), ("7", "0")]), "8"))
+  expect (try shortest(arch, _ => true)).entries == [7, 8]
+}
+
+test "a segment ends at a corner" {
+  corner = signed16(job_for(through(4, [("0", "0"), ("2", "200"), ("15", "70")]), "0"))
+  chain = try shortest(corner, _ => true)
+  expect chain.segments == [Segment { start: 0, shift: 1 }, Segment { start: 2, shift: 4 }]
+  expect chain.entries == [0, 200, 40]
+  expect shortest(corner, segment => segment.shift == 2) is none
+}
+
+test "a narrow window is tried in full, and a wide one at its ends and its best" {
+  expect entries_to_try(Window { low: -8, best: 0, high: 3 }) == List.filled_by(12, i => i - 8)
+  wide = entries_to_try(Window { low: 0, best: 77, high: 1_000_000 })
+  expect wide.size == 17 and wide.has(0) and wide.has(77) and wide.has(1_000_000)
+}
