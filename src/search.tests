@@ -1,0 +1,70 @@
+import ./device { Rounding }
+import ./samples { job_for, polynomial, through }
+
+test "a straight line needs two entries" {
+  job = job_for(polynomial(10, "1000 -0.5"), "0.5")
+  table = best_even(job).table
+  expect table.spacing == :even(10) and table.entries == [1000, 488] and table.bytes() == 4
+}
+
+test "a narrow width forces shorter segments" {
+  job = job_for(polynomial(10, "0 1"), "0", width: 16)
+  expect best_even(job).table.spacing == :even(7)
+}
+
+test "a jagged curve gets an entry for every input" {
+  job = job_for(through(2, [("0", "0"), ("1", "99.5"), ("2", "-7"), ("3", "50")]), "0.5")
+  table = best_even(job).table
+  expect table.spacing == :every_input and table.storage == :signed8
+  expect table.entries == [0, 100, -7, 50]
+}
+
+test "the allowed error can buy a narrower type of entry" {
+  job = job_for(through(2, [("0", "-1"), ("1", "256"), ("3", "0")]), "1")
+  expect best_even(job).table.storage == :unsigned8
+}
+
+type Height = Int where -20 <= it <= 20
+type Tenths = Int where 5 <= it <= 40
+
+// Tries every even table of 8-bit entries for a 3-bit input, and returns the fewest entries that
+// pass. Only the last entry can be far from the curve.
+fn fewest_even_entries(job: Job) -> Int {
+  for shift in [3, 2, 1] {
+    var reached = Set.of(List.filled_by(51, i => i - 25))
+    for start in 0..8 by 1 << shift {
+      rights = List.filled_by(256, i => i - 128)
+      reached =
+        Set.of(rights.filter(right => reached.any(left => fits(job, start, shift, left, right))))
+    }
+
+    if reached.size > 0 { return (8 >> shift) + 1 }
+  }
+
+  8
+}
+
+fn fits(job: Job, start: Int, shift: Int, left: Int, right: Int) -> Bool {
+  if job.curve.only_rises() and right < left or job.curve.only_falls() and right > left {
+    return false
+  }
+
+  for offset in 0..1 << shift {
+    output = job.device.interpolate(left, right, offset, shift) else return false
+    if job.allowed_error.is_below(job.curve.values[start + offset].distance_to(output)) {
+      return false
+    }
+  }
+
+  true
+}
+
+test "no even table is smaller, by trying them all" (
+  heights: [Height; 3],
+  error: Tenths,
+  rounding: Rounding,
+) {
+  curve = through(3, [("0", "{heights[0]}"), ("3", "{heights[1]}"), ("7", "{heights[2]}")])
+  job = job_for(curve, "{error}/10", width: 8, rounding)
+  expect best_even(job).table.bytes() == fewest_even_entries(job)
+}
