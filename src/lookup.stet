@@ -53,6 +53,15 @@ pub fn Table.bytes(self) -> Int {
   @entries.size * @storage.bytes + segment_count * (input_storage(@bits).bytes + 1)
 }
 
+// The input that an entry stands for. A final entry's is beyond the last real input.
+pub fn Table.input_at(self, index: Size) -> Int {
+  match @spacing {
+    :every_input => index
+    :even(shift) => index << shift
+    :crowded(segments) => if index == 0 { 0 } else { segments[index - 1].end() }
+  }
+}
+
 // Returns the segment that holds an input, and the index of the entry at its start.
 pub fn Table.locate(self, input: Input) -> (Size, Segment) {
   require input < 1 << @bits

@@ -16,6 +16,11 @@ pub fn through(bits: InputBits, points: [(Str, Str)]) -> Curve {
   curve.from_points(bits, points.map(((x, y)) => Point { input: number(x), output: number(y) }))
 }
 
-pub fn job_for(take curve: Curve, error: Str, width: Width = 32, rounding: Rounding = :nearest) -> Job {
+pub fn job_for(
+  take curve: Curve,
+  error: Str,
+  width: Width = 32,
+  rounding: Rounding = :nearest,
+) -> Job {
   Job { curve, allowed_error: number(error), device: Device { width, rounding } }
 }

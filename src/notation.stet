@@ -1,0 +1,30 @@
+// Reads the two ways of writing a curve: a list of coefficients, and a file of points.
+import ./curve { Point }
+import ./fraction { Fraction }
+
+pub data BadLine { number: Int }
+
+// The coefficients have commas between them.
+pub fn parse_coefficients(text: Str) -> List<Fraction>? {
+  var coefficients = List<Fraction>()
+  for part in text.split(',') { coefficients.push(try fraction.parse(part)) }
+  coefficients
+}
+
+// Each line has an input and an output, with a comma or spaces between them. A # starts a comment.
+pub fn parse_points(text: Str) -> List<Point> {
+  var points = List<Point>()
+  for index, line in text.trim_prefix("\u{feff}").lines() {
+    (content, _) = line.cut('#')
+    if content.is_blank() { continue }
+    points.push(parse_point(content) else fail BadLine { number: index + 1 })
+  }
+
+  points
+}
+
+fn parse_point(line: Str) -> Point? {
+  fields = if line.has(',') { line.split(',').list() } else { line.words().list() }
+  [input, output] = fields else return none
+  Point { input: try fraction.parse(input), output: try fraction.parse(output) }
+}

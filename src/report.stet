@@ -1,0 +1,64 @@
+// Describes passing tables for a person to read.
+import unicode
+import ./device { Device }
+import ./lookup { Table }
+import ./verify { Passed }
+
+// The summary, the arithmetic, and then the entries.
+pub fn full(chosen: Passed) -> Text {
+  [summary(chosen), arithmetic(chosen.table, chosen.job.device), entry_rows(chosen.table)].join(
+    "\n"
+  )
+}
+
+pub fn summary(chosen: Passed) -> Text {
+  (table, worst, curve) = (chosen.table, chosen.worst, chosen.job.curve)
+  var text = "Smallest table found: {layout_name(table)}, {table.entries.size} entries of "
+    + "{table.storage.c_name}, {table.bytes()} bytes.\n"
+    + "Worst input: {worst.input} gives {worst.output}, where the curve is "
+    + "{curve.values[worst.input].decimal(:half_even)}. The error is {worst_error(chosen)}.\n"
+    + "All {curve.values.size} inputs were checked, and nothing overflows signed "
+    + "{chosen.job.device.width}-bit arithmetic.\n"
+  if curve.only_rises() { text.add("The output never falls.\n") }
+  if curve.only_falls() { text.add("The output never rises.\n") }
+  text
+}
+
+// This is rounded up, so that a table never looks better than it is.
+fn worst_error(passed: Passed) -> Text { passed.worst.error.decimal(:ceiling) }
+
+fn layout_name(table: Table) -> Str {
+  match table.spacing {
+    :every_input | :even(_) => "even"
+    :crowded(_) => "crowded"
+  }
+}
+
+fn arithmetic(table: Table, device: Device) -> Text {
+  (index, shift, bias) = match table.spacing {
+    :every_input => return "For an input x:\n  output = entry[x]\n"
+    :even(shift) => ("x >> {shift}", "{shift}", "{device.bias(shift)}")
+    :crowded(_) => ("the last row with input[i] <= x", "shift[i]", "(1 << shift[i]) / 2")
+  }
+
+  rounding = if device.rounding is :nearest { " + {bias}" } else { "" }
+  """
+    For an input x, where >> rounds down:
+      i = {index}
+      rise = entry[i + 1] - entry[i]
+      output = entry[i] + ((rise * (x - input[i]){rounding}) >> {shift})
+
+    """
+}
+
+fn entry_rows(table: Table) -> Text {
+  var rows: List<List<Text>> = [["i", "input", "entry"]]
+  for index, entry in table.entries { rows.push(["{index}", "{table.input_at(index)}", "{entry}"]) }
+
+  if table.spacing is :crowded(segments) {
+    rows[0].push("shift")
+    for index, segment in segments { rows[index + 1].push("{segment.shift}") }
+  }
+
+  unicode.format_table(rows, [:right, :right, :right, :right])
+}
