@@ -91,11 +91,9 @@ fn curve_at(job: Job, input: Int) -> Text {
 
 fn run(options: Options) {
   job = read_job(options)
-  chosen = search.best_even(job) catch reason {
-    fail Failure.no_table(describe_impossible(reason, job))
-  }
+  found = search.find(job) catch reason { fail Failure.no_table(describe_impossible(reason, job)) }
 
-  io.with_stdout(print => print(report.full(chosen))) catch e { fail Failure.lost_output("{e}") }
+  io.with_stdout(print => print(report.full(found))) catch e { fail Failure.lost_output("{e}") }
 }
 
 fn report_error(exit_code: u8, message: Str) -> u8 {

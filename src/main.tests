@@ -13,6 +13,10 @@ fn refusal(exit_code: u8, message: Str) -> CommandResult {
 
 test "prints an even table, its worst input and its arithmetic" with scenarios {
   expected = """
+    layout   entries  bytes  worst error  at input
+    even           3      3            3         2
+    crowded        3      7            3         2
+
     Smallest table found: even, 3 entries of uint8_t, 3 bytes.
     Worst input: 2 gives 4, where the curve is 1. The error is 3.
     All 16 inputs were checked, and nothing overflows signed 32-bit arithmetic.
@@ -31,6 +35,33 @@ test "prints an even table, its worst input and its arithmetic" with scenarios {
     """
   with_tool(() => {
     expect run_command("--poly 0,0,1/4 --bits 4 --error 3") == CommandResult { stdout: expected }
+  })
+}
+
+test "prints a crowded table if that is smaller" with scenarios {
+  expected = """
+    layout   entries  bytes  worst error  at input
+    even          33     66            0         0
+    crowded        3     10            0         0
+
+    Smallest table found: crowded, 3 entries of uint16_t, 10 bytes.
+    Worst input: 0 gives 0, where the curve is 0. The error is 0.
+    All 256 inputs were checked, and nothing overflows signed 32-bit arithmetic.
+    The output never falls.
+
+    For an input x, where >> rounds down:
+      i = the last row with input[i] <= x
+      rise = entry[i + 1] - entry[i]
+      output = entry[i] + ((rise * (x - input[i]) + (1 << shift[i]) / 2) >> shift[i])
+
+    i  input  entry  shift
+    0      0      0      3
+    1      8    800      8
+    2    264   1056
+
+    """
+  with_tool(() => {
+    expect run_command("--points corner --bits 8 --error 0") == CommandResult { stdout: expected }
   })
 }
 

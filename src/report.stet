@@ -2,13 +2,36 @@
 import unicode
 import ./device { Device }
 import ./lookup { Table }
+import ./search { Found }
 import ./verify { Passed }
 
-// The summary, the arithmetic, and then the entries.
-pub fn full(chosen: Passed) -> Text {
-  [summary(chosen), arithmetic(chosen.table, chosen.job.device), entry_rows(chosen.table)].join(
-    "\n"
-  )
+// The comparison, and then the smallest table's summary, arithmetic and entries.
+pub fn full(found: Found) -> Text {
+  chosen = found.smallest()
+  [
+    comparison(found),
+    summary(chosen),
+    arithmetic(chosen.table, chosen.job.device),
+    entry_rows(chosen.table),
+  ].join("\n")
+}
+
+fn comparison(found: Found) -> Text {
+  var rows: List<List<Text>> = [["layout", "entries", "bytes", "worst error", "at input"]]
+  rows.push(comparison_row(found.even))
+  if found.crowded is some(crowded) { rows.push(comparison_row(crowded)) }
+  unicode.format_table(rows, [:left, :right, :right, :right, :right])
+}
+
+fn comparison_row(passed: Passed) -> List<Text> {
+  table = passed.table
+  [
+    "{layout_name(table)}",
+    "{table.entries.size}",
+    "{table.bytes()}",
+    worst_error(passed),
+    "{passed.worst.input}",
+  ]
 }
 
 pub fn summary(chosen: Passed) -> Text {

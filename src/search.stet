@@ -2,13 +2,27 @@
 import ./chain
 import ./corridor { Corridor }
 import ./device { Entry }
-import ./lookup { Spacing, Table }
+import ./lookup { InputBits, Segment, Spacing, Table }
 import ./verify { Job, Passed }
 
+// The smallest passing table that was found of each kind. A narrow width may rule out crowded ones.
+pub data Found { even: Passed, crowded: Passed? }
+
 // Fails only if no table at all could pass.
-pub fn best_even(job: Job) -> Passed {
-  tables = corridor.all_for(job).flat_map(each => even_tables(each))
-  verified(job, tables.min_by(table => table.bytes()) else panic("every corridor has a table"))
+pub fn find(job: Job) -> Found {
+  corridors = corridor.all_for(job)
+  even = smallest_passed(job, corridors.flat_map(each => even_tables(each)))
+    else panic("every corridor has an even table")
+  Found { even, crowded: smallest_passed(job, corridors.filter_map(each => crowded_table(each))) }
+}
+
+// A tie goes to the even table, which the device can look up faster.
+pub fn Found.smallest(self) -> read Passed {
+  claim result == @even or @crowded == result
+  claim result.table.bytes() <= @even.table.bytes()
+  claim if @crowded is some(other) { result.table.bytes() <= other.table.bytes() }
+
+  if @crowded is some(other) and other.table.bytes() < @even.table.bytes() { other } else { @even }
 }
 
 // Returns the most widely spaced table that fits, if there's one, and a table of every input.
@@ -23,10 +37,25 @@ fn even_tables(corridor: Corridor) -> List<Table> {
   [listing]
 }
 
+fn crowded_table(corridor: Corridor) -> Table? {
+  found = try chain.shortest(corridor, segment => is_worth_trying(segment, corridor.bits))
+  table_in(corridor, :crowded(found.segments), found.entries)
+}
+
+// Trying every length at every start would take time in the square of the number of inputs. So each
+// length gets at most 2^19 inputs' worth of segments, at evenly spread starts. For a 16-bit input
+// those are an eighth of the length apart, and up to 9 bits every start is tried.
+fn is_worth_trying(segment: Segment, bits: InputBits) -> Bool {
+  segment.start % (1 << max(segment.shift + bits - 19, 0)) == 0
+}
+
 fn table_in(corridor: Corridor, take spacing: Spacing, take entries: List<Entry>) -> Table {
   Table { bits: corridor.bits, spacing, storage: corridor.storage, entries }
 }
 
-fn verified(job: Job, take table: Table) -> Passed {
-  verify.verify(job, table) catch fault { panic("the search found a table that fails: {fault}") }
+fn smallest_passed(job: Job, tables: [Table]) -> Passed? {
+  from job
+
+  smallest = try tables.min_by(table => table.bytes())
+  verify.verify(job, smallest) catch fault { panic("the search found a table that fails: {fault}") }
 }

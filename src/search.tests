@@ -1,27 +1,27 @@
-import ./device { Rounding }
+import ./device { Rounding, Width }
 import ./samples { job_for, polynomial, through }
 
 test "a straight line needs two entries" {
   job = job_for(polynomial(10, "1000 -0.5"), "0.5")
-  table = best_even(job).table
+  table = find(job).even.table
   expect table.spacing == :even(10) and table.entries == [1000, 488] and table.bytes() == 4
 }
 
 test "a narrow width forces shorter segments" {
   job = job_for(polynomial(10, "0 1"), "0", width: 16)
-  expect best_even(job).table.spacing == :even(7)
+  expect find(job).even.table.spacing == :even(7)
 }
 
 test "a jagged curve gets an entry for every input" {
   job = job_for(through(2, [("0", "0"), ("1", "99.5"), ("2", "-7"), ("3", "50")]), "0.5")
-  table = best_even(job).table
+  table = find(job).even.table
   expect table.spacing == :every_input and table.storage == :signed8
   expect table.entries == [0, 100, -7, 50]
 }
 
 test "the allowed error can buy a narrower type of entry" {
   job = job_for(through(2, [("0", "-1"), ("1", "256"), ("3", "0")]), "1")
-  expect best_even(job).table.storage == :unsigned8
+  expect find(job).even.table.storage == :unsigned8
 }
 
 type Height = Int where -20 <= it <= 20
@@ -66,5 +66,53 @@ test "no even table is smaller, by trying them all" (
 ) {
   curve = through(3, [("0", "{heights[0]}"), ("3", "{heights[1]}"), ("7", "{heights[2]}")])
   job = job_for(curve, "{error}/10", width: 8, rounding)
-  expect best_even(job).table.bytes() == fewest_even_entries(job)
+  expect find(job).even.table.bytes() == fewest_even_entries(job)
+}
+
+test "entries crowd around a bend" {
+  job = job_for(through(12, [("0", "0"), ("16", "1600"), ("4095", "5679")]), "0")
+  found = find(job)
+  expect found.even.table.entries.size == 257
+  expect found.smallest().table.entries.size <= 5
+}
+
+test "an even table wins on an even bend" {
+  job = job_for(polynomial(10, "0 0 1/64"), "2")
+  found = find(job)
+  expect found.crowded is not none and found.smallest().table.spacing is :even(_)
+}
+
+test "a jump that overflows the width leaves only a table of every input" {
+  job = job_for(through(1, [("0", "-100"), ("1", "100")]), "1", width: 8)
+  found = find(job)
+  expect found.crowded is none and found.smallest().table.entries == [-100, 100]
+}
+
+type FewBits = Int where 1 <= it <= 6
+
+// `find` panics if a table that it proposes breaks a rule.
+test "a table is found whenever the rounded curve would pass" (
+  bits: FewBits,
+  heights: [i32; 4],
+  error: u32,
+  shrink: (u8, u8),
+  width: Width,
+  rounding: Rounding,
+) {
+  scale = 1 << (shrink.0 % 32)
+  points = List.filled_by(4, i => ("{i * ((1 << bits) - 1)}/3", "{heights[i]}/{scale}"))
+  curve = through(bits, points.map(point => (point.0[..], point.1[..])))
+  job = job_for(curve, "{error}/{1 << (shrink.1 % 34)}", width, rounding)
+
+  is_possible = curve.values.all(exact => {
+    nearest = exact.rounded(:half_up).to_int() else panic("it's between two i32s")
+    output = nearest.clamp(job.device.lowest(), job.device.highest())
+    not job.allowed_error.is_below(exact.distance_to(output))
+  })
+
+  if is_possible {
+    expect find(job).smallest().table.bytes() <= 4 << bits
+  } else {
+    expect find(job) fails _
+  }
 }
