@@ -1,0 +1,106 @@
+#!/usr/bin/env python3
+"""Rechecks what the built program prints, at every input, in Python's own exact fractions.
+
+The table and its formulas are read from the printed report, as a user would read them.
+"""
+import bisect
+import math
+import os
+import random
+import re
+import subprocess
+from fractions import Fraction
+
+
+def polynomial(bits, text):
+    coefficients = [Fraction(part) for part in text.split(",")]
+    values = [sum(c * x**power for power, c in enumerate(coefficients)) for x in range(1 << bits)]
+    return ["--bits", str(bits), "--poly", text], "", values
+
+
+def points(bits, pairs):
+    """The pairs have whole inputs, from 0 to the last one."""
+    values = [Fraction(pairs[0][1])]
+    for (x0, y0), (x1, y1) in zip(pairs, pairs[1:]):
+        slope = (Fraction(y1) - Fraction(y0)) / (x1 - x0)
+        values += [Fraction(y0) + slope * step for step in range(1, x1 - x0 + 1)]
+    return ["--bits", str(bits), "--points", "-"], "".join(f"{x},{y}\n" for x, y in pairs), values
+
+
+def run(arguments, stdin):
+    command = [os.environ["PROGRAM"], *arguments]
+    return subprocess.run(command, input=stdin, text=True, stdout=subprocess.PIPE, check=True).stdout
+
+
+def printed_outputs(report, count, width):
+    """Works out each output from the printed rows and formula, and checks each step's width."""
+    _, _, arithmetic, listing = report.split("\n\n")
+    rows = [[int(cell) for cell in line.split()] for line in listing.splitlines()[1:]]
+    inputs, entries = [row[1] for row in rows], [row[2] for row in rows]
+    limit = 1 << (width - 1)
+    assert all(-limit <= entry < limit for entry in entries)
+    if "output = entry[x]" in arithmetic:
+        return entries
+
+    formula = re.search(r"\(rise \* \(x - input\[i\]\)(?: \+ (.+))?\) >> (.+)\)", arithmetic)
+    shifts = [row[3] for row in rows if len(row) > 3]
+    outputs = []
+    for x in range(count):
+        i = bisect.bisect_right(inputs, x) - 1
+        shift = shifts[i] if formula[2] == "shift[i]" else int(formula[2])
+        bias = (1 << shift) // 2 if formula[1] == "(1 << shift[i]) / 2" else int(formula[1] or 0)
+        rise, offset = entries[i + 1] - entries[i], x - inputs[i]
+        outputs.append(entries[i] + ((rise * offset + bias) >> shift))
+        steps = [rise, offset, bias, rise * offset, rise * offset + bias, outputs[-1]]
+        assert all(-limit <= step < limit for step in steps), f"input {x} overflows"
+    return outputs
+
+
+def recheck(curve, error, width, rounding):
+    arguments, stdin, values = curve
+    arguments = [*arguments, "--error", error, "--width", str(width), "--rounding", rounding]
+    print(*arguments, flush=True)
+    report = run(arguments, stdin)
+    outputs = printed_outputs(report, len(values), width)
+
+    errors = [abs(output - value) for output, value in zip(outputs, values, strict=True)]
+    assert max(errors) <= Fraction(error)
+    for is_reversed in (False, True):
+        if values == sorted(values, reverse=is_reversed):
+            assert outputs == sorted(outputs, reverse=is_reversed)
+
+    worst = errors.index(max(errors))
+    shown = re.search(r"Worst input: (\d+) gives (\S+), .* The error is (\S+)\.\n", report)
+    assert (int(shown[1]), int(shown[2])) == (worst, outputs[worst])
+    assert 0 <= Fraction(shown[3]) - errors[worst] < Fraction(1, 10_000)
+
+    sizes = [int(line.split()[2]) for line in report.split("\n\n")[0].splitlines()[1:]]
+    assert f", {min(sizes)} bytes." in report
+
+
+def random_curve(rng, width):
+    bits = rng.randint(2, min(width, 10))
+    last = (1 << bits) - 1
+    inputs = sorted({0, last, *(rng.randint(0, last) for _ in range(rng.randint(0, 4)))})
+    size = 1 << rng.randint(2, min(width, 32) - 1)
+    floor = rng.choice([0, -size])
+    heights = [Fraction(rng.randint(floor * 7, (size - 1) * 7), 7) for _ in inputs]
+    if rng.random() < 0.6:
+        heights.sort(reverse=rng.random() < 0.5)
+    return points(bits, list(zip(inputs, heights)))
+
+
+rng = random.Random(1)
+for _ in range(60):
+    width = rng.choice([8, 16, 32, 64])
+    error = rng.choice(["0.5", "0.75", "1", "3", "20", "1e6"])
+    recheck(random_curve(rng, width), error, width, rng.choice(["nearest", "down"]))
+
+# The largest inputs: sixteen bits, with as many points as inputs, and the widest outputs.
+square_root = [(x, f"{256 * math.sqrt(x):.3f}") for x in range(1 << 16)]
+noise = [(x, rng.randint(0, 100)) for x in range(1 << 16)]
+recheck(points(16, square_root), "1", 32, "nearest")
+recheck(points(16, noise), "40", 16, "down")
+recheck(polynomial(16, "0,0,1"), "1000", 64, "nearest")
+recheck(polynomial(16, "-32768,1"), "0", 16, "nearest")
+recheck(polynomial(16, "0,0.7854,0,-7.52e-11,0,2.1e-21"), "0.6", 32, "down")
