@@ -2,6 +2,7 @@
 import cli
 import io
 import system
+import ./c_source
 import ./corridor { Impossible }
 import ./curve { Curve, PointsError }
 import ./device { Device, Rounding, Width }
@@ -20,6 +21,7 @@ data Options {
   error: Text,                    // how far an output may be from the curve
   width: Width = 32,              // the device's signed integers have 8, 16, 32 or 64 bits
   rounding: Rounding = :nearest,  // whether the device adds half a step before it shifts
+  c_prefix: c_source.Prefix?,     // print the table as C, with a function called NAME_lookup
 } where bits <= width, "the input has more --bits than the --width holds"
 
 Options is cli.Cli {
@@ -28,7 +30,8 @@ Options is cli.Cli {
   bits as "--bits N",
   error as "--error E",
   width as "--width BITS",
-  rounding as "--rounding"
+  rounding as "--rounding",
+  c_prefix as "--c NAME"
 }
 
 // Each one holds the message for the user.
@@ -93,7 +96,13 @@ fn run(options: Options) {
   job = read_job(options)
   found = search.find(job) catch reason { fail Failure.no_table(describe_impossible(reason, job)) }
 
-  io.with_stdout(print => print(report.full(found))) catch e { fail Failure.lost_output("{e}") }
+  output = if options.c_prefix is some(prefix) {
+    c_source.file(found.smallest(), prefix)
+  } else {
+    report.full(found)
+  }
+
+  io.with_stdout(print => print(output)) catch e { fail Failure.lost_output("{e}") }
 }
 
 fn report_error(exit_code: u8, message: Str) -> u8 {

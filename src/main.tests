@@ -65,6 +65,17 @@ test "prints a crowded table if that is smaller" with scenarios {
   })
 }
 
+test "prints the smallest table as C" with scenarios {
+  with_tool(() => {
+    source = run_command("--points corner --bits 7 --error 0 --width 16 --c level").stdout
+    expect source.starts_with(
+      "// Smallest table found: crowded, 3 entries of uint16_t, 10 bytes.\n"
+    )
+    expect source.contains("static const uint8_t level_starts[2] = \{\n    0, 8,\n};\n")
+    expect source.contains("int16_t level_lookup(uint8_t x) \{\n    if (x > 127) x = 127;")
+  })
+}
+
 test "states the arithmetic that was asked for" with scenarios {
   with_tool(() => {
     plain = run_command("--poly -1,-1 --bits 8 --error 0 --width 16 --rounding down").stdout
@@ -124,6 +135,8 @@ test "exits with 2 for a bad option" with scenarios {
       ("--bits 17 --error 1", "must be from 1 to 16"),
       ("--bits 4 --error 1 --width 12", "must be 8, 16, 32 or 64"),
       ("--bits 9 --error 1 --width 8", "the input has more --bits than the --width holds"),
+      ("--bits 4 --error 1 --c 2x", "must be a letter and then letters, digits or _"),
+      ("--bits 4 --error 1 --c a-b", "must be a letter and then letters, digits or _"),
       ("--bits 4 --error -1", "--error can't be negative"),
       ("--bits 4 --error 1%", "--error needs a number, such as 0.5"),
     ] {

@@ -1,7 +1,8 @@
 #!/usr/bin/env python3
 """Rechecks what the built program prints, at every input, in Python's own exact fractions.
 
-The table and its formulas are read from the printed report, as a user would read them.
+The table and its formulas are read from the printed report, as a user would read them. The C
+is compiled and run, and has to give the same outputs.
 """
 import bisect
 import math
@@ -56,6 +57,23 @@ def printed_outputs(report, count, width):
     return outputs
 
 
+def compiled_outputs(source, count):
+    with open("table.c", "w") as file:
+        file.write(f"""{source}
+            #include <stdio.h>
+            int main(void) {{
+                for (long x = 0; x < {count}; x++) printf("%lld\\n", (long long)curve_lookup(x));
+            }}""")
+    checks = ["-Wall", "-Wextra", "-Werror", "-fsanitize=undefined", "-fno-sanitize-recover"]
+    subprocess.run(["gcc", "-std=c99", "-pedantic", *checks, "table.c", "-o", "table"], check=True)
+    return [int(line) for line in subprocess.check_output(["./table"]).split()]
+
+
+def stored_bytes(source):
+    arrays = re.findall(r"static const u?int(\d+)_t \w+\[(\d+)\]", source)
+    return sum(int(bits) // 8 * int(count) for bits, count in arrays)
+
+
 def recheck(curve, error, width, rounding):
     arguments, stdin, values = curve
     arguments = [*arguments, "--error", error, "--width", str(width), "--rounding", rounding]
@@ -76,6 +94,10 @@ def recheck(curve, error, width, rounding):
 
     sizes = [int(line.split()[2]) for line in report.split("\n\n")[0].splitlines()[1:]]
     assert f", {min(sizes)} bytes." in report
+
+    source = run([*arguments, "--c", "curve"], stdin)
+    assert compiled_outputs(source, len(values)) == outputs
+    assert stored_bytes(source) == min(sizes)
 
 
 def random_curve(rng, width):

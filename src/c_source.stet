@@ -1,0 +1,97 @@
+// Writes a passing table as C99, with a function that does the arithmetic that was checked.
+import ./lookup { Segment, Storage }
+import ./report
+import ./verify { Passed }
+
+// What each name in the C begins with.
+pub type Prefix = Text where is_identifier(it), "must be a letter and then letters, digits or _"
+
+const numbers_per_line = 8
+
+fn is_identifier(name: Str) -> Bool {
+  name.get(0) is some(first)
+    and first.is_letter()
+    and name.bytes.all(byte => byte.is_letter() or byte.is_digit() or byte == '_')
+}
+
+pub fn file(passed: Passed, prefix: Prefix) -> Text {
+  table = passed.table
+  var text = report.summary(passed).lines().map(line => "// {line}\n").join("")
+  text.add("#include <stdint.h>\n\n")
+  text.add(array(table.storage, "{prefix}_entries", table.entries.map(entry => Int(entry))))
+
+  if table.spacing is :crowded(segments) {
+    starts = segments.map(segment => Int(segment.start))
+    text.add(array(lookup.input_storage(table.bits), "{prefix}_starts", starts))
+    text.add(array(:unsigned8, "{prefix}_shifts", segments.map(segment => Int(segment.shift))))
+  }
+
+  text + function(passed, prefix)
+}
+
+fn array(storage: Storage, name: Str, numbers: [Int]) -> Text {
+  var text = "static const {storage.c_name} {name}[{numbers.size}] = \{\n"
+  for line in numbers.chunks(numbers_per_line) {
+    text.add("    {line.map(number => "{number},").join(" ")}\n")
+  }
+
+  text + "};\n\n"
+}
+
+fn function(passed: Passed, prefix: Str) -> Text {
+  table = passed.table
+  signed = "int{passed.job.device.width}_t"
+  input = lookup.input_storage(table.bits)
+  last_input = (1 << table.bits) - 1
+
+  var lines = List<Text>()
+  if last_input < input.highest {
+    lines.push("if (x > {last_input}) x = {last_input};  // Don't read past the table.")
+  }
+
+  lines.append(match table.spacing {
+    :every_input => ["return ({signed}){prefix}_entries[x];"]
+    :even(shift) => even_location(shift, signed) + interpolation(passed, prefix, signed)
+    :crowded(segments) =>
+      crowded_location(segments, prefix, signed) + interpolation(passed, prefix, signed)
+  })
+
+  body = lines.map(line => "    {line}\n").join("")
+  "{signed} {prefix}_lookup({input.c_name} x) \{\n{body}}\n"
+}
+
+// Both ways of locating x leave its segment in i, with that segment's shift and x's offset in it.
+fn even_location(shift: Int, signed: Str) -> List<Text> {
+  [
+    "const uint8_t shift = {shift};",
+    "u{signed} i = (u{signed})x >> shift;",
+    "{signed} offset = ({signed})(x & {(1 << shift) - 1}u);",
+  ]
+}
+
+fn crowded_location(segments: [Segment], prefix: Str, signed: Str) -> List<Text> {
+  [
+    "u{signed} i = 0, last = {segments.size - 1};",
+    "while (i < last) \{",
+    "    u{signed} middle = last - ((last - i) >> 1);",
+    "    if ({prefix}_starts[middle] <= x) i = middle; else last = middle - 1;",
+    "}",
+    "uint8_t shift = {prefix}_shifts[i];",
+    "{signed} offset = ({signed})(x - {prefix}_starts[i]);",
+  ]
+}
+
+fn interpolation(passed: Passed, prefix: Str, signed: Str) -> List<Text> {
+  // A whole step may be one more than the signed type holds, so it's halved as an unsigned one.
+  bias = match passed.job.device.rounding {
+    :nearest => " + ({signed})(((u{signed})1 << shift) >> 1)"
+    :down => ""
+  }
+
+  [
+    "{signed} left = ({signed}){prefix}_entries[i];",
+    "{signed} rise = ({signed}){prefix}_entries[i + 1] - left;",
+    "{signed} product = rise * offset{bias};",
+    "return left + (product >> shift);  // >> must round a negative number down.",
+  ]
+}
