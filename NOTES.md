@@ -18,3 +18,20 @@
 5. I get the smallest of the passing tables that were found, and I'm told that there's no table only
    when none could pass.
 6. The table that is printed is the table that was checked.
+
+## Other rules
+- An error of exactly the limit passes. It's measured from the exact curve, and not from a rounded
+  one, so a limit below 0.5 often allows no table.
+- A curve "only rises" if no input's value is below the one before. A constant curve gets a level
+  table.
+- A tie in bytes goes to the even table, and a tie for the worst input goes to the lowest one.
+- A table with an entry for every input counts as an even one.
+- The comparison has no crowded row if none was found, as when one step overflows the width.
+- An entry has at most 32 bits, even with a width of 64. A curve that needs more gets no table.
+- The input may not have more bits than the width. Inputs and indexes are unsigned.
+- The last entry of an interpolated table stands for a place beyond the last input.
+- Points may come in any order, and lie between or beyond the inputs. Two with the same input are
+  refused, and so is a heading that isn't a comment.
+- A number has at most 5,000 digits, and an exponent from -999 to 999.
+- Numbers are shown to four places, and errors are rounded up.
+- The C treats an input above the range as the highest input.
