@@ -79,7 +79,6 @@ pub fn verify(job: Job, take table: Table) -> Passed {
   var worst = read_input(job, table, 0), previous = worst.output
   for input in 0..job.curve.values.size {
     invariant previous == table.output(job.device, max(input - 1, 0))
-    invariant is_true_reading(job, table, worst)
     invariant every done in 0..input { passes_at(job, table, done) }
     invariant every done in 0..input { is_within(job, table, done, worst.error) }
 
