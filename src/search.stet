@@ -16,11 +16,13 @@ pub fn find(job: Job) -> Found {
   Found { even, crowded: smallest_passed(job, corridors.filter_map(each => crowded_table(each))) }
 }
 
-// A tie goes to the even table, which the device can look up faster.
 pub fn Found.smallest(self) -> read Passed {
   claim result == @even or @crowded == result
   claim result.table.bytes() <= @even.table.bytes()
   claim if @crowded is some(other) { result.table.bytes() <= other.table.bytes() }
+
+  // A tie goes to the even table, which the device can look up faster.
+  claim if result.table.bytes() == @even.table.bytes() { result == @even }
 
   if @crowded is some(other) and other.table.bytes() < @even.table.bytes() { other } else { @even }
 }

@@ -82,6 +82,14 @@ test "an even table wins on an even bend" {
   expect found.crowded is not none and found.smallest().table.spacing is :even(_)
 }
 
+test "a tie in bytes goes to the even table" {
+  zigzag = [("0", "0"), ("1", "90"), ("2", "0"), ("3", "90"), ("4", "0"), ("15", "0")]
+  job = job_for(through(4, zigzag), "0")
+  found = find(job)
+  expect found.even.table.bytes() == 16 and found.crowded?.table.bytes() == 16
+  expect found.smallest().table.spacing == :every_input
+}
+
 test "a jump that overflows the width leaves only a table of every input" {
   job = job_for(through(1, [("0", "-100"), ("1", "100")]), "1", width: 8)
   found = find(job)

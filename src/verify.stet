@@ -19,6 +19,9 @@ pub type Passed {
   claim passes(@job, @table)
   claim is_worst(@job, @table, @worst)
 
+  // Of equally bad inputs, the lowest is the worst.
+  claim every input in 0..@worst.input { is_closer_than(@job, @table, input, @worst.error) }
+
 // What the device gives for one input, and how far that is from the curve.
 pub data Reading { input: Input, output: Int, error: Fraction }
 
@@ -41,6 +44,13 @@ spec fn is_within(job: Job, table: Table, input: Int, limit: Fraction) -> Bool {
   exact = job.curve.values.get(input) else return false
   scaled_error(table.output(job.device, input), exact) * limit.bottom.value()
     <= limit.top.value() * exact.bottom.value()
+}
+
+// The same, with < in place of <=.
+spec fn is_closer_than(job: Job, table: Table, input: Int, limit: Fraction) -> Bool {
+  exact = job.curve.values.get(input) else return false
+  scaled_error(table.output(job.device, input), exact) * limit.bottom.value()
+    < limit.top.value() * exact.bottom.value()
 }
 
 spec fn scaled_error(output: Int, exact: Fraction) -> Int {
@@ -69,7 +79,16 @@ pub proof fn output_never_falls(passed: Passed, lower: Int, higher: Int) {
   if lower < higher { output_never_falls(passed, lower, higher - 1) }
 }
 
-// Fails with the first input that breaks a rule. Of equally bad inputs, the lowest is the worst.
+pub proof fn output_never_rises(passed: Passed, lower: Int, higher: Int) {
+  require passed.job.curve.never_rises(), 0 <= lower <= higher < passed.job.curve.values.size
+  claim passed.table.output(passed.job.device, lower)
+    >= passed.table.output(passed.job.device, higher)
+  decreases higher - lower
+
+  if lower < higher { output_never_rises(passed, lower, higher - 1) }
+}
+
+// Fails with the first input that breaks a rule.
 pub fn verify(job: Job, take table: Table) -> Passed {
   require table.bits == job.curve.bits
   claim succeeds == passes(job, old table)
@@ -81,6 +100,7 @@ pub fn verify(job: Job, take table: Table) -> Passed {
     invariant previous == table.output(job.device, max(input - 1, 0))
     invariant every done in 0..input { passes_at(job, table, done) }
     invariant every done in 0..input { is_within(job, table, done, worst.error) }
+    invariant every done in 0..worst.input { is_closer_than(job, table, done, worst.error) }
 
     reading = read_input(job, table, input)
     if job.allowed_error.is_below(reading.error) { fail Fault.too_far(input) }

@@ -25,6 +25,11 @@ test "the worst input is found among fractions with different bottoms" {
   expect (worst.input, worst.output, worst.error.decimal(:ceiling)) == (2, 0, "0.3")
 }
 
+test "of equally bad inputs the lowest is the worst, however their errors are written" {
+  job = job_for(through(2, [("0", "0.1"), ("1", "2/4"), ("2", "-1/2"), ("3", "0.50")]), "1")
+  expect verify(job, listed([0, 0, 0, 0])).worst.input == 1
+}
+
 test "an output may turn back only if the curve does" {
   wobbly = listed([0, 2, 1, 3])
   expect verify(job_for(polynomial(2, "0 1"), "9"), wobbly) fails :falls(2)
