@@ -15,6 +15,18 @@ pub table Storage | c_name: Str | bytes: Int | lowest: Entry  | highest: Entry {
   signed32        | "int32_t"   | 4          | -2_147_483_648 | 2_147_483_647
 }
 
+// Each type is the C type that it's named as: it has that type's size, and just its range.
+claim every storage: Storage {
+  bits = 8 * storage.bytes
+  if storage.lowest < 0 {
+    storage.c_name == "int{bits}_t"
+      and storage.lowest == -(1 << (bits - 1))
+      and storage.highest == (1 << (bits - 1)) - 1
+  } else {
+    storage.c_name == "uint{bits}_t" and storage.lowest == 0 and storage.highest == (1 << bits) - 1
+  }
+}
+
 // The inputs from one entry up to the next. The last segment may reach past the last input.
 pub data Segment { start: Input, shift: Shift }
 
@@ -47,14 +59,28 @@ pub fn input_storage(bits: InputBits) -> Storage {
   if bits <= 8 { :unsigned8 } else { :unsigned16 }
 }
 
+// The bytes in the narrowest integer type that can tell this many values apart.
+spec fn bytes_for(value_count: Int) -> Int {
+  if value_count <= 256 { 1 } else if value_count <= 65_536 { 2 } else { 4 }
+}
+
 // The size of all the table's arrays. A crowded segment needs its start and a byte for its shift.
 pub fn Table.bytes(self) -> Int {
+  spec entry_bytes = @entries.size * bytes_for(@storage.highest - @storage.lowest + 1)
+  claim result == match @spacing {
+    :every_input | :even(_) => entry_bytes
+    :crowded(segments) => entry_bytes + segments.size * bytes_for(1 << @bits) + segments.size
+  }
+
   segment_count = if @spacing is :crowded(segments) { segments.size } else { 0 }
   @entries.size * @storage.bytes + segment_count * (input_storage(@bits).bytes + 1)
 }
 
 // The input that an entry stands for. A final entry's is beyond the last real input.
 pub fn Table.input_at(self, index: Size) -> Int {
+  require index < @entries.size
+  claim never panics
+
   match @spacing {
     :every_input => index
     :even(shift) => index << shift
@@ -82,6 +108,18 @@ pub fn Table.locate(self, input: Input) -> (Size, Segment) {
       (index, segments[index])
     }
   }
+}
+
+// The printed rows lead to the segment that was checked: it's the last row whose input is at most
+// x, and the next row is one whole step further on.
+pub proof fn rows_agree_with_locate(table: Table, input: Input) {
+  require input < 1 << table.bits
+
+  spec index = table.locate(input).0
+  spec segment = table.locate(input).1
+  claim table.input_at(index) == segment.start
+  claim every later in index + 1..table.entries.size { table.input_at(later) > input }
+  claim if table.spacing is not :every_input { table.input_at(index + 1) == segment.end() }
 }
 
 // Returns the device's output for an input, or none if any value on the way would overflow.

@@ -10,6 +10,29 @@ pub data Found { even: Passed, crowded: Passed? }
 
 // Fails only if no table at all could pass.
 pub fn find(job: Job) -> Found {
+  claim if succeeds {
+    result.even.job == job and result.even.table.spacing is not :crowded(_)
+  }
+
+  claim if succeeds and result.crowded is some(crowded) {
+    crowded.job == job and crowded.table.spacing is :crowded(_)
+  }
+
+  // No table that was found is smaller than the one of its kind that's kept.
+  claim if succeeds {
+    every each in corridor.all_for(job) {
+      every table in even_tables(each) { result.even.table.bytes() <= table.bytes() }
+    }
+  }
+
+  claim if succeeds {
+    every each in corridor.all_for(job) {
+      if crowded_table(each) is some(table) {
+        result.crowded is some(crowded) and crowded.table.bytes() <= table.bytes()
+      }
+    }
+  }
+
   corridors = corridor.all_for(job)
   even = smallest_passed(job, corridors.flat_map(each => even_tables(each)))
     else panic("every corridor has an even table")
@@ -29,6 +52,8 @@ pub fn Found.smallest(self) -> read Passed {
 
 // Returns the most widely spaced table that fits, if there's one, and a table of every input.
 fn even_tables(corridor: Corridor) -> List<Table> {
+  claim every table in result { table.spacing is not :crowded(_) }
+
   listing = table_in(corridor, :every_input, corridor.windows.map(window => window.best))
   for shift in reverse 1..=corridor.bits {
     if chain.shortest(corridor, segment => segment.shift == shift) is some(found) {
@@ -40,6 +65,8 @@ fn even_tables(corridor: Corridor) -> List<Table> {
 }
 
 fn crowded_table(corridor: Corridor) -> Table? {
+  claim if result is some(table) { table.spacing is :crowded(_) }
+
   found = try chain.shortest(corridor, segment => is_worth_trying(segment, corridor.bits))
   table_in(corridor, :crowded(found.segments), found.entries)
 }
@@ -57,6 +84,12 @@ fn table_in(corridor: Corridor, take spacing: Spacing, take entries: List<Entry>
 
 fn smallest_passed(job: Job, tables: [Table]) -> Passed? {
   from job
+  claim (result is none) == tables.is_empty()
+  claim if result is some(passed) {
+    passed.job == job
+      and tables.has(passed.table)
+      and every table in tables { passed.table.bytes() <= table.bytes() }
+  }
 
   smallest = try tables.min_by(table => table.bytes())
   verify.verify(job, smallest) catch fault { panic("the search found a table that fails: {fault}") }
