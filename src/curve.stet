@@ -1,7 +1,10 @@
 // A curve, as its exact value at every input.
+part proofs/curve
+
 import big { Integer }
 import ./fraction { Fraction }
 import ./lookup { InputBits }
+import ./ratio { Ratio }
 
 pub data Curve { bits: InputBits, values: List<Fraction> } where values.size == 1 << bits
 
@@ -9,30 +12,60 @@ pub data Point { input: Fraction, output: Fraction }
 
 pub type PointsError = repeated_input(Fraction) | uncovered_input(Int)
 
-// The constant term comes first, as in c0 + c1*x + c2*x^2.
+// The sum c0 + c1*x + c2*x^2 and so on.
+pub spec fn polynomial_at(coefficients: [Fraction], x: Int) -> Ratio {
+  last = coefficients.last() else return ratio.of(0)
+  degree = coefficients.size - 1
+  polynomial_at(coefficients[..degree], x).plus(last.value().times(ratio.of(x.power(degree))))
+}
+
+// The constant term comes first.
 pub fn from_polynomial(bits: InputBits, coefficients: [Fraction]) -> Curve {
   claim result.bits == bits
+  claim every input, exact in result.values {
+    exact.value().is_same_as(polynomial_at(coefficients, input))
+  }
 
   // With one bottom for all the terms, Horner's rule needs only whole numbers.
   var bottom = Integer.from_int(1)
   for coefficient in coefficients { bottom = least_common_multiple(bottom, coefficient.bottom) }
   tops = coefficients.map(term => exact_quotient(term.top.mul(bottom), term.bottom))
 
-  values = List.filled_by(1 << bits, input => {
-    var top = Integer.from_int(0)
-    for term in reverse tops { top = top.mul_int(input).add(term) }
-    Fraction { top, bottom }
-  })
+  values = List.filled_by(1 << bits, input => Fraction { top: horner(tops, input), bottom })
+  prove every input, exact in values {
+    exact.value().is_same_as(polynomial_at(coefficients, input))
+  } by {
+    common_bottom_keeps_sum(coefficients, tops, bottom.value(), input)
+  }
 
   Curve { bits, values }
+}
+
+fn horner(terms: [Integer], x: Int) -> Integer {
+  claim result.value() == whole_polynomial_at(terms, x)
+
+  var total = Integer.from_int(0)
+  for power, term in reverse terms {
+    invariant whole_polynomial_at(terms[..power], x) + total.value() * x.power(power)
+      == whole_polynomial_at(terms, x)
+
+    total = total.mul_int(x).add(term)
+  }
+
+  total
 }
 
 fn least_common_multiple(a: Integer, b: Integer) -> Integer {
   exact_quotient(a.mul(b), a.magnitude.gcd(b.magnitude).to_integer())
 }
 
+// The library's gcd isn't proved, so this checks that the division leaves nothing over.
 fn exact_quotient(multiple: Integer, bottom: Integer) -> Integer {
-  multiple.div_rounded(bottom, :down) else panic("a fraction's bottom is never zero")
+  claim result.value() * bottom.value() == multiple.value()
+
+  division = multiple.div_rem_floor(bottom) else panic("a fraction's bottom is never zero")
+  if not division.remainder.is_zero() { panic("a common multiple leaves no remainder") }
+  division.quotient
 }
 
 // Joins the points, which may come in any order, with straight lines.

@@ -1,6 +1,7 @@
 // Exact fractions of any size. Curves and errors are worked out in these, so that floating-point
 // rounding can never decide whether a table passes.
 import big { Integer }
+import ./ratio { Ratio }
 
 // Fractions aren't reduced, so compare them with `is_below` and not with `==`.
 pub data Fraction { top: Integer, bottom: Integer } where bottom.sign() > 0
@@ -10,6 +11,8 @@ pub data Fraction { top: Integer, bottom: Integer } where bottom.sign() > 0
 const max_exponent = 999
 
 const shown_places = 4
+
+pub spec fn Fraction.value(self) -> Ratio { Ratio { top: @top.value(), bottom: @bottom.value() } }
 
 pub fn whole(number: Int) -> Fraction {
   claim result.top.value() == number and result.bottom.value() == 1
