@@ -68,19 +68,91 @@ fn exact_quotient(multiple: Integer, bottom: Integer) -> Integer {
   division.quotient
 }
 
+// Whether y is the curve's value at x: a point's own output at its input, and anywhere else, a
+// value on the straight line between the two points around x. The points may be in any order.
+pub spec fn joins_points(points: [Point], x: Ratio, y: Ratio) -> Bool {
+  (every point in points {
+    if point.input.value().is_same_as(x) { y.is_same_as(point.output.value()) }
+  })
+    and every left in points {
+      every right in points {
+        if are_around(points, left, right, x) { is_on_line(left, right, x, y) }
+      }
+    }
+}
+
+// Whether x lies between two points, and no other point does.
+spec fn are_around(points: [Point], left: Point, right: Point, x: Ratio) -> Bool {
+  is_between(left, right, x)
+    and every other in points { not is_between(left, right, other.input.value()) }
+}
+
+spec fn is_between(left: Point, right: Point, x: Ratio) -> Bool {
+  left.input.value().is_below(x) and x.is_below(right.input.value())
+}
+
+// Says that the slope from the left point to (x, y) is the slope from there to the right point.
+spec fn is_on_line(left: Point, right: Point, x: Ratio, y: Ratio) -> Bool {
+  (x0, y0) = (left.input.value(), left.output.value())
+  (x1, y1) = (right.input.value(), right.output.value())
+  y.minus(y0).times(x1.minus(x0)).is_same_as(x.minus(x0).times(y1.minus(y0)))
+}
+
+spec fn has_distinct_inputs(points: [Point]) -> Bool {
+  every i in 0..points.size {
+    every j in 0..i {
+      not points[i].input.value().is_same_as(points[j].input.value())
+    }
+  }
+}
+
+// Whether there's a point at or before x, and one at or after it.
+spec fn covers(points: [Point], x: Ratio) -> Bool {
+  (any point in points { not x.is_below(point.input.value()) })
+    and any point in points { not point.input.value().is_below(x) }
+}
+
 // Joins the points, which may come in any order, with straight lines.
 pub fn from_points(bits: InputBits, take points: List<Point>) -> Curve {
+  spec are_usable = has_distinct_inputs(old points)
+    and every input in 0..1 << bits { covers(old points, ratio.of(input)) }
+
+  // This is only false of numbers that are too large for any memory to multiply.
+  spec can_compare = every a in old points {
+    every b in old points { a.input.is_below(b.input) returns _ }
+  }
+
+  claim if are_usable and can_compare { succeeds }
+  claim if succeeds { are_usable }
   claim if succeeds { result.bits == bits }
+  claim if succeeds {
+    every input, exact in result.values { joins_points(old points, ratio.of(input), exact.value()) }
+  }
+
+  prove if can_compare {
+    is_strict_weak_order(points, (a, b) => a.input.is_below(b.input))
+  }
 
   points.sort_with((a, b) => a.input.is_below(b.input))
+  proof sorting_keeps_points(points, old points)
   for i in 1..points.size {
+    invariant every j in 1..i {
+      points[j - 1].input.value().is_below(points[j].input.value())
+    }
+
     if not points[i - 1].input.is_below(points[i].input) {
       fail PointsError.repeated_input(points[i].input)
     }
   }
 
+  proof neighbors_make_ascending(points)
+
   var values = List<Fraction>()
   for input in 0..1 << bits {
+    invariant values.size == input
+    invariant every done in 0..input { covers(points, ratio.of(done)) }
+    invariant every done, exact in values { joins_points(points, ratio.of(done), exact.value()) }
+
     values.push(
       value_at(points, fraction.whole(input)) else fail PointsError.uncovered_input(input)
     )
@@ -91,13 +163,33 @@ pub fn from_points(bits: InputBits, take points: List<Point>) -> Curve {
 
 // Returns none if the input is outside the sorted points, since nothing was measured there.
 fn value_at(points: [Point], input: Fraction) -> Fraction? {
+  proved require is_ascending(points)
+  claim (result is not none) == covers(points, input.value())
+  claim if result is some(output) { joins_points(points, input.value(), output.value()) }
+
   next = points.partition_point(point => point.input.is_below(input))
+  prove if next > 0 { points[next - 1].input.value().is_below(input.value()) }
+  prove if next < points.size { not points[next].input.value().is_below(input.value()) }
+  proof splits_at(points, next, input.value())
+
   right = try points.get(next)
-  if not input.is_below(right.input) { return right.output }
+  if not input.is_below(right.input) {
+    proof only_one_point_is_at(points, next, input.value())
+    return right.output
+  }
 
   left = try points.get(next - 1)
+  output = on_line(left, right, input)
+  proof only_neighbors_are_around(points, next, input.value(), output.value())
+  output
+}
+
+fn on_line(left: Point, right: Point, input: Fraction) -> Fraction {
+  claim is_on_line(left, right, input.value(), result.value())
+
   share = input.minus(left.input).divided_by(right.input.minus(left.input))
     else panic("no two points have the same input")
+  proof share_is_on_line(left, right, input.value(), share.value())
   left.output.plus(right.output.minus(left.output).times(share))
 }
 

@@ -55,6 +55,8 @@ pub fn Fraction.is_below(self, other: Fraction) -> Bool {
 }
 
 pub fn Fraction.plus(self, other: Fraction) -> Fraction {
+  claim result.value() == @value().plus(other.value())
+
   Fraction {
     top: @top.mul(other.bottom).add(other.top.mul(@bottom)),
     bottom: @bottom.mul(other.bottom),
@@ -62,15 +64,22 @@ pub fn Fraction.plus(self, other: Fraction) -> Fraction {
 }
 
 pub fn Fraction.minus(self, other: Fraction) -> Fraction {
+  claim result.value() == @value().minus(other.value())
+
   @plus(Fraction { top: other.top.neg(), bottom: other.bottom })
 }
 
 pub fn Fraction.times(self, other: Fraction) -> Fraction {
+  claim result.value() == @value().times(other.value())
+
   Fraction { top: @top.mul(other.top), bottom: @bottom.mul(other.bottom) }
 }
 
 // Returns none if the divisor is zero.
 pub fn Fraction.divided_by(self, divisor: Fraction) -> Fraction? {
+  claim (result is none) == (divisor.top.value() == 0)
+  claim if result is some(quotient) { quotient.value().times(divisor.value()).is_same_as(@value()) }
+
   if divisor.top.is_zero() { return none }
   @times(Fraction { top: divisor.bottom.mul_int(divisor.top.sign()), bottom: divisor.top.abs() })
 }

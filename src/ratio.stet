@@ -15,6 +15,20 @@ pub spec fn Ratio.plus(self, other: Ratio) -> Ratio {
   Ratio { top: @top * other.bottom + other.top * @bottom, bottom: @bottom * other.bottom }
 }
 
+pub spec fn Ratio.minus(self, other: Ratio) -> Ratio {
+  Ratio { top: @top * other.bottom - other.top * @bottom, bottom: @bottom * other.bottom }
+}
+
 pub spec fn Ratio.times(self, other: Ratio) -> Ratio {
   Ratio { top: @top * other.top, bottom: @bottom * other.bottom }
+}
+
+pub proof fn sameness_is_transitive(a: Ratio, b: Ratio, c: Ratio) {
+  require a.is_same_as(b), b.is_same_as(c)
+  claim a.is_same_as(c)
+}
+
+pub proof fn times_keeps_sameness(a: Ratio, b: Ratio, factor: Ratio) {
+  require a.is_same_as(b)
+  claim a.times(factor).is_same_as(b.times(factor))
 }
