@@ -1,10 +1,13 @@
 // Turns a job into the whole numbers that each input may give, so that the search needs no
 // fractions.
+part proofs/corridor
+
 import big { Integer }
 import ./device { Device, Entry }
 import ./fraction { Fraction }
-import ./lookup { Input, InputBits, Segment, Storage }
-import ./verify { Job }
+import ./lookup { Input, InputBits, Segment, Storage, Table }
+import ./ratio { Ratio }
+import ./verify { Job, passes }
 
 // The reasons that no table at all can pass.
 pub type Impossible =
@@ -33,8 +36,36 @@ data WideWindow { low: Integer, best: Integer, high: Integer }
 
 // Returns a corridor for each type of entry that a passing table could have. There's at least one.
 pub fn all_for(job: Job) -> List<Corridor> {
+  claim if succeeds { not result.is_empty() }
+  claim if fails {
+    every table: Table { not passes(job, table) }
+  }
+
+  claim if succeeds {
+    every table: Table {
+      if passes(job, table) {
+        any corridor in result { corridor.storage == table.storage }
+      }
+    }
+  }
+
+  claim if succeeds {
+    every corridor in result { corridor.bits == job.curve.bits }
+  }
+
+  prove every table: Table {
+    if passes(job, table) { can_list(job, table.storage) }
+  } by {
+    passing_table_can_be_listed(job, table)
+  }
+
   var wide = List<WideWindow>()
-  for input, exact in job.curve.values { wide.push(wide_window(job, input, exact)) }
+  for input, exact in job.curve.values {
+    invariant wide.size == input
+    invariant every done, window in wide { has_close_outputs(job, done, window) }
+
+    wide.push(wide_window(job, input, exact))
+  }
 
   corridors = Storage.all.filter_map(storage => narrowed(job, wide, storage))
   if corridors.is_empty() { fail Impossible.outside_storage }
@@ -42,8 +73,24 @@ pub fn all_for(job: Job) -> List<Corridor> {
 }
 
 fn wide_window(job: Job, input: Input, exact: Fraction) -> WideWindow {
+  proved require job.curve.values.get(input) == exact
+  claim if succeeds { has_close_outputs(job, input, result) }
+  claim if fails {
+    every output: Int {
+      not (is_close(job, input, output) and job.device.holds(output))
+    }
+  }
+
   low = exact.minus(job.allowed_error).rounded(:ceiling)
   high = exact.plus(job.allowed_error).rounded(:floor)
+  prove every output: Int {
+    if is_close(job, input, output) { low.value() <= output <= high.value() }
+  } by {
+    (curve, error) = (exact.value(), job.allowed_error.value())
+    ceiling_is_least(curve.minus(error), low.value(), output)
+    floor_is_greatest(curve.plus(error), high.value(), output)
+  }
+
   if low.compare(high) > 0 { fail Impossible.between_whole_numbers(input) }
   if is_above(low, job.device.highest()) or is_under(high, job.device.lowest()) {
     fail Impossible.outside_width(input)
@@ -54,6 +101,13 @@ fn wide_window(job: Job, input: Input, exact: Fraction) -> WideWindow {
 
 // Returns none if some input has no output that this type can store.
 fn narrowed(job: Job, wide: [WideWindow], storage: Storage) -> Corridor? {
+  proved require wide.size == job.curve.values.size
+  proved require every input, window in wide { has_close_outputs(job, input, window) }
+  claim if can_list(job, storage) { result is not none }
+  claim if result is some(corridor) {
+    corridor.storage == storage and corridor.bits == job.curve.bits
+  }
+
   usable = usable_entries(job.device, storage)
   var windows = List<Window>()
   for window in wide {

@@ -45,7 +45,21 @@ pub spec fn Device.holds_line(self, left: Int, right: Int, offset: Int, shift: S
     and @holds(@line(left, right, offset, shift))
 }
 
-pub fn Device.highest(self) -> Int { Int.max_value() >> (64 - @width) }
+// An output never overshoots the entries on either side of it.
+pub proof fn line_stays_between(device: Device, left: Int, right: Int, offset: Int, shift: Shift) {
+  require 0 <= offset < 1 << shift
+  claim min(left, right) <= device.line(left, right, offset, shift) <= max(left, right)
+
+  step = 1 << shift
+  prove min(right - left, 0) * step <= (right - left) * offset <= max(right - left, 0) * step
+  cases shift
+}
+
+pub fn Device.highest(self) -> Int {
+  claim result == (1 << (@width - 1)) - 1
+
+  Int.max_value() >> (64 - @width)
+}
 
 pub fn Device.lowest(self) -> Int { -@highest() - 1 }
 
@@ -67,11 +81,11 @@ pub fn Device.bias(self, shift: Shift) -> Int {
 pub fn Device.interpolate(self, left: Entry, right: Entry, offset: Offset, shift: Shift) -> Int? {
   claim (result is not none) == @holds_line(left, right, offset, shift)
   claim if result is some(output) { output == @line(left, right, offset, shift) }
-
-  // An output never overshoots the entries on either side of it.
   claim if result is some(output) and offset < 1 << shift {
     min(left, right) <= output <= max(left, right)
   }
+
+  proof if offset < 1 << shift { line_stays_between(self, left, right, offset, shift) }
 
   _ = try @fit((1 << shift) - 1)
   rise = try @fit((try @fit(right)) - (try @fit(left)))

@@ -92,6 +92,8 @@ pub fn Fraction.distance_to(self, number: Int) -> Fraction {
 }
 
 pub fn Fraction.rounded(self, rounding: Round) -> Integer {
+  claim big.is_rounded_quotient(result.value(), @top.value(), @bottom.value(), rounding)
+
   @top.div_rounded(@bottom, rounding) else panic("a fraction's bottom is never zero")
 }
 

@@ -1,5 +1,5 @@
 // A lookup table, and the output that the device gets from it.
-import ./device { Device, Entry, Shift }
+import ./device { Device, Entry, Shift, line_stays_between }
 
 pub type InputBits = Int where 1 <= it <= 16, "must be from 1 to 16"
 
@@ -145,4 +145,16 @@ pub spec fn Table.stays_in_width(self, device: Device, input: Int) -> Bool {
   if @spacing is :every_input { return device.holds(@entries[input]) }
   (index, segment) = @locate(input)
   device.holds_line(@entries[index], @entries[index + 1], input - segment.start, segment.shift)
+}
+
+// An output lies between two entries, so it fits their type.
+pub proof fn output_fits_storage(table: Table, device: Device, input: Input) {
+  require input < 1 << table.bits
+  claim table.storage.lowest <= table.output(device, input) <= table.storage.highest
+
+  if table.spacing is not :every_input {
+    (index, segment) = table.locate(input)
+    (left, right) = (table.entries[index], table.entries[index + 1])
+    line_stays_between(device, left, right, input - segment.start, segment.shift)
+  }
 }

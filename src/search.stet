@@ -3,13 +3,17 @@ import ./chain
 import ./corridor { Corridor }
 import ./device { Entry }
 import ./lookup { InputBits, Segment, Spacing, Table }
-import ./verify { Job, Passed }
+import ./verify { Job, Passed, passes }
 
 // The smallest passing table that was found of each kind. A narrow width may rule out crowded ones.
 pub data Found { even: Passed, crowded: Passed? }
 
-// Fails only if no table at all could pass.
 pub fn find(job: Job) -> Found {
+  // It fails only if no table at all could pass, whatever its spacing and its entries.
+  claim if fails {
+    every table: Table { not passes(job, table) }
+  }
+
   claim if succeeds {
     result.even.job == job and result.even.table.spacing is not :crowded(_)
   }
@@ -33,6 +37,17 @@ pub fn find(job: Job) -> Found {
     }
   }
 
+  // A table is never larger than a plain list of the outputs, in any type that could hold them.
+  claim if succeeds {
+    every table: Table {
+      if passes(job, table) {
+        result.even.table.bytes() <= table.storage.bytes << job.curve.bits
+      }
+    }
+  }
+
+  claim if succeeds { result.smallest().table.entries.size <= 1 << job.curve.bits }
+
   corridors = corridor.all_for(job)
   even = smallest_passed(job, corridors.flat_map(each => even_tables(each)))
     else panic("every corridor has an even table")
@@ -53,6 +68,7 @@ pub fn Found.smallest(self) -> read Passed {
 // Returns the most widely spaced table that fits, if there's one, and a table of every input.
 fn even_tables(corridor: Corridor) -> List<Table> {
   claim every table in result { table.spacing is not :crowded(_) }
+  claim result.size > 0 and result[0].bytes() == corridor.storage.bytes << corridor.bits
 
   listing = table_in(corridor, :every_input, corridor.windows.map(window => window.best))
   for shift in reverse 1..=corridor.bits {

@@ -25,7 +25,7 @@ pub type Passed {
 // What the device gives for one input, and how far that is from the curve.
 pub data Reading { input: Input, output: Int, error: Fraction }
 
-spec fn passes(job: Job, table: Table) -> Bool {
+pub spec fn passes(job: Job, table: Table) -> Bool {
   table.bits == job.curve.bits
     and every input in 0..job.curve.values.size { passes_at(job, table, input) }
 }

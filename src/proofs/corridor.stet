@@ -1,0 +1,50 @@
+part of corridor
+
+// Says that |output - curve| <= the allowed error, with the fractions' bottoms cleared.
+spec fn is_close(job: Job, input: Int, output: Int) -> Bool {
+  exact = job.curve.values.get(input) else return false
+  (output * exact.bottom.value() - exact.top.value()).abs() * job.allowed_error.bottom.value()
+    <= job.allowed_error.top.value() * exact.bottom.value()
+}
+
+spec fn has_close_outputs(job: Job, input: Int, window: WideWindow) -> Bool {
+  every output: Int {
+    if is_close(job, input, output) { window.low.value() <= output <= window.high.value() }
+  }
+}
+
+// Whether each input has a close output that fits both the width and this type of entry.
+spec fn can_list(job: Job, storage: Storage) -> Bool {
+  every input in 0..job.curve.values.size {
+    any output: Int {
+      is_close(job, input, output)
+        and job.device.holds(output)
+        and storage.lowest <= output <= storage.highest
+    }
+  }
+}
+
+proof fn passing_table_can_be_listed(job: Job, table: Table) {
+  claim if passes(job, table) { can_list(job, table.storage) }
+
+  if passes(job, table) {
+    prove every input in 0..job.curve.values.size {
+      output = table.output(job.device, input)
+      is_close(job, input, output)
+        and job.device.holds(output)
+        and table.storage.lowest <= output <= table.storage.highest
+    } by {
+      lookup.output_fits_storage(table, job.device, input)
+    }
+  }
+}
+
+proof fn ceiling_is_least(bound: Ratio, ceiling: Int, number: Int) {
+  require big.is_rounded_quotient(ceiling, bound.top, bound.bottom, :ceiling)
+  claim if bound.top <= number * bound.bottom { ceiling <= number }
+}
+
+proof fn floor_is_greatest(bound: Ratio, floor: Int, number: Int) {
+  require big.is_rounded_quotient(floor, bound.top, bound.bottom, :floor)
+  claim if number * bound.bottom <= bound.top { number <= floor }
+}
