@@ -2,15 +2,16 @@
 """Rechecks what the built program prints, at every input, in Python's own exact fractions.
 
 The table and its formulas are read from the printed report, as a user would read them. The C
-is compiled and run, and has to give the same outputs.
+has to give the same outputs, both when gcc compiles it and when it's run with a 16-bit int.
 """
 import bisect
-import math
 import os
 import random
 import re
 import subprocess
 from fractions import Fraction
+
+import strict_c
 
 
 def polynomial(bits, text):
@@ -57,16 +58,27 @@ def printed_outputs(report, count, width):
     return outputs
 
 
-def compiled_outputs(source, count):
+def compiled_outputs(source, inputs):
     with open("table.c", "w") as file:
         file.write(f"""{source}
             #include <stdio.h>
             int main(void) {{
-                for (long x = 0; x < {count}; x++) printf("%lld\\n", (long long)curve_lookup(x));
+                long x;
+                while (scanf("%ld", &x) == 1) printf("%lld\\n", (long long)curve_lookup(x));
             }}""")
     checks = ["-Wall", "-Wextra", "-Werror", "-fsanitize=undefined", "-fno-sanitize-recover"]
     subprocess.run(["gcc", "-std=c99", "-pedantic", *checks, "table.c", "-o", "table"], check=True)
-    return [int(line) for line in subprocess.check_output(["./table"]).split()]
+    printed = subprocess.check_output(["./table"], input=" ".join(map(str, inputs)), text=True)
+    return [int(line) for line in printed.split()]
+
+
+def recheck_c(source, outputs):
+    # An input above the range counts as the highest one.
+    count, highest = len(outputs), 255 if len(outputs) <= 256 else 65535
+    inputs = [*range(count), min(count, highest), highest]
+    expected = [*outputs, outputs[-1], outputs[-1]]
+    assert compiled_outputs(source, inputs) == expected
+    assert list(map(strict_c.Program(source, int_bits=16).call, inputs)) == expected
 
 
 def stored_bytes(source):
@@ -74,7 +86,7 @@ def stored_bytes(source):
     return sum(int(bits) // 8 * int(count) for bits, count in arrays)
 
 
-def recheck(curve, error, width, rounding):
+def recheck(curve, error, width, rounding, c_pattern=""):
     arguments, stdin, values = curve
     arguments = [*arguments, "--error", error, "--width", str(width), "--rounding", rounding]
     print(*arguments, flush=True)
@@ -96,7 +108,8 @@ def recheck(curve, error, width, rounding):
     assert f", {min(sizes)} bytes." in report
 
     source = run([*arguments, "--c", "curve"], stdin)
-    assert compiled_outputs(source, len(values)) == outputs
+    assert re.search(c_pattern, source), f"the C has no {c_pattern}"
+    recheck_c(source, outputs)
     assert stored_bytes(source) == min(sizes)
 
 
@@ -112,17 +125,9 @@ def random_curve(rng, width):
     return points(bits, list(zip(inputs, heights)))
 
 
-rng = random.Random(1)
-for _ in range(60):
-    width = rng.choice([8, 16, 32, 64])
-    error = rng.choice(["0.5", "0.75", "1", "3", "20", "1e6"])
-    recheck(random_curve(rng, width), error, width, rng.choice(["nearest", "down"]))
-
-# The largest inputs: sixteen bits, with as many points as inputs, and the widest outputs.
-square_root = [(x, f"{256 * math.sqrt(x):.3f}") for x in range(1 << 16)]
-noise = [(x, rng.randint(0, 100)) for x in range(1 << 16)]
-recheck(points(16, square_root), "1", 32, "nearest")
-recheck(points(16, noise), "40", 16, "down")
-recheck(polynomial(16, "0,0,1"), "1000", 64, "nearest")
-recheck(polynomial(16, "-32768,1"), "0", 16, "nearest")
-recheck(polynomial(16, "0,0.7854,0,-7.52e-11,0,2.1e-21"), "0.6", 32, "down")
+if __name__ == "__main__":
+    rng = random.Random(1)
+    for _ in range(60):
+        width = rng.choice([8, 16, 32, 64])
+        error = rng.choice(["0.5", "0.75", "1", "3", "20", "1e6"])
+        recheck(random_curve(rng, width), error, width, rng.choice(["nearest", "down"]))
