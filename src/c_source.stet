@@ -1,4 +1,5 @@
 // Writes a passing table as C99, with a function that does the arithmetic that was checked.
+import ./c_steps
 import ./lookup { Segment, Storage }
 import ./report
 import ./verify { Passed }
@@ -15,12 +16,15 @@ fn is_identifier(name: Str) -> Bool {
 }
 
 pub fn file(passed: Passed, prefix: Prefix) -> Text {
+  proved require c_steps.can_be_written(passed)
+
   table = passed.table
   var text = report.summary(passed).lines().map(line => "// {line}\n").join("")
   text.add("#include <stdint.h>\n\n")
   text.add(array(table.storage, "{prefix}_entries", table.entries.map(entry => Int(entry))))
 
   if table.spacing is :crowded(segments) {
+    proof lookup.starts_are_inputs(table)
     starts = segments.map(segment => Int(segment.start))
     text.add(array(lookup.input_storage(table.bits), "{prefix}_starts", starts))
     text.add(array(:unsigned8, "{prefix}_shifts", segments.map(segment => Int(segment.shift))))
@@ -30,6 +34,8 @@ pub fn file(passed: Passed, prefix: Prefix) -> Text {
 }
 
 fn array(storage: Storage, name: Str, numbers: [Int]) -> Text {
+  proved require every number in numbers { storage.lowest <= number <= storage.highest }
+
   var text = "static const {storage.c_name} {name}[{numbers.size}] = \{\n"
   for line in numbers.chunks(numbers_per_line) {
     text.add("    {line.map(number => "{number},").join(" ")}\n")
@@ -38,6 +44,8 @@ fn array(storage: Storage, name: Str, numbers: [Int]) -> Text {
   text + "};\n\n"
 }
 
+// c_steps.stet follows these lines, to prove that each step stays in range. Change the two
+// together.
 fn function(passed: Passed, prefix: Str) -> Text {
   table = passed.table
   signed = "int{passed.job.device.width}_t"

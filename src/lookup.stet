@@ -59,6 +59,13 @@ pub fn input_storage(bits: InputBits) -> Storage {
   if bits <= 8 { :unsigned8 } else { :unsigned16 }
 }
 
+// Every segment starts at a real input, and so its start can be stored as one.
+pub proof fn starts_are_inputs(table: Table) {
+  claim if table.spacing is :crowded(segments) {
+    every segment in segments { segment.start <= input_storage(table.bits).highest }
+  }
+}
+
 // The bytes in the narrowest integer type that can tell this many values apart.
 spec fn bytes_for(value_count: Int) -> Int {
   if value_count <= 256 { 1 } else if value_count <= 65_536 { 2 } else { 4 }

@@ -38,6 +38,11 @@ Options is cli.Cli {
 type Failure = no_table(Text) | bad_input(Text) | lost_output(Text)
 
 fn read_job(options: Options) -> Job {
+  claim if succeeds { result.curve.bits == options.bits }
+  claim if succeeds {
+    result.device.width == options.width and result.device.rounding == options.rounding
+  }
+
   allowed_error =
     fraction.parse(options.error) else fail Failure.bad_input("--error needs a number, such as 0.5")
   if allowed_error.is_negative() { fail Failure.bad_input("--error can't be negative") }
@@ -93,6 +98,8 @@ fn curve_at(job: Job, input: Int) -> Text {
 }
 
 fn run(options: Options) {
+  claim if fails :no_table(_) { search.find failed _ }
+
   job = read_job(options)
   found = search.find(job) catch reason { fail Failure.no_table(describe_impossible(reason, job)) }
 

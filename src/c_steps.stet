@@ -1,0 +1,126 @@
+// The steps of the C that c_source writes, line for line, and a proof that they give the output
+// that was checked. The program never runs any of this. If you change the C, change this with it.
+part proofs/c_steps
+
+import ./c_integers { Compiler, CType, OutOfRange, Value, of_storage }
+import ./device { Device, Shift }
+import ./lookup { Input, Segment, Table }
+import ./verify { Passed }
+
+// The C holds offsets and indexes in the device's width, so it needs both of these.
+pub spec fn can_be_written(passed: Passed) -> Bool {
+  table = passed.table
+  table.bits <= passed.job.device.width and table.entries.size <= 1 << table.bits
+}
+
+// Whether int has 16 bits or 32, and for any x that the function can be given, no step overflows,
+// wraps, shifts too far or reads outside an array, and the result is the checked output.
+pub proof fn gives_checked_output(c: Compiler, passed: Passed, x: Input) {
+  (table, device) = (passed.table, passed.job.device)
+
+  require can_be_written(passed), x <= lookup.input_storage(table.bits).highest
+
+  claim function(c, table, device, x) returns output
+    and output == table.output(device, min(x, (1 << table.bits) - 1))
+
+  input = min(x, (1 << table.bits) - 1)
+  prove table.stays_in_width(device, input)
+  if table.spacing is :even(shift) {
+    even_location_is_right(c, table, device, shift, input)
+    interpolation_is_right(c, table, device, input)
+  }
+
+  if table.spacing is :crowded(segments) {
+    crowded_location_is_right(c, table, device, segments, input)
+    interpolation_is_right(c, table, device, input)
+  }
+}
+
+spec data Location { i: Value, shift: Value, offset: Value }
+
+spec fn signed(device: Device) -> CType { CType { bits: device.width, is_signed: true } }
+
+spec fn unsigned(device: Device) -> CType { CType { bits: device.width, is_signed: false } }
+
+spec fn input_type(table: Table) -> CType { of_storage(lookup.input_storage(table.bits)) }
+
+spec fn function(c: Compiler, table: Table, device: Device, argument: Int) -> Int fails OutOfRange {
+  last_input = c.literal((1 << table.bits) - 1)
+  var x = input_type(table).make(argument)
+  if last_input.number < lookup.input_storage(table.bits).highest and c.is_less(last_input, x) {
+    x = last_input.cast(x.type)
+  }
+
+  output = match table.spacing {
+    :every_input => entry(table, x).cast(signed(device))
+    :even(shift) => interpolation(c, table, device, even_location(c, device, shift, x))
+    :crowded(segments) => interpolation(c, table, device, crowded_location(c, device, segments, x))
+  }
+
+  output.number
+}
+
+spec fn even_location(c: Compiler, device: Device, places: Shift, x: Value) -> Location
+    fails OutOfRange {
+  shift = c.literal(places).cast(of_storage(:unsigned8))
+  i = c.shift_right(x.cast(unsigned(device)), shift).cast(unsigned(device))
+  offset = c.bit_and(x, c.unsigned_literal((1 << places) - 1)).cast(signed(device))
+  Location { i, shift, offset }
+}
+
+spec fn crowded_location(c: Compiler, device: Device, segments: [Segment], x: Value) -> Location
+    fails OutOfRange {
+  first = c.literal(0).cast(unsigned(device))
+  last = c.literal(segments.size - 1).cast(unsigned(device))
+  i = search_loop(c, segments, x, first, last)
+  shift = of_storage(:unsigned8).make(segment_at(segments, i).shift)
+  offset = c.subtract(x, x.type.make(segment_at(segments, i).start)).cast(signed(device))
+  Location { i, shift, offset }
+}
+
+// Returns i once the loop has ended. The starts have the same type as x.
+spec fn search_loop(c: Compiler, segments: [Segment], x: Value, i: Value, last: Value) -> Value
+    fails OutOfRange {
+  decreases last.number - i.number
+
+  if not c.is_less(i, last) { return i }
+  middle = c.subtract(last, c.shift_right(c.subtract(last, i), c.literal(1))).cast(i.type)
+  if not c.is_less(x, x.type.make(segment_at(segments, middle).start)) {
+    search_loop(c, segments, x, middle, last)
+  } else {
+    search_loop(c, segments, x, i, c.subtract(middle, c.literal(1)).cast(last.type))
+  }
+}
+
+spec fn interpolation(c: Compiler, table: Table, device: Device, at: Location) -> Value
+    fails OutOfRange {
+  left = entry(table, at.i).cast(signed(device))
+  right = entry(table, c.add(at.i, c.literal(1))).cast(signed(device))
+  line(c, device, left, right, at.offset, at.shift)
+}
+
+spec fn line(
+  c: Compiler,
+  device: Device,
+  left: Value,
+  right: Value,
+  offset: Value,
+  shift: Value,
+) -> Value fails OutOfRange {
+  rise = c.subtract(right, left).cast(signed(device))
+  var product = c.multiply(rise, offset)
+  if device.rounding is :nearest {
+    step = c.shift_left(c.literal(1).cast(unsigned(device)), shift)
+    product = c.add(product, c.shift_right(step, c.literal(1)).cast(signed(device)))
+  }
+
+  c.add(left, c.shift_right(product.cast(signed(device)), shift)).cast(signed(device))
+}
+
+spec fn entry(table: Table, index: Value) -> Value fails OutOfRange {
+  of_storage(table.storage).make(table.entries.get(index.number) else fail OutOfRange {})
+}
+
+spec fn segment_at(segments: [Segment], index: Value) -> Segment fails OutOfRange {
+  segments.get(index.number) else fail OutOfRange {}
+}
