@@ -18,6 +18,25 @@ test "reads decimals, exponents and quotients exactly" {
   expect reads_as("1e999 / 4e998", 5, 2)
 }
 
+type Exponent = Int where -9 <= it <= 9
+type Places = Int where 0 <= it <= 5
+
+test "a number reads the same wherever its point is" (
+  digits: i16,
+  places: Places,
+  exponent: Exponent,
+) {
+  padded = Int(digits).abs().zero_pad(5)
+  sign = if digits < 0 { "-" } else { "" }
+  text = "{sign}{padded[..5 - places]}.{padded[5 - places..]}e{exponent + places}"
+  expect reads_as(text, digits * 10.pow(max(exponent, 0)), 10.pow(max(-exponent, 0)))
+}
+
+test "a number has at most 5,000 digits, and an exponent from -999 to 999" {
+  expect parse(each("1e-999", "1e999", "9".repeat(5000), "." + "9".repeat(5000))) is not none
+  expect parse(each("9".repeat(5001), "9." + "9".repeat(5000))) is none
+}
+
 test "refuses what isn't a number" {
   expect parse(each("", ".", "-", "x", "1e", "e5", ".-5", "1.2.3", "1 2", "nan", "inf")) is none
 }
@@ -47,4 +66,13 @@ test "writes up to four places" {
   expect ratio(-1, 100_000).decimal(:half_even) == "0"
   expect ratio(5, 2).decimal(:ceiling) == "2.5"
   expect whole(100).decimal(:ceiling) == "100"
+}
+
+test "rounding up never shows less than the number, or a whole last place more" (
+  top: i32,
+  bottom: u16,
+) {
+  exact = ratio(top, Int(bottom) + 1)
+  shown = try parse(exact.decimal(:ceiling))
+  expect not shown.is_below(exact) and shown.is_below(exact.plus(ratio(1, 10_000)))
 }

@@ -1,5 +1,5 @@
 #!/usr/bin/env python3
-"""Rechecks the largest inputs: sixteen bits, with as many points as inputs, and the widest outputs."""
+"""Rechecks the largest inputs: 16 bits, with as many points as inputs, and the widest outputs."""
 import math
 import random
 

@@ -29,9 +29,21 @@ def points(bits, pairs):
     return ["--bits", str(bits), "--points", "-"], "".join(f"{x},{y}\n" for x, y in pairs), values
 
 
-def run(arguments, stdin):
+def run(arguments, stdin, exit_code=0):
     command = [os.environ["PROGRAM"], *arguments]
-    return subprocess.run(command, input=stdin, text=True, stdout=subprocess.PIPE, check=True).stdout
+    done = subprocess.run(command, input=stdin, text=True, capture_output=True)
+    assert done.returncode == exit_code, done.stderr
+    return done.stdout
+
+
+def can_pass(values, error, width):
+    """Whether the nearest outputs that fit the width would pass, as int32_t or uint32_t."""
+    limit = 1 << (width - 1)
+    for low, high in [(-(1 << 31), (1 << 31) - 1), (0, (1 << 32) - 1)]:
+        nearest = [min(max(round(value), low, -limit), high, limit - 1) for value in values]
+        if all(abs(output - value) <= error for output, value in zip(nearest, values)):
+            return True
+    return False
 
 
 def printed_outputs(report, count, width):
@@ -42,13 +54,16 @@ def printed_outputs(report, count, width):
     limit = 1 << (width - 1)
     assert all(-limit <= entry < limit for entry in entries)
     if "output = entry[x]" in arithmetic:
+        assert inputs == list(range(count))
         return entries
 
     formula = re.search(r"\(rise \* \(x - input\[i\]\)(?: \+ (.+))?\) >> (.+)\)", arithmetic)
     shifts = [row[3] for row in rows if len(row) > 3]
+    even = re.search(r"\n  i = (?:x >> (\d+)|the last row with input\[i\] <= x)\n", arithmetic)[1]
+    assert "\n  rise = entry[i + 1] - entry[i]\n" in arithmetic
     outputs = []
     for x in range(count):
-        i = bisect.bisect_right(inputs, x) - 1
+        i = x >> int(even) if even else bisect.bisect_right(inputs, x) - 1
         shift = shifts[i] if formula[2] == "shift[i]" else int(formula[2])
         bias = (1 << shift) // 2 if formula[1] == "(1 << shift[i]) / 2" else int(formula[1] or 0)
         rise, offset = entries[i + 1] - entries[i], x - inputs[i]
@@ -86,10 +101,14 @@ def stored_bytes(source):
     return sum(int(bits) // 8 * int(count) for bits, count in arrays)
 
 
-def recheck(curve, error, width, rounding, c_pattern=""):
+def recheck(curve, error, width, rounding, c_pattern="", may_refuse=False):
     arguments, stdin, values = curve
     arguments = [*arguments, "--error", error, "--width", str(width), "--rounding", rounding]
     print(*arguments, flush=True)
+    if may_refuse and not can_pass(values, Fraction(error), width):
+        assert run(arguments, stdin, exit_code=1) == ""
+        return False
+
     report = run(arguments, stdin)
     outputs = printed_outputs(report, len(values), width)
 
@@ -98,11 +117,14 @@ def recheck(curve, error, width, rounding, c_pattern=""):
     for is_reversed in (False, True):
         if values == sorted(values, reverse=is_reversed):
             assert outputs == sorted(outputs, reverse=is_reversed)
+    assert ("The output never falls." in report) == (values == sorted(values))
+    assert ("The output never rises." in report) == (values == sorted(values, reverse=True))
 
     worst = errors.index(max(errors))
-    shown = re.search(r"Worst input: (\d+) gives (\S+), .* The error is (\S+)\.\n", report)
+    shown = re.search(r"Worst input: (\d+) gives (\S+), .* (\S+)\. The error is (\S+)\.\n", report)
     assert (int(shown[1]), int(shown[2])) == (worst, outputs[worst])
-    assert 0 <= Fraction(shown[3]) - errors[worst] < Fraction(1, 10_000)
+    assert Fraction(shown[3]) == round(values[worst], 4)
+    assert 0 <= Fraction(shown[4]) - errors[worst] < Fraction(1, 10_000)
 
     sizes = [int(line.split()[2]) for line in report.split("\n\n")[0].splitlines()[1:]]
     assert f", {min(sizes)} bytes." in report
@@ -111,6 +133,7 @@ def recheck(curve, error, width, rounding, c_pattern=""):
     assert re.search(c_pattern, source), f"the C has no {c_pattern}"
     recheck_c(source, outputs)
     assert stored_bytes(source) == min(sizes)
+    return True
 
 
 def random_curve(rng, width):
@@ -125,9 +148,24 @@ def random_curve(rng, width):
     return points(bits, list(zip(inputs, heights)))
 
 
+def random_polynomial(rng, width):
+    """Its values are about as large as an entry can be, so it's often just too large."""
+    bits, size = rng.randint(1, 8), 1 << min(width - 1, 32)
+    terms = [f"{rng.randint(-size, size)}/{rng.randint(1, 3) << bits * n}" for n in range(4)]
+    return polynomial(bits, ",".join(terms[: rng.randint(1, 4)]))
+
+
 if __name__ == "__main__":
     rng = random.Random(1)
     for _ in range(60):
         width = rng.choice([8, 16, 32, 64])
         error = rng.choice(["0.5", "0.75", "1", "3", "20", "1e6"])
         recheck(random_curve(rng, width), error, width, rng.choice(["nearest", "down"]))
+
+    # A table is refused just when none could pass.
+    got_table = []
+    for _ in range(60):
+        width, error = rng.choice([8, 16, 32, 64]), rng.choice(["0", "1/3", "0.5", "2", "100"])
+        rounding, curve = rng.choice(["nearest", "down"]), random_polynomial(rng, width)
+        got_table.append(recheck(curve, error, width, rounding, may_refuse=True))
+    assert 15 <= sum(got_table) <= 45, "both answers have to be tried"

@@ -3,7 +3,9 @@
 
 gcc's int has 32 bits, which hides an overflow that a 16-bit compiler's would have. This is also
 stricter than C: a step raises OutOfRange if it wraps or a conversion changes a value, even where C
-allows that. It knows only the C that fixtab writes, and refuses the rest. Run alone, it tests itself.
+allows that. It knows only the C that fixtab writes, and refuses the rest.
+
+Run as a script, it tests itself.
 """
 import operator
 import re
