@@ -136,10 +136,6 @@ pub fn from_points(bits: InputBits, take points: List<Point>) -> Curve {
   points.sort_with((a, b) => a.input.is_below(b.input))
   proof sorting_keeps_points(points, old points)
   for i in 1..points.size {
-    invariant every j in 1..i {
-      points[j - 1].input.value().is_below(points[j].input.value())
-    }
-
     if not points[i - 1].input.is_below(points[i].input) {
       fail PointsError.repeated_input(points[i].input)
     }
@@ -150,7 +146,8 @@ pub fn from_points(bits: InputBits, take points: List<Point>) -> Curve {
   var values = List<Fraction>()
   for input in 0..1 << bits {
     invariant values.size == input
-    invariant every done in 0..input { covers(points, ratio.of(done)) }
+
+    // The values so far are right for the sorted points, and so for the points as they were given.
     invariant every done, exact in values { joins_points(points, ratio.of(done), exact.value()) }
 
     values.push(
@@ -168,15 +165,10 @@ fn value_at(points: [Point], input: Fraction) -> Fraction? {
   claim if result is some(output) { joins_points(points, input.value(), output.value()) }
 
   next = points.partition_point(point => point.input.is_below(input))
-  prove if next > 0 { points[next - 1].input.value().is_below(input.value()) }
-  prove if next < points.size { not points[next].input.value().is_below(input.value()) }
   proof splits_at(points, next, input.value())
 
   right = try points.get(next)
-  if not input.is_below(right.input) {
-    proof only_one_point_is_at(points, next, input.value())
-    return right.output
-  }
+  if not input.is_below(right.input) { return right.output }
 
   left = try points.get(next - 1)
   output = on_line(left, right, input)

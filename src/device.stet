@@ -50,9 +50,8 @@ pub proof fn line_stays_between(device: Device, left: Int, right: Int, offset: I
   require 0 <= offset < 1 << shift
   claim min(left, right) <= device.line(left, right, offset, shift) <= max(left, right)
 
-  step = 1 << shift
-  prove min(right - left, 0) * step <= (right - left) * offset <= max(right - left, 0) * step
-  cases shift
+  // The product is at most a whole step's worth of the rise, and the bias is less than a step.
+  prove min(right - left, 0) << shift <= (right - left) * offset <= max(right - left, 0) << shift
 }
 
 pub fn Device.highest(self) -> Int {

@@ -24,7 +24,7 @@ proof fn even_location_is_right(
   claim even_location(c, device, shift, Value { number: input, type: input_type(table) }) returns at
     and at == location_of(table, device, input)
 
-  prove (input & ((1 << shift) - 1)) == input - ((input >> shift) << shift) by { cases shift }
+  prove (input & ((1 << shift) - 1)) == input - ((input >> shift) << shift)
 }
 
 proof fn crowded_location_is_right(

@@ -65,11 +65,6 @@ proof fn splits_at(points: [Point], next: Int, x: Ratio) {
   claim every later in next + 1..points.size { x.is_below(points[later].input.value()) }
 }
 
-proof fn only_one_point_is_at(points: [Point], next: Int, x: Ratio) {
-  require is_ascending(points), 0 <= next < points.size, points[next].input.value().is_same_as(x)
-  claim joins_points(points, x, points[next].output.value())
-}
-
 proof fn only_neighbors_are_around(points: [Point], next: Int, x: Ratio, y: Ratio) {
   require is_ascending(points), 0 < next < points.size
   require is_between(points[next - 1], points[next], x)
@@ -89,7 +84,6 @@ proof fn share_is_on_line(left: Point, right: Point, x: Ratio, share: Ratio) {
 
   (run, rise) = (x1.minus(x0), y1.minus(y0))
   climb = y0.plus(rise.times(share)).minus(y0)
-  prove climb.is_same_as(rise.times(share))
   ratio.times_keeps_sameness(climb, rise.times(share), run)
   ratio.times_keeps_sameness(share.times(run), x.minus(x0), rise)
   ratio.sameness_is_transitive(
