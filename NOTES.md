@@ -19,8 +19,8 @@
    when none could pass.
 6. The table that is printed is the table that was checked. The C gives the checked outputs, and
    none of its steps goes out of range, whether `int` has 16 bits or 32.
-7. The curve that my table is checked against is exactly my polynomial, or the straight lines between
-   my points.
+7. The curve that my table is checked against is exactly my polynomial, or the straight lines
+   between my points.
 
 ## Other rules
 - An error of exactly the limit passes. It's measured from the exact curve, and not from a rounded
