@@ -85,6 +85,30 @@ test "states the arithmetic that was asked for" with scenarios {
   })
 }
 
+// In 8 bits, a whole step of 128 overflows, and so do an x above 127 if it's signed, and the 258
+// that the last entry stands for.
+test "the stated arithmetic fits a width that has no more bits than the input" with scenarios {
+  expected = """
+    For an input x, where >> rounds down, and only x, i and input[i] are unsigned:
+      i = the last row with input[i] <= x
+      offset = x - input[i]
+      half = 1 << (shift[i] - 1), or 0 if shift[i] is 0
+      rise = entry[i + 1] - entry[i]
+      output = entry[i] + ((rise * offset + half) >> shift[i])
+
+    i  input  entry  shift
+    0      0      0      1
+    1      2      9      7
+    2    130      9      7
+    3             9
+
+    """
+  with_tool(() => {
+    result = run_command("--points - --bits 8 --width 8 --error 0", input: "0 0\n1 5\n2 9\n255 9")
+    expect result.stdout.ends_with(expected)
+  })
+}
+
 test "reads points from a file or from standard input" with scenarios {
   with_tool(() => {
     from_file = run_command("--points corner --bits 8 --error 1")
