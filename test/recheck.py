@@ -5,6 +5,7 @@ The table and its formulas are read from the printed report, as a user would rea
 has to give the same outputs, both when gcc compiles it and when it's run with a 16-bit int.
 """
 import bisect
+import collections
 import os
 import random
 import re
@@ -46,31 +47,54 @@ def can_pass(values, error, width):
     return False
 
 
-def printed_outputs(report, count, width):
-    """Works out each output from the printed rows and formula, and checks each step's width."""
-    _, _, arithmetic, listing = report.split("\n\n")
-    rows = [[int(cell) for cell in line.split()] for line in listing.splitlines()[1:]]
-    inputs, entries = [row[1] for row in rows], [row[2] for row in rows]
-    limit = 1 << (width - 1)
-    assert all(-limit <= entry < limit for entry in entries)
-    if "output = entry[x]" in arithmetic:
-        assert inputs == list(range(count))
-        return entries
+def printed_columns(listing):
+    """Each column's numbers end where its heading does, and a blank cell holds none."""
+    heading, *rows = listing.splitlines()
+    return {
+        name[1]: [int(cell) for row in rows if (cell := row[name.start() : name.end()].strip())]
+        for name in re.finditer(r" *(\w+)", heading)
+    }
 
-    formula = re.search(r"\(rise \* \(x - input\[i\]\)(?: \+ (.+))?\) >> (.+)\)", arithmetic)
-    shifts = [row[3] for row in rows if len(row) > 3]
-    even = re.search(r"\n  i = (?:x >> (\d+)|the last row with input\[i\] <= x)\n", arithmetic)[1]
-    assert "\n  rise = entry[i + 1] - entry[i]\n" in arithmetic
-    outputs = []
-    for x in range(count):
-        i = x >> int(even) if even else bisect.bisect_right(inputs, x) - 1
-        shift = shifts[i] if formula[2] == "shift[i]" else int(formula[2])
-        bias = (1 << shift) // 2 if formula[1] == "(1 << shift[i]) / 2" else int(formula[1] or 0)
-        rise, offset = entries[i + 1] - entries[i], x - inputs[i]
-        outputs.append(entries[i] + ((rise * offset + bias) >> shift))
-        steps = [rise, offset, bias, rise * offset, rise * offset + bias, outputs[-1]]
-        assert all(-limit <= step < limit for step in steps), f"input {x} overflows"
-    return outputs
+
+def printed_outputs(report, count, width):
+    """Runs the printed formula on the printed rows, word for word, and in just the stated width.
+
+    A value is signed unless the report says otherwise. The formula may read only the columns that
+    the stated size has room for.
+    """
+    _, summary, arithmetic, listing = report.split("\n\n")
+    heading, *steps = [line.strip() for line in arithmetic.splitlines()]
+    unsigned = re.findall(r"\w+", "".join(re.findall(r"only (.+) (?:is|are) unsigned", heading)))
+    types = collections.defaultdict(lambda: f"int{width}_t")
+    types.update({name: f"uint{width}_t" for name in unsigned})
+
+    columns = printed_columns(listing)
+    read = {name: numbers for name, numbers in columns.items() if f"{name}[" in " ".join(steps)}
+    entry_type, size = re.search(r"entries of (\w+), (\d+) bytes", summary).groups()
+    input_type = "uint8_t" if count <= 256 else "uint16_t"
+    stored_as = {"entry": entry_type, "input": input_type, "shift": "uint8_t"}
+    arrays, bits_read = {}, 0
+    for name, numbers in read.items():
+        stored, used = strict_c.TYPES[stored_as[name]], strict_c.TYPES[types[name]]
+        for extreme in (min(numbers), max(numbers)):
+            assert extreme in stored.values() and extreme in used.values(), f"{name} {extreme}"
+        arrays[name] = (used, numbers)
+        bits_read += stored.bits * len(numbers)
+    assert bits_read == 8 * int(size), f"the formula reads {bits_read // 8} bytes, and not {size}"
+
+    body = ""
+    for step in steps:
+        assert all(int(number) < 1 << (width - 1) for number in re.findall(r"\d+", step)), step
+        name, value = step.split(" = ")
+        if value == "the last row with input[i] <= x":
+            rows = [bisect.bisect_right(columns["input"], x) - 1 for x in range(count)]
+            arrays["row"], value = (strict_c.TYPES["uint32_t"], rows), "row[x]"
+        if choice := re.fullmatch(r"(.+), or 0 if (.+) is 0", value):
+            value = f"0; if ({choice[2]}) {name} = {choice[1]}"
+        body += f"{types[name]} {name} = {value};"
+
+    source = f"{types['output']} formula({types['x']} x) {{ {body} return output; }}"
+    return list(map(strict_c.Program(source, width, arrays).call, range(count)))
 
 
 def compiled_outputs(source, inputs):
@@ -102,12 +126,13 @@ def stored_bytes(source):
 
 
 def recheck(curve, error, width, rounding, c_pattern="", may_refuse=False):
+    """Returns the report, or None if the tool was right to refuse."""
     arguments, stdin, values = curve
     arguments = [*arguments, "--error", error, "--width", str(width), "--rounding", rounding]
     print(*arguments, flush=True)
     if may_refuse and not can_pass(values, Fraction(error), width):
         assert run(arguments, stdin, exit_code=1) == ""
-        return False
+        return None
 
     report = run(arguments, stdin)
     outputs = printed_outputs(report, len(values), width)
@@ -133,7 +158,7 @@ def recheck(curve, error, width, rounding, c_pattern="", may_refuse=False):
     assert re.search(c_pattern, source), f"the C has no {c_pattern}"
     recheck_c(source, outputs)
     assert stored_bytes(source) == min(sizes)
-    return True
+    return report
 
 
 def random_curve(rng, width):
@@ -167,5 +192,5 @@ if __name__ == "__main__":
     for _ in range(60):
         width, error = rng.choice([8, 16, 32, 64]), rng.choice(["0", "1/3", "0.5", "2", "100"])
         rounding, curve = rng.choice(["nearest", "down"]), random_polynomial(rng, width)
-        got_table.append(recheck(curve, error, width, rounding, may_refuse=True))
+        got_table.append(recheck(curve, error, width, rounding, may_refuse=True) is not None)
     assert 15 <= sum(got_table) <= 45, "both answers have to be tried"

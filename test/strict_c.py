@@ -43,6 +43,7 @@ OPERATORS = {
     "+": (4, operator.add),
     "-": (4, operator.sub),
     "*": (5, operator.mul),
+    "/": (5, lambda a, b: int(a / b)),
 }
 
 
@@ -66,13 +67,16 @@ def converted(expression, type):
 
 
 class Program:
-    """Reads some arrays and then one function, which `call` runs."""
+    """Reads some arrays and then one function, which `call` runs.
 
-    def __init__(self, source, int_bits):
+    More arrays can be given by name, each as its type and its numbers.
+    """
+
+    def __init__(self, source, int_bits, arrays=()):
         code = re.sub(r"//.*|#include <stdint.h>", "", source)
         self.tokens = re.findall(r"\w+|<<|>>|<=|\S", code)[::-1]
         self.int = Type(int_bits, False)
-        self.arrays, self.types, self.variables = {}, {}, {}
+        self.arrays, self.types, self.variables = dict(arrays), {}, {}
         while self.accept("static"):
             self.read_array()
 
@@ -85,7 +89,7 @@ class Program:
         assert not self.tokens
 
     def call(self, argument):
-        assert argument in self.types[self.parameter].values()
+        assert argument in self.types[self.parameter].values(), f"{argument} is out of range"
         self.variables[self.parameter] = argument
         return self.body()
 
