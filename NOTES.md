@@ -12,7 +12,8 @@
 ## Rules that must always hold
 1. A table that I'm given is within my allowed error at every input, in the integer arithmetic that
    is stated with it.
-2. No intermediate value overflows the width that I chose, at any input.
+2. No intermediate value overflows the width that I chose, at any input. That goes for each step of
+   the report's formula, as it's printed, and the formula reads only what the stated size counts.
 3. If my curve only rises, the table's output never falls. If it only falls, the output never rises.
 4. No input has a larger error than the one that I'm told is the worst.
 5. I get the smallest of the passing tables that were found, and I'm told that there's no table only
@@ -32,7 +33,8 @@
 - The comparison has no crowded row if none was found, as when one step overflows the width.
 - An entry has at most 32 bits, even with a width of 64. A curve that needs more gets no table.
 - The input may not have more bits than the width. Inputs and indexes are unsigned.
-- The last entry of an interpolated table stands for a place beyond the last input.
+- The last entry of an interpolated table stands for a place beyond the last input. A crowded table
+  doesn't store that place, so its last row has no input.
 - Points may come in any order, and lie between or beyond the inputs. Two with the same input are
   refused, and so is a heading that isn't a comment.
 - A number has at most 5,000 digits, and an exponent from -999 to 999.

@@ -22,10 +22,12 @@ test "prints an even table, its worst input and its arithmetic" with scenarios {
     All 16 inputs were checked, and nothing overflows signed 32-bit arithmetic.
     The output never falls.
 
-    For an input x, where >> rounds down:
+    For an input x, where >> rounds down, and only x and i are unsigned:
       i = x >> 3
+      offset = x & 7
+      half = 4
       rise = entry[i + 1] - entry[i]
-      output = entry[i] + ((rise * (x - input[i]) + 4) >> 3)
+      output = entry[i] + ((rise * offset + half) >> 3)
 
     i  input  entry
     0      0      0
@@ -49,15 +51,17 @@ test "prints a crowded table if that is smaller" with scenarios {
     All 256 inputs were checked, and nothing overflows signed 32-bit arithmetic.
     The output never falls.
 
-    For an input x, where >> rounds down:
+    For an input x, where >> rounds down, and only x, i and input[i] are unsigned:
       i = the last row with input[i] <= x
+      offset = x - input[i]
+      half = 1 << (shift[i] - 1), or 0 if shift[i] is 0
       rise = entry[i + 1] - entry[i]
-      output = entry[i] + ((rise * (x - input[i]) + (1 << shift[i]) / 2) >> shift[i])
+      output = entry[i] + ((rise * offset + half) >> shift[i])
 
     i  input  entry  shift
     0      0      0      3
     1      8    800      8
-    2    264   1056
+    2          1056
 
     """
   with_tool(() => {
@@ -80,7 +84,7 @@ test "states the arithmetic that was asked for" with scenarios {
   with_tool(() => {
     plain = run_command("--poly -1,-1 --bits 8 --error 0 --width 16 --rounding down").stdout
     expect plain.contains("signed 16-bit arithmetic.\nThe output never rises.\n")
-    expect plain.contains("output = entry[i] + ((rise * (x - input[i])) >> 7)\n")
+    expect plain.contains("output = entry[i] + ((rise * offset) >> 7)\n")
     expect run_command("--poly 0,0,0,1 --bits 2 --error 0").stdout.contains("output = entry[x]\n")
   })
 }

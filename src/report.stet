@@ -57,21 +57,33 @@ fn layout_name(table: Table) -> Str {
   }
 }
 
+// People write these lines in the device's width, so each one has to be a step that was checked.
+// That rules out a whole step, 1 << shift, which may be one more than the width holds.
 fn arithmetic(table: Table, device: Device) -> Text {
-  (index, shift, bias) = match table.spacing {
-    :every_input => return "For an input x:\n  output = entry[x]\n"
-    :even(shift) => ("x >> {shift}", "{shift}", "{device.bias(shift)}")
-    :crowded(_) => ("the last row with input[i] <= x", "shift[i]", "(1 << shift[i]) / 2")
+  (unsigned, location, half, shift) = match table.spacing {
+    :every_input => return "For an input x, where only x is unsigned:\n  output = entry[x]\n"
+    :even(shift) => (
+      "x and i",
+      "  i = x >> {shift}\n  offset = x & {(1 << shift) - 1}\n",
+      "{device.bias(shift)}",
+      "{shift}",
+    )
+    :crowded(_) => (
+      "x, i and input[i]",
+      "  i = the last row with input[i] <= x\n  offset = x - input[i]\n",
+      "1 << (shift[i] - 1), or 0 if shift[i] is 0",
+      "shift[i]",
+    )
   }
 
-  rounding = if device.rounding is :nearest { " + {bias}" } else { "" }
-  """
-    For an input x, where >> rounds down:
-      i = {index}
-      rise = entry[i + 1] - entry[i]
-      output = entry[i] + ((rise * (x - input[i]){rounding}) >> {shift})
+  (half_line, product) = match device.rounding {
+    :nearest => ("  half = {half}\n", "rise * offset + half")
+    :down => ("", "rise * offset")
+  }
 
-    """
+  "For an input x, where >> rounds down, and only {unsigned} are unsigned:\n{location}{half_line}"
+    + "  rise = entry[i + 1] - entry[i]\n"
+    + "  output = entry[i] + (({product}) >> {shift})\n"
 }
 
 fn entry_rows(table: Table) -> Text {
@@ -81,6 +93,9 @@ fn entry_rows(table: Table) -> Text {
   if table.spacing is :crowded(segments) {
     rows[0].push("shift")
     for index, segment in segments { rows[index + 1].push("{segment.shift}") }
+
+    // This column is stored, and the last entry's place may be more than an input's type holds.
+    rows[table.entries.size][1] = ""
   }
 
   unicode.format_table(rows, [:right, :right, :right, :right])

@@ -43,7 +43,6 @@ OPERATORS = {
     "+": (4, operator.add),
     "-": (4, operator.sub),
     "*": (5, operator.mul),
-    "/": (5, lambda a, b: int(a / b)),
 }
 
 
