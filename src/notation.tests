@@ -21,3 +21,7 @@ test "no text makes a parser panic" (text: Text) {
   _ = parse_coefficients(text)
   _ = parse_points(text) catch _ { [] }
 }
+
+test "a comment ends at a lone CR" {
+  expect parse_points("0 0\n# the peak\r8 100\n15 0\n") == parse_points("0 0\n8 100\n15 0\n")
+}
