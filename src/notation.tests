@@ -25,3 +25,41 @@ test "no text makes a parser panic" (text: Text) {
 test "a comment ends at a lone CR" {
   expect parse_points("0 0\n# the peak\r8 100\n15 0\n") == parse_points("0 0\n8 100\n15 0\n")
 }
+
+table Ending | text: Str {
+  lf         | "\n"
+  cr_lf      | "\r\n"
+  cr         | "\r"
+}
+
+table Separator | text: Str {
+  comma         | ","
+  spaced_comma  | " , "
+  space         | " "
+  tab           | "\t"
+}
+
+table Remark | text: Str {
+  absent     | ""
+  words      | " # at 20 \u{b0}C"
+  old_point  | "#1,2"
+}
+
+data Line { point: (i16, i16)?, separator: Separator, remark: Remark, ending: Ending }
+
+test "every point that's written is read, and a bad line gets its own number" (lines: List<Line>) {
+  var text = "", points = List<Point>()
+  for line in lines {
+    // Without this space, an empty line could join a CR and an LF into one ending.
+    text.add(" ")
+    if line.point is some((input, output)) {
+      text.add("{input}{line.separator.text}{output}")
+      points.push(Point { input: fraction.whole(input), output: fraction.whole(output) })
+    }
+
+    text.add("{line.remark.text}{line.ending.text}")
+  }
+
+  expect parse_points(text) == points
+  expect parse_points("{text}oops") fails BadLine(bad) and bad.number == lines.size + 1
+}
