@@ -37,6 +37,7 @@
   doesn't store that place, so its last row has no input.
 - Points may come in any order, and lie between or beyond the inputs. Two with the same input are
   refused, and so is a heading that isn't a comment.
+- A line of points ends with LF, CR LF or a lone CR.
 - A number has at most 5,000 digits, and an exponent from -999 to 999.
 - Numbers are shown to four places, and errors are rounded up.
 - The C treats an input above the range as the highest input.

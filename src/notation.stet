@@ -14,7 +14,9 @@ pub fn parse_coefficients(text: Str) -> List<Fraction>? {
 // Each line has an input and an output, with a comma or spaces between them. A # starts a comment.
 pub fn parse_points(text: Str) -> List<Point> {
   var points = List<Point>()
-  for index, line in text.trim_prefix("\u{feff}").lines() {
+
+  // A lone CR ends a line too, or a comment could swallow the points after it.
+  for index, line in text.replace("\r\n", "\n").replace("\r", "\n").lines() {
     (content, _) = line.cut('#')
     if content.is_blank() { continue }
     points.push(parse_point(content) else fail BadLine { number: index + 1 })
