@@ -8,6 +8,16 @@
   them, and nothing beyond: points that don't cover every input are refused.
 - **Is "the chosen width" signed?** Taken as yes, since the step between two entries can be
   negative. So outputs above 32,767 need a width of 32 bits or more.
+- **May an entry have more than 32 bits?** Taken as no, even with a width of 64. So
+  `--poly 0,0,0,1 --bits 16 --width 64 --error 1e9` is told that no table can pass, though one with
+  64-bit entries would.
+- **Should a table that's too large for the device be refused?** Taken as no, with no warning. A
+  16-bit input can get an array of 64 KB or more, which many 16-bit compilers won't accept. The
+  size is always printed. The alternative is an option that limits it.
+- **How hard should the search try?** Taken as a few seconds' worth. Above 9 bits a long segment may
+  start only at certain inputs, so a table can be several times the best size. The points (0, 0),
+  (1, 5), (2, 9) and (65535, 9), with 16 bits, a width of 16 and no error, get 57 bytes, where 13
+  would do.
 
 ## Rules that must always hold
 1. A table that I'm given is within my allowed error at every input, in the integer arithmetic that
@@ -17,7 +27,7 @@
 3. If my curve only rises, the table's output never falls. If it only falls, the output never rises.
 4. No input has a larger error than the one that I'm told is the worst.
 5. I get the smallest of the passing tables that were found, and I'm told that there's no table only
-   when none could pass.
+   when none with entries of up to 32 bits could pass.
 6. The table that is printed is the table that was checked. The C gives the checked outputs, and
    none of its steps goes out of range, whether `int` has 16 bits or 32.
 7. The curve that my table is checked against is exactly my polynomial, or the straight lines
@@ -31,7 +41,6 @@
 - A tie in bytes goes to the even table, and a tie for the worst input goes to the lowest one.
 - A table with an entry for every input counts as an even one.
 - The comparison has no crowded row if none was found, as when one step overflows the width.
-- An entry has at most 32 bits, even with a width of 64. A curve that needs more gets no table.
 - The input may not have more bits than the width. Inputs and indexes are unsigned.
 - The last entry of an interpolated table stands for a place beyond the last input. A crowded table
   doesn't store that place, so its last row has no input.
@@ -39,5 +48,7 @@
   refused, and so is a heading that isn't a comment.
 - A line of points ends with LF, CR LF or a lone CR.
 - A number has at most 5,000 digits, and an exponent from -999 to 999.
-- Numbers are shown to four places, and errors are rounded up.
-- The C treats an input above the range as the highest input.
+- Numbers are shown to four places, and errors are rounded up. So a message may show a curve of
+  1.00001 as 1, and say that no whole number is close enough.
+- The C takes a uint8_t for up to 8 bits, and otherwise a uint16_t. It treats an argument above the
+  range as the highest input, but a number that's too large for that type wraps at the call.
