@@ -69,6 +69,100 @@ test "prints a crowded table if that is smaller" with scenarios {
   })
 }
 
+test "a long segment starts right at a corner" with scenarios {
+  points = "0,0\n64,0\n32832,32768\n65535,65\n"
+  expected = """
+    layout   entries  bytes  worst error  at input
+    even        1025   2050            0         0
+    crowded        4     17            0         0
+
+    Smallest table found: crowded, 4 entries of uint16_t, 17 bytes.
+    Worst input: 0 gives 0, where the curve is 0. The error is 0.
+    All 65536 inputs were checked, and nothing overflows signed 32-bit arithmetic.
+
+    For an input x, where >> rounds down, and only x, i and input[i] are unsigned:
+      i = the last row with input[i] <= x
+      offset = x - input[i]
+      half = 1 << (shift[i] - 1), or 0 if shift[i] is 0
+      rise = entry[i + 1] - entry[i]
+      output = entry[i] + ((rise * offset + half) >> shift[i])
+
+    i  input  entry  shift
+    0      0      0      6
+    1     64      0     15
+    2  32832  32768     15
+    3             0
+
+    """
+  with_tool(() => {
+    expect run_command("--points - --bits 16 --error 0 --width 32", input: points)
+      == CommandResult { stdout: expected }
+  })
+}
+
+test "a narrow width splits the stretch after a corner just once" with scenarios {
+  points = "0,0\n1,5\n2,9\n65535,9\n"
+  expected = """
+    layout   entries  bytes  worst error  at input
+    even       32769  32769            0         0
+    crowded        4     13            0         0
+
+    Smallest table found: crowded, 4 entries of uint8_t, 13 bytes.
+    Worst input: 0 gives 0, where the curve is 0. The error is 0.
+    All 65536 inputs were checked, and nothing overflows signed 16-bit arithmetic.
+    The output never falls.
+
+    For an input x, where >> rounds down, and only x, i and input[i] are unsigned:
+      i = the last row with input[i] <= x
+      offset = x - input[i]
+      half = 1 << (shift[i] - 1), or 0 if shift[i] is 0
+      rise = entry[i + 1] - entry[i]
+      output = entry[i] + ((rise * offset + half) >> shift[i])
+
+    i  input  entry  shift
+    0      0      0      1
+    1      2      9     15
+    2  32770      9     15
+    3             9
+
+    """
+  with_tool(() => {
+    expect run_command("--points - --bits 16 --error 0 --width 16", input: points)
+      == CommandResult { stdout: expected }
+  })
+}
+
+test "one segment covers all that follows an early corner" with scenarios {
+  points = "0,-100\n4,-120\n65535,-120\n"
+  expected = """
+    layout   entries  bytes  worst error  at input
+    even       16385  16385            0         0
+    crowded        3      9            0         0
+
+    Smallest table found: crowded, 3 entries of int8_t, 9 bytes.
+    Worst input: 0 gives -100, where the curve is -100. The error is 0.
+    All 65536 inputs were checked, and nothing overflows signed 32-bit arithmetic.
+    The output never rises.
+
+    For an input x, where >> rounds down, and only x, i and input[i] are unsigned:
+      i = the last row with input[i] <= x
+      offset = x - input[i]
+      half = 1 << (shift[i] - 1), or 0 if shift[i] is 0
+      rise = entry[i + 1] - entry[i]
+      output = entry[i] + ((rise * offset + half) >> shift[i])
+
+    i  input  entry  shift
+    0      0   -100      2
+    1      4   -120     16
+    2          -120
+
+    """
+  with_tool(() => {
+    expect run_command("--points - --bits 16 --error 0 --width 32", input: points)
+      == CommandResult { stdout: expected }
+  })
+}
+
 test "prints the smallest table as C" with scenarios {
   with_tool(() => {
     source = run_command("--points corner --bits 7 --error 0 --width 16 --c level").stdout

@@ -1,4 +1,6 @@
+import ./curve
 import ./device { Rounding, Width }
+import ./notation
 import ./samples { job_for, polynomial, through }
 
 test "a straight line needs two entries" {
@@ -123,4 +125,27 @@ test "a table is found whenever the rounded curve would pass" (
   } else {
     expect find(job) fails _
   }
+}
+
+test "corners at awkward inputs don't swell a 16-bit table" {
+  set_time_limit(120s)
+  expect bytes_for("0,0 64,0 32832,32768 65535,65", 16, "0") <= 17
+  expect bytes_for("0,0 1,5 2,9 65535,9", 16, "0", width: 16) <= 13
+  expect bytes_for("0,0 13107,0 65535,25000", 16, "1") <= 42
+  expect bytes_for("0,0 3277,0 62258,10000 65535,10000", 16, "1") <= 67
+}
+
+test "a tank's corners don't swell its table" {
+  set_time_limit(120s)
+  large = "0,0 9001,1200 20345,5100 33333,12000 47011,18200 58777,22400 65535,23000"
+  small = "0,0 2251,1200 5087,5100 8333,12000 11753,18200 14695,22400 16383,23000"
+  expect bytes_for(large, 16, "2") <= 117
+  expect bytes_for(small, 14, "1") <= 137
+}
+
+// The points have spaces between them.
+fn bytes_for(points: Str, bits: InputBits, error: Str, width: Width = 32) -> Int {
+  joined = curve.from_points(bits, notation.parse_points(points.replace(" ", "\n")))
+  job = job_for(joined, error, width)
+  find(job).smallest().table.bytes()
 }
