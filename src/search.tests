@@ -1,4 +1,5 @@
-import ./curve
+import random
+import ./curve { Curve }
 import ./device { Rounding, Width }
 import ./notation
 import ./samples { job_for, polynomial, through }
@@ -143,9 +144,45 @@ test "a tank's corners don't swell its table" {
   expect bytes_for(small, 14, "1") <= 137
 }
 
+type Stretch = Int where 1 <= it <= 1300
+type Slope = Int where -3 <= it <= 3
+
+// With whole slopes, a segment for each one bit of a stretch's length lands exactly on its corner.
+test "a corner costs no more than it takes to reach it, wherever it is" (
+  stretches: [(Stretch, Slope); 3],
+  last_slope: Slope,
+) {
+  var x = 0, y = 0, points = "0,0", segments = 1
+  for (length, slope) in stretches {
+    x += length
+    y += length * slope
+    points.add(" {x},{y}")
+    segments += length.count_ones()
+  }
+
+  points.add(" 4095,{y + (4095 - x) * last_slope}")
+  expect bytes_for(points, 12, "0") <= 2 * (segments + 1) + 3 * segments
+}
+
+// The search doesn't promise this for every curve, so the seeds are fixed.
+test "curves with corners get tables as small as trying every start would give" {
+  set_time_limit(120s)
+  var rng = random.new(each(0..12))
+  inputs = [0, 1 + rng.below(2700), 2701 + rng.below(2700), 5401 + rng.below(2700), 8191]
+  points = inputs.map(input => "{input},{300 + rng.below(4000)}").join(" ")
+  job = job_for(joined(points, 13), "{1 + rng.below(2)}")
+
+  found = try find(job).crowded
+  same_type = try corridor.all_for(job).first_where(each => each.storage == found.table.storage)
+  expect found.table.entries.size == (try chain.shortest(same_type, _ => true)).entries.size
+}
+
 // The points have spaces between them.
+fn joined(points: Str, bits: InputBits) -> Curve {
+  curve.from_points(bits, notation.parse_points(points.replace(" ", "\n")))
+}
+
 fn bytes_for(points: Str, bits: InputBits, error: Str, width: Width = 32) -> Int {
-  joined = curve.from_points(bits, notation.parse_points(points.replace(" ", "\n")))
-  job = job_for(joined, error, width)
+  job = job_for(joined(points, bits), error, width)
   find(job).smallest().table.bytes()
 }
