@@ -14,10 +14,6 @@
 - **Should a table that's too large for the device be refused?** Taken as no, with no warning. A
   16-bit input can get an array of 64 KB or more, which many 16-bit compilers won't accept. The
   size is always printed. The alternative is an option that limits it.
-- **How hard should the search try?** Taken as a few seconds' worth. Above 9 bits a long segment may
-  start only at certain inputs, so a table can be several times the best size. The points (0, 0),
-  (1, 5), (2, 9) and (65535, 9), with 16 bits, a width of 16 and no error, get 57 bytes, where 13
-  would do.
 
 ## Rules that must always hold
 1. A table that I'm given is within my allowed error at every input, in the integer arithmetic that
@@ -32,8 +28,21 @@
    none of its steps goes out of range, whether `int` has 16 bits or 32.
 7. The curve that my table is checked against is exactly my polynomial, or the straight lines
    between my points.
+8. A corner may be at any input without swelling my table. At width 32 unless it's given, and with
+   rounding to the nearest, these jobs get at most these sizes:
+
+   | Points | Bits | Error | Bytes |
+   |-|-|-|-|
+   | (0,0) (64,0) (32832,32768) (65535,65) | 16 | 0 | 17 |
+   | (0,0) (1,5) (2,9) (65535,9), width 16 | 16 | 0 | 13 |
+   | (0,0) (13107,0) (65535,25000) | 16 | 1 | 42 |
+   | (0,0) (3277,0) (62258,10000) (65535,10000) | 16 | 1 | 67 |
+   | (0,0) (9001,1200) (20345,5100) (33333,12000) (47011,18200) (58777,22400) (65535,23000) | 16 | 2 | 117 |
+   | (0,0) (2251,1200) (5087,5100) (8333,12000) (11753,18200) (14695,22400) (16383,23000) | 14 | 1 | 137 |
 
 ## Other rules
+- The search needn't find the smallest possible table, but a change to it may not make any job's
+  table larger. Its effort is counted in steps, and never by the clock.
 - An error of exactly the limit passes. It's measured from the exact curve, and not from a rounded
   one, so a limit below 0.5 often allows no table.
 - A curve "only rises" if no input's value is below the one before. A constant curve gets a level

@@ -13,6 +13,10 @@ pub data Chain { segments: List<Segment>, entries: List<Entry> }
 // How many entries to try on each side of the best one. A narrower window has all of its tried.
 const tries_per_side = 8
 
+// About how many knots go on to the next round of `from_leaders`. Its time is in proportion, and
+// more than this seldom saves a segment.
+const leaders_per_round = 512
+
 // An entry, and the cheapest way that has been found to reach it.
 data Knot { entry: Entry, cost: Cost?, previous: Link? = none }
 
@@ -26,26 +30,83 @@ Cost is Ordered
 
 // Returns none if the segments that are allowed can't get through.
 pub fn shortest(corridor: Corridor, is_allowed: fn(Segment) -> Bool) -> Chain? {
-  // The knots at each input, made when a segment first ends there. The extra place is for the
-  // final entry, which lies beyond the inputs.
-  input_count = corridor.windows.size
-  var knots = List.filled(input_count + 1, List<Knot>())
-  first = corridor.windows[0]
-  knots[0] = entries_to_try(first)
-    .map(entry => Knot { entry, cost: Cost { segments: 0, drift: (entry - first.best).abs() } })
-
-  for start in 0..input_count {
+  var knots = starting_knots(corridor)
+  for start in 0..corridor.windows.size {
     if knots[start].is_empty() { continue }
     for shift in 0..=corridor.bits {
       segment = Segment { start, shift }
       if not is_allowed(segment) { continue }
-      knots.edit_two(start, min(segment.end(), input_count), (lefts, rights) => {
-        cross(corridor, segment, lefts, edit rights)
+      knots.edit_two(start, end_place(corridor, segment), (lefts, rights) => {
+        for index, left in lefts {
+          if not could_improve(corridor, segment, left, rights) { continue }
+          :fits(range) = corridor.right_entries(segment, left.entry) else continue
+          cross(corridor, Link { segment, knot: index }, left, range, edit rights)
+        }
       })
     }
   }
 
   trace_back(knots)
+}
+
+// A beam search. Each round adds one segment, of any length, to the knots that have got furthest.
+// Those close in on a corner and then leave from it, wherever it is. The chain may not be the
+// shortest, and there's none if all the leaders get stuck.
+pub fn from_leaders(corridor: Corridor) -> Chain? {
+  var knots = starting_knots(corridor), ends: List<Size> = [0], segments = 0
+  while not ends.is_empty() and knots[corridor.windows.size].is_empty() {
+    leaders = furthest_knots(knots, ends, segments)
+    ends.clear()
+    for (start, index) in leaders {
+      left = knots[start][index]
+      for shift in 0..=corridor.bits {
+        segment = Segment { start, shift }
+        range = match corridor.right_entries(segment, left.entry) {
+          :fits(entries) => entries
+          :near_miss => continue
+          :blocked => break
+        }
+
+        end = end_place(corridor, segment)
+        cross(corridor, Link { segment, knot: index }, left, range, edit knots[end])
+        ends.push(end)
+      }
+    }
+
+    ends.sort()
+    ends.dedup()
+    segments += 1
+  }
+
+  trace_back(knots)
+}
+
+// Of the knots at these sorted inputs that take just so many segments to reach, returns the
+// furthest, each as its input and its index there.
+fn furthest_knots(knots: [List<Knot>], inputs: [Size], segments: Int) -> List<(Size, Size)> {
+  var furthest = List<(Size, Size)>()
+  for input in reverse inputs {
+    if furthest.size >= leaders_per_round { break }
+    for index, knot in knots[input] {
+      if knot.cost?.segments == segments { furthest.push((input, index)) }
+    }
+  }
+
+  furthest
+}
+
+// Returns a place for the knots at each input, which are made when a segment first ends there. The
+// extra place is for the final entry, which lies beyond the inputs.
+fn starting_knots(corridor: Corridor) -> List<List<Knot>> {
+  var knots = List.filled(corridor.windows.size + 1, List<Knot>())
+  first = corridor.windows[0]
+  knots[0] = entries_to_try(first)
+    .map(entry => Knot { entry, cost: Cost { segments: 0, drift: (entry - first.best).abs() } })
+  knots
+}
+
+fn end_place(corridor: Corridor, segment: Segment) -> Size {
+  min(segment.end(), corridor.windows.size)
 }
 
 fn entries_to_try(window: Window) -> List<Entry> {
@@ -59,35 +120,43 @@ fn entries_to_try(window: Window) -> List<Entry> {
   entries
 }
 
-// Draws a segment from each knot at its start, and improves the knots at its end.
-fn cross(corridor: Corridor, segment: Segment, lefts: [Knot], edit rights: List<Knot>) {
-  for index, left in lefts {
-    so_far = left.cost else continue
-    range = corridor.right_entries(segment, left.entry) else continue
-    link = Link { segment, knot: index }
+// Whether a segment, if it fits, might be a cheaper way to any knot at its end. Most aren't, and
+// this is much quicker than checking their inputs.
+fn could_improve(corridor: Corridor, segment: Segment, left: Knot, rights: [Knot]) -> Bool {
+  so_far = left.cost else return false
+  window = corridor.windows.get(segment.end()) else return true
+  rights.is_empty() or rights.any(right => right.better_cost(so_far, window.best) is not none)
+}
 
-    if corridor.windows.get(segment.end()) is some(window) {
-      if rights.is_empty() {
-        rights = entries_to_try(window).map(entry => Knot { entry, cost: none })
-      }
-
-      for edit right in rights {
-        if range.low <= right.entry <= range.high { right.offer(so_far, link, window.best) }
-      }
-    } else {
-      aim = final_aim(corridor, segment, left.entry)
-      var last = Knot { entry: closest(range, aim), cost: none }
-      last.offer(so_far, link, aim)
-      rights.push(last)
+// Draws a segment from a knot to the entries in a range, and improves the knots at its end.
+fn cross(corridor: Corridor, link: Link, left: Knot, range: Range, edit rights: List<Knot>) {
+  so_far = left.cost else panic("a segment starts at a knot that was reached")
+  if corridor.windows.get(link.segment.end()) is some(window) {
+    if rights.is_empty() {
+      rights = entries_to_try(window).map(entry => Knot { entry, cost: none })
     }
+
+    for edit right in rights {
+      if range.low <= right.entry <= range.high { right.offer(so_far, link, window.best) }
+    }
+  } else {
+    aim = final_aim(corridor, link.segment, left.entry)
+    var last = Knot { entry: closest(range, aim), cost: none }
+    last.offer(so_far, link, aim)
+    rights.push(last)
   }
 }
 
 fn Knot.offer(edit self, so_far: Cost, link: Link, aim: Int) {
-  cost = Cost { segments: so_far.segments + 1, drift: so_far.drift + (@entry - aim).abs() }
-  if @cost is some(known) and known <= cost { return }
+  cost = @better_cost(so_far, aim) else return
   @cost = cost
   @previous = link
+}
+
+// The cost of reaching this knot by one more segment, unless a way that's as cheap is known.
+fn Knot.better_cost(self, so_far: Cost, aim: Int) -> Cost? {
+  cost = Cost { segments: so_far.segments + 1, drift: so_far.drift + (@entry - aim).abs() }
+  if @cost is some(known) and known <= cost { none } else { cost }
 }
 
 // The curve has no value at the final entry, so aim it at the curve's value for the last input.

@@ -30,3 +30,21 @@ test "a narrow window is tried in full, and a wide one at its ends and its best"
   wide = entries_to_try(Window { low: 0, best: 77, high: 1_000_000 })
   expect wide.size == 17 and wide.has(0) and wide.has(77) and wide.has(1_000_000)
 }
+
+test "the leaders land on a corner by the bits of its input, and leave it in one segment" {
+  corner = signed16(job_for(through(8, [("0", "0"), ("37", "74"), ("255", "-144")]), "0"))
+  chain = try from_leaders(corner)
+  expect chain.segments.map(segment => segment.shift) == [5, 2, 0, 8]
+  expect chain.entries == [0, 64, 72, 74, -182]
+}
+
+test "the leaders try a long segment even though a shorter one's slopes are too coarse" {
+  line = signed16(job_for(polynomial(6, "0 11/64"), "0.5"))
+  expect line.right_entries(Segment { start: 0, shift: 4 }, 0) == :near_miss
+  expect (try from_leaders(line)).entries == [0, 11]
+}
+
+test "the leaders give up at a jump that overflows the width" {
+  jump = through(2, [("0", "-100"), ("1", "-100"), ("2", "100"), ("3", "100")])
+  expect from_leaders(signed16(job_for(jump, "1", width: 8))) is none
+}

@@ -31,6 +31,12 @@ pub data Corridor {
   windows: List<Window>,
 }
 
+// Whether a segment can be drawn from a given entry.
+pub type Fit =
+  | fits(Range)  // These are the entries that it may end at.
+  | near_miss    // A longer segment might still fit, since it has finer slopes to choose from.
+  | blocked      // No longer segment fits either.
+
 // The same as a Window, before it's cut down to what can be stored.
 data WideWindow { low: Integer, best: Integer, high: Integer }
 
@@ -150,22 +156,29 @@ pub fn Corridor.last_offset(self, segment: Segment) -> Int {
 
 // Given the entry at a segment's start, returns the entries at its end that keep each input between
 // them in its window, with no overflow, and that don't go against the curve's direction.
-pub fn Corridor.right_entries(self, segment: Segment, left: Entry) -> Range? {
-  var (low, high) = try @safe_rises(segment, left)
+pub fn Corridor.right_entries(self, segment: Segment, left: Entry) -> Fit {
+  var (low, high) = @safe_rises(segment, left) else return :blocked
   step = 1 << segment.shift
   bias = @device.bias(segment.shift)
 
-  // The far offsets limit the rise most, so starting there saves most of the divisions.
-  for offset in reverse 1..@last_offset(segment) + 1 {
+  // The last offset limits the rise most, so starting there saves most of the divisions. The rest
+  // go upward, so that a segment that's far too long fails at its first bend and not at its last.
+  last_offset = @last_offset(segment)
+  for turn in 0..last_offset {
+    offset = if turn == 0 { last_offset } else { turn }
     window = @windows[segment.start + offset]
     least_product = (window.low - left) * step - bias
     greatest_product = (window.high - left + 1) * step - 1 - bias
     if low * offset < least_product { low = least_product.ceil_div(offset) }
     if high * offset > greatest_product { high = greatest_product.floor_div(offset) }
-    if low > high { return none }
+
+    // Rounding the two limits to whole rises can part them by one, but not by more.
+    if low > high {
+      return if low - high == 1 { :near_miss } else { :blocked }
+    }
   }
 
-  Range { low: left + low, high: left + high }
+  :fits(Range { low: left + low, high: left + high })
 }
 
 // Returns the lowest and highest rise across a segment, whatever the windows inside it.

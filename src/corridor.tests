@@ -48,11 +48,33 @@ test "the right entries are just those that the device can use" (
       if not (output is some(value) and window.low <= value <= window.high) { works = false }
     }
 
-    expect works == (found is some(range) and range.low <= right <= range.high)
+    expect works == (found is :fits(range) and range.low <= right <= range.high)
   }
 }
 
 test "a segment with one input can rise by the whole width" {
   corridor = all_for(job_for(polynomial(3, "0 1/7"), "1", width: 8))[0]
-  expect corridor.right_entries(Segment { start: 7, shift: 2 }, 0) == Range { low: 0, high: 127 }
+  expect corridor.right_entries(Segment { start: 7, shift: 2 }, 0)
+    == :fits(Range { low: 0, high: 127 })
+}
+
+type Start = Int where 0 <= it < 64
+
+test "no segment fits once a shorter one is blocked" (
+  heights: [i8; 3],
+  error: Small,
+  rounding: Rounding,
+  start: Start,
+) {
+  curve = through(6, [("0", "{heights[0]}/4"), ("37", "{heights[1]}/4"), ("63", "{heights[2]}/4")])
+  for corridor in all_for(job_for(curve, "{error}.5", width: each(8, 32), rounding)) {
+    for left in corridor.windows[start].low..=corridor.windows[start].high {
+      var is_blocked = false
+      for shift in 0..=6 {
+        fit = corridor.right_entries(Segment { start, shift }, left)
+        expect not (is_blocked and fit is :fits(_))
+        if fit is :blocked { is_blocked = true }
+      }
+    }
+  }
 }

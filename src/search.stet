@@ -2,7 +2,7 @@
 import ./chain
 import ./corridor { Corridor }
 import ./device { Entry }
-import ./lookup { InputBits, Segment, Spacing, Table }
+import ./lookup { InputBits, Segment, Spacing, Storage, Table }
 import ./verify { Job, Passed, passes }
 
 // The smallest passing table that was found of each kind. A narrow width may rule out crowded ones.
@@ -31,9 +31,15 @@ pub fn find(job: Job) -> Found {
 
   claim if succeeds {
     every each in corridor.all_for(job) {
-      if crowded_table(each) is some(table) {
+      if grid_table(each) is some(table) {
         result.crowded is some(crowded) and crowded.table.bytes() <= table.bytes()
       }
+    }
+  }
+
+  claim if succeeds {
+    every table in crowded_tables(corridor.all_for(job)) {
+      result.crowded is some(crowded) and crowded.table.bytes() <= table.bytes()
     }
   }
 
@@ -51,7 +57,7 @@ pub fn find(job: Job) -> Found {
   corridors = corridor.all_for(job)
   even = smallest_passed(job, corridors.flat_map(each => even_tables(each)))
     else panic("every corridor has an even table")
-  Found { even, crowded: smallest_passed(job, corridors.filter_map(each => crowded_table(each))) }
+  Found { even, crowded: smallest_passed(job, crowded_tables(corridors)) }
 }
 
 pub fn Found.smallest(self) -> read Passed {
@@ -80,17 +86,46 @@ fn even_tables(corridor: Corridor) -> List<Table> {
   [listing]
 }
 
-fn crowded_table(corridor: Corridor) -> Table? {
+// There are two searches, and neither always wins. The grid's tables come first, and so win a tie.
+fn crowded_tables(corridors: [Corridor]) -> List<Table> {
+  claim every table in result { table.spacing is :crowded(_) }
+  claim every each in corridors {
+    if grid_table(each) is some(table) { result.has(table) }
+  }
+
+  on_grid = corridors.filter_map(each => grid_table(each))
+  on_grid + corridors.filter_map(each => {
+    if is_far_behind(each.storage, on_grid) { none } else { leaders_table(each) }
+  })
+}
+
+// Corners cost each type of entry about as many segments, so a second search seldom closes a large
+// gap between two types. The last stretch can differ, by up to 16 segments of 7 bytes each.
+fn is_far_behind(storage: Storage, tables: [Table]) -> Bool {
+  own = tables.first_where(table => table.storage == storage) else return false
+  tables.any(other => own.bytes() - other.bytes() > 16 * 7)
+}
+
+// Segments may start at any input, which suits corners, but only the most promising are tried.
+fn leaders_table(corridor: Corridor) -> Table? {
   claim if result is some(table) { table.spacing is :crowded(_) }
 
-  found = try chain.shortest(corridor, segment => is_worth_trying(segment, corridor.bits))
+  found = try chain.from_leaders(corridor)
+  table_in(corridor, :crowded(found.segments), found.entries)
+}
+
+// Every way through is tried, but long segments may start only at certain inputs.
+fn grid_table(corridor: Corridor) -> Table? {
+  claim if result is some(table) { table.spacing is :crowded(_) }
+
+  found = try chain.shortest(corridor, segment => is_on_grid(segment, corridor.bits))
   table_in(corridor, :crowded(found.segments), found.entries)
 }
 
 // Trying every length at every start would take time in the square of the number of inputs. So each
 // length gets at most 2^19 inputs' worth of segments, at evenly spread starts. For a 16-bit input
 // those are an eighth of the length apart, and up to 9 bits every start is tried.
-fn is_worth_trying(segment: Segment, bits: InputBits) -> Bool {
+fn is_on_grid(segment: Segment, bits: InputBits) -> Bool {
   segment.start % (1 << max(segment.shift + bits - 19, 0)) == 0
 }
 

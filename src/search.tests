@@ -177,6 +177,20 @@ test "curves with corners get tables as small as trying every start would give" 
   expect found.table.entries.size == (try chain.shortest(same_type, _ => true)).entries.size
 }
 
+test "a wider type of entry wins if it lets one segment run from a corner to the end" {
+  job = job_for(joined("0,0 1,60 2,31 4095,65519", 12), "0")
+  table = find(job).smallest().table
+  expect table.storage == :unsigned32 and table.entries == [0, 60, 31, 65567]
+}
+
+test "the grid's table is kept unless a smaller one is found" {
+  job = job_for(polynomial(12, "0 0 1/{each(700, 5000, 40_000)}"), "3")
+  on_grid = corridor.all_for(job).filter_map(each => grid_table(each))
+  smallest = try on_grid.min_by(table => table.bytes())
+  found = try find(job).crowded
+  expect found.table == smallest or found.table.bytes() < smallest.bytes()
+}
+
 // The points have spaces between them.
 fn joined(points: Str, bits: InputBits) -> Curve {
   curve.from_points(bits, notation.parse_points(points.replace(" ", "\n")))
