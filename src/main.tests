@@ -232,6 +232,32 @@ test "exits with 1 if no table can pass" with scenarios {
   })
 }
 
+test "a refusal says which side of the shown number the curve is on" with scenarios {
+  with_tool(() => {
+    for (options, words) in [
+      ("1.00001 --error 0", "at input 0 the curve is just over 1, and no whole number"),
+      ("0,-0.00001 --error 0", "at input 1 the curve is just under 0, and no whole number"),
+      ("2/3 --error 0", "at input 0 the curve is just under 0.6667, and no whole number"),
+      ("-2/3 --error 0", "at input 0 the curve is just over -0.6667, and no whole number"),
+      ("0,0.25 --error 0", "at input 1 the curve is 0.25, and no whole number"),
+      (
+        "602/3 --width 8 --error 1",
+        "at input 0 the curve is just under 200.6667, and a --width of 8",
+      ),
+    ] {
+      result = run_command("--bits 2 --poly {options}")
+      expect result.exit_code == 1 and result.stdout == "" and result.stderr.contains(words)
+    }
+  })
+}
+
+test "a refusal doesn't name a repeated input that no point has" with scenarios {
+  with_tool(() => {
+    expect run_command("--points - --bits 1 --error 1", input: "0 0\n1 1\n1.00001 2\n1.00001 3")
+      == refusal(2, "two points have the input just over 1")
+  })
+}
+
 test "exits with 2 for a bad curve" with scenarios {
   with_tool(() => {
     one_curve = refusal(2, "give the curve by either --poly or --points")
