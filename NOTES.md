@@ -40,6 +40,8 @@
    | (0,0) (9001,1200) (20345,5100) (33333,12000) (47011,18200) (58777,22400) (65535,23000) | 16 | 2 | 117 |
    | (0,0) (2251,1200) (5087,5100) (8333,12000) (11753,18200) (14695,22400) (16383,23000) | 14 | 1 | 137 |
 
+9. What a refusal tells me is true.
+
 ## Other rules
 - The search needn't find the smallest possible table, but a change to it may not make any job's
   table larger. Its effort is counted in steps, and never by the clock.
@@ -57,7 +59,9 @@
   refused, and so is a heading that isn't a comment.
 - A line of points ends with LF, CR LF or a lone CR.
 - A number has at most 5,000 digits, and an exponent from -999 to 999.
-- Numbers are shown to four places, and errors are rounded up. So a message may show a curve of
-  1.00001 as 1, and say that no whole number is close enough.
+- Numbers are shown to four places, and errors are rounded up. Where that isn't exact, a refusal
+  says "just over" or "just under" first, by the side that the true value is on: 2/3 is "just under
+  0.6667". That goes for a repeated input as well as the curve's value, but not for the report or
+  the C.
 - The C takes a uint8_t for up to 8 bits, and otherwise a uint16_t. It treats an argument above the
   range as the highest input, but a number that's too large for that type wraps at the call.

@@ -97,11 +97,31 @@ pub fn Fraction.rounded(self, rounding: Round) -> Integer {
   @top.div_rounded(@bottom, rounding) else panic("a fraction's bottom is never zero")
 }
 
+// Rounds the number to four decimal places. The result is in ten-thousandths.
+fn Fraction.shown(self, rounding: Round) -> Fraction {
+  scale = whole(10.pow(shown_places))
+  Fraction { top: @times(scale).rounded(rounding), bottom: scale.top }
+}
+
 // Writes the number with up to four decimal places.
 pub fn Fraction.decimal(self, rounding: Round) -> Text {
-  scaled = @times(whole(10.pow(shown_places))).rounded(rounding)
+  scaled = @shown(rounding).top
   digits = scaled.abs().decimal().pad_start(shown_places + 1, '0')
   point = digits.size - shown_places
   sign = if scaled.negative { "-" } else { "" }
   "{sign}{digits[..point]}.{digits[point..]}".without_trailing_zeros()
+}
+
+// Writes the number for a refusal, where the digits that don't show may be the whole reason.
+pub fn Fraction.described(self) -> Text {
+  shown = @shown(:half_even)
+  side = if shown.is_below(self) {
+    "just over "
+  } else if @is_below(shown) {
+    "just under "
+  } else {
+    ""
+  }
+
+  "{side}{@decimal(:half_even)}"
 }

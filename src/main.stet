@@ -77,7 +77,7 @@ fn read_points(path: Path?, bits: InputBits) -> Curve {
 
 fn describe_points_error(error: PointsError, bits: InputBits) -> Text {
   match error {
-    :repeated_input(input) => "two points have the input {input.decimal(:half_even)}"
+    :repeated_input(input) => "two points have the input {input.described()}"
     :uncovered_input(input) =>
       "the points don't reach input {input}, and have to cover 0 to " + "{(1 << bits) - 1}"
   }
@@ -94,7 +94,7 @@ fn describe_impossible(reason: Impossible, job: Job) -> Text {
 }
 
 fn curve_at(job: Job, input: Int) -> Text {
-  "at input {input} the curve is {job.curve.values[input].decimal(:half_even)}"
+  "at input {input} the curve is {job.curve.values[input].described()}"
 }
 
 fn run(options: Options) {
