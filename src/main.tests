@@ -227,8 +227,17 @@ test "exits with 1 if no table can pass" with scenarios {
       "no table can pass: at input 32769 the curve is 32769, and a --width of 16 "
         + "holds only -32768 to 32767",
     )
-    expect run_command("--poly 1e10 --bits 4 --error 1 --width 64")
-      == refusal(1, "no table can pass: the outputs fit neither int32_t nor uint32_t")
+  })
+}
+
+test "a refusal names the limit on entries if that is the reason" with scenarios {
+  expected = refusal(
+    1,
+    "no table with entries of up to 32 bits can pass: the outputs fit neither int32_t nor uint32_t",
+  )
+  with_tool(() => {
+    expect run_command("--poly 0,0,0,1 --bits 16 --width 64 --error 1e9") == expected
+    expect run_command("--poly 1e10 --bits 4 --error 1 --width 64") == expected
   })
 }
 
