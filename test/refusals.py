@@ -33,6 +33,16 @@ def has_close_output(value, error, low, high):
     return abs(min(max(round(value), low), high) - value) <= error
 
 
+def check_verdict(verdict, values, error, width):
+    """A list of every output is a table too, with entries as wide as the verdict leaves open."""
+    most_bits = re.fullmatch(r"no table (?:with entries of up to (\d+) bits )?can pass", verdict)[1]
+    limit, entry_count = 1 << (width - 1), 1 << int(most_bits or width)
+    for low in (-entry_count // 2, 0):
+        usable = max(low, -limit), min(low + entry_count, limit) - 1
+        can_list = all(has_close_output(value, error, *usable) for value in values)
+        assert not can_list, f"'{verdict}', but one with entries in {usable} can"
+
+
 def check_reason(reason, values, error, width):
     if reason == "the outputs fit neither int32_t nor uint32_t":
         for low, high in [(-(1 << 31), (1 << 31) - 1), (0, (1 << 32) - 1)]:
@@ -66,7 +76,8 @@ for _ in range(400):
     exit_code, message = refusal([*arguments, "--error", error, "--width", str(width)])
     if exit_code != 0:
         assert exit_code == 1, message
-        _, reason = message.split(": ", 1)
+        verdict, reason = message.split(": ", 1)
+        check_verdict(verdict, values, Fraction(error), width)
         check_reason(reason, values, Fraction(error), width)
 
 for _ in range(40):
