@@ -8,9 +8,6 @@
   them, and nothing beyond: points that don't cover every input are refused.
 - **Is "the chosen width" signed?** Taken as yes, since the step between two entries can be
   negative. So outputs above 32,767 need a width of 32 bits or more.
-- **May an entry have more than 32 bits?** Taken as no, even with a width of 64. So
-  `--poly 0,0,0,1 --bits 16 --width 64 --error 1e9` is told that no table can pass, though one with
-  64-bit entries would.
 - **Should a table that's too large for the device be refused?** Taken as no, with no warning. A
   16-bit input can get an array of 64 KB or more, which many 16-bit compilers won't accept. The
   size is always printed. The alternative is an option that limits it.
@@ -43,6 +40,8 @@
 9. What a refusal tells me is true.
 
 ## Other rules
+- An entry has at most 32 bits, even with a width of 64. When that's why a job is refused, the
+  message says so, and doesn't say that no table at all can pass.
 - The search needn't find the smallest possible table, but a change to it may not make any job's
   table larger. Its effort is counted in steps, and never by the clock.
 - An error of exactly the limit passes. It's measured from the exact curve, and not from a rounded

@@ -85,11 +85,12 @@ fn describe_points_error(error: PointsError, bits: InputBits) -> Text {
 
 fn describe_impossible(reason: Impossible, job: Job) -> Text {
   match reason {
-    :between_whole_numbers(input) => "{curve_at(job, input)}, and no whole number is close "
-      + "enough (an --error of 0.5 always allows one)"
-    :outside_width(input) => "{curve_at(job, input)}, and a --width of {job.device.width} holds "
-      + "only {job.device.lowest()} to {job.device.highest()}"
-    :outside_storage => "the outputs fit neither int32_t nor uint32_t"
+    :between_whole_numbers(input) => "no table can pass: {curve_at(job, input)}, and no whole "
+      + "number is close enough (an --error of 0.5 always allows one)"
+    :outside_width(input) => "no table can pass: {curve_at(job, input)}, and a --width of "
+      + "{job.device.width} holds only {job.device.lowest()} to {job.device.highest()}"
+    :outside_storage => "no table with entries of up to 32 bits can pass: the outputs fit neither "
+      + "int32_t nor uint32_t"
   }
 }
 
@@ -120,7 +121,7 @@ fn main() -> u8 {
   options = cli.read<Options>("fixtab") catch e { return cli.report(e) }
   run(options) catch failure {
     return match failure {
-      :no_table(message) => report_error(1, "no table can pass: {message}")
+      :no_table(message) => report_error(1, message)
       :bad_input(message) => report_error(2, message)
       :lost_output(message) => report_error(3, "the output is incomplete: {message}")
     }
