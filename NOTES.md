@@ -1,20 +1,12 @@
 # Notes
 
 ## Open questions about the spec
-- **What does "smallest" count?** Taken as bytes of table data. A crowded table pays for its
-  breakpoints as well as its values, so it can lose with fewer entries. Code size isn't counted.
-- **Can the input be signed?** Taken as no: it runs from 0 to 2^bits - 1.
-- **What is the curve between calibration points, and beyond them?** Taken as straight lines between
-  them, and nothing beyond: points that don't cover every input are refused.
-- **Is "the chosen width" signed?** Taken as yes, since the step between two entries can be
-  negative. So outputs above 32,767 need a width of 32 bits or more.
-- **Should a table that's too large for the device be refused?** Taken as no, with no warning. A
-  16-bit input can get an array of 64 KB or more, which many 16-bit compilers won't accept. The
-  size is always printed. The alternative is an option that limits it.
+None.
 
 ## Rules that must always hold
 1. A table that I'm given is within my allowed error at every input, in the integer arithmetic that
-   is stated with it.
+   is stated with it. However it was found, it's checked at every input for error, overflow and
+   direction before it's printed.
 2. No intermediate value overflows the width that I chose, at any input. That goes for each step of
    the report's formula, as it's printed, and the formula reads only what the stated size counts.
 3. If my curve only rises, the table's output never falls. If it only falls, the output never rises.
@@ -40,10 +32,17 @@
 9. What a refusal tells me is true.
 
 ## Other rules
+- "Smallest" counts bytes of table data, and not code. A crowded table pays for its breakpoints as
+  well as its values, so it can lose with fewer entries.
+- The input is unsigned, and the width is signed. So outputs above 32,767 need a width of 32 or 64.
+- Points are joined by straight lines, with nothing beyond them: points that don't cover every input
+  are refused.
+- A large table is neither refused nor warned of, since its size is printed.
 - An entry has at most 32 bits, even with a width of 64. When that's why a job is refused, the
   message says so, and doesn't say that no table at all can pass.
 - The search needn't find the smallest possible table, but a change to it may not make any job's
-  table larger. Its effort is counted in steps, and never by the clock.
+  table larger. A 16-bit run with ordinary numbers stays under ten seconds. The effort is counted in
+  steps and never by the clock, so the same job always prints the same table.
 - An error of exactly the limit passes. It's measured from the exact curve, and not from a rounded
   one, so a limit below 0.5 often allows no table.
 - A curve "only rises" if no input's value is below the one before. A constant curve gets a level
@@ -51,7 +50,7 @@
 - A tie in bytes goes to the even table, and a tie for the worst input goes to the lowest one.
 - A table with an entry for every input counts as an even one.
 - The comparison has no crowded row if none was found, as when one step overflows the width.
-- The input may not have more bits than the width. Inputs and indexes are unsigned.
+- The input may not have more bits than the width. Indexes are unsigned, like inputs.
 - The last entry of an interpolated table stands for a place beyond the last input. A crowded table
   doesn't store that place, so its last row has no input.
 - Points may come in any order, and lie between or beyond the inputs. Two with the same input are
