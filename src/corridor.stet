@@ -9,7 +9,7 @@ import ./lookup { Input, InputBits, Segment, Storage, Table }
 import ./ratio { Ratio }
 import ./verify { Job, passes }
 
-// The reasons that no table at all can pass.
+// The reasons that no table can pass. Only the last would go away with wider entries.
 pub type Impossible =
   | between_whole_numbers(Input)  // No whole number is close enough to the curve.
   | outside_width(Input)
@@ -43,6 +43,7 @@ data WideWindow { low: Integer, best: Integer, high: Integer }
 // Returns a corridor for each type of entry that a passing table could have. There's at least one.
 pub fn all_for(job: Job) -> List<Corridor> {
   claim if succeeds { not result.is_empty() }
+  claim if fails reason { is_true_of(job, reason) }
   claim if fails {
     every table: Table { not passes(job, table) }
   }
@@ -81,6 +82,7 @@ pub fn all_for(job: Job) -> List<Corridor> {
 fn wide_window(job: Job, input: Input, exact: Fraction) -> WideWindow {
   proved require job.curve.values.get(input) == exact
   claim if succeeds { has_close_outputs(job, input, result) }
+  claim if fails reason { is_true_of(job, reason) }
   claim if fails {
     every output: Int {
       not (is_close(job, input, output) and job.device.holds(output))

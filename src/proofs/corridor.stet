@@ -24,6 +24,18 @@ spec fn can_list(job: Job, storage: Storage) -> Bool {
   }
 }
 
+// What each refusal tells the user.
+pub spec fn is_true_of(job: Job, reason: Impossible) -> Bool {
+  match reason {
+    :between_whole_numbers(input) => input < job.curve.values.size
+      and every output: Int { not is_close(job, input, output) }
+    :outside_width(input) => input < job.curve.values.size and every output: Int {
+      not (is_close(job, input, output) and job.device.holds(output))
+    }
+    :outside_storage => every storage: Storage { not can_list(job, storage) }
+  }
+}
+
 proof fn passing_table_can_be_listed(job: Job, table: Table) {
   claim if passes(job, table) { can_list(job, table.storage) }
 
