@@ -17,8 +17,8 @@ None.
    none of its steps goes out of range, whether `int` has 16 bits or 32.
 7. The curve that my table is checked against is exactly my polynomial, or the straight lines
    between my points.
-8. A corner may be at any input without swelling my table. At width 32 unless it's given, and with
-   rounding to the nearest, these jobs get at most these sizes:
+8. Each of these jobs with sharp corners gets this many bytes or fewer. The width is 32 unless it's
+   given, and the rounding is nearest.
 
    | Points | Bits | Error | Bytes |
    |-|-|-|-|
