@@ -4,13 +4,16 @@
 None.
 
 ## Rules that must always hold
-1. A table that I'm given is within my allowed error at every input, in the integer arithmetic that
-   is stated with it. However it was found, it's checked at every input for error, overflow and
-   direction before it's printed.
+1. At each input in my working range, a table that I'm given is within the error allowed there, in
+   the integer arithmetic that is stated with it. That's the smallest error of the zones that have
+   the input, or `--error` if none has. However the table was found, it's checked at every input for
+   error, overflow, limits and direction before it's printed.
 2. No intermediate value overflows the width that I chose, at any input. That goes for each step of
    the report's formula, as it's printed, and the formula reads only what the stated size counts.
-3. If my curve only rises, the table's output never falls. If it only falls, the output never rises.
-4. No input has a larger error than the one that I'm told is the worst.
+3. If my curve only rises in my working range, the table's output never falls. If it only falls
+   there, the output never rises.
+4. No input in my working range has a larger error than the one that I'm told is the worst. The same
+   goes for each zone's worst, and for the worst elsewhere.
 5. I get the smallest of the passing tables that were found, and I'm told that there's no table only
    when none with entries of up to 32 bits could pass.
 6. The table that is printed is the table that was checked. The C gives the checked outputs, and
@@ -29,14 +32,27 @@ None.
    | (0,0) (9001,1200) (20345,5100) (33333,12000) (47011,18200) (58777,22400) (65535,23000) | 16 | 2 | 117 |
    | (0,0) (2251,1200) (5087,5100) (8333,12000) (11753,18200) (14695,22400) (16383,23000) | 14 | 1 | 137 |
 
-9. What a refusal tells me is true.
+9. What a refusal tells me is true. If it names an input, that's the lowest one at fault.
+10. An input outside my working range gives exactly the output of the nearer end.
+11. No input at all gives an output outside my limits, in the formula or the C. The entries alone
+    achieve this, and the limits change neither the curve nor the allowed error.
 
 ## Other rules
 - "Smallest" counts bytes of table data, and not code. A crowded table pays for its breakpoints as
   well as its values, so it can lose with fewer entries.
 - The input is unsigned, and the width is signed. So outputs above 32,767 need a width of 32 or 64.
-- Points are joined by straight lines, with nothing beyond them: points that don't cover every input
-  are refused.
+- Points are joined by straight lines, with nothing beyond them: points that don't cover the working
+  range are refused, and told that range.
+- Every layout starts at the working range's first input, and no segment starts after its last. The
+  two ends count as code. A crowded table stores real inputs, in the type that `--bits` calls for.
+- With `--inputs A..B`, the formula has one form for every range: it clamps x and subtracts A, even
+  if A is 0. A and B are unsigned, like x. The C leaves out a step that could do nothing.
+- The ends of a range are written in digits, with a sign if need be, so `1e3` and `5.0` are refused.
+- If all of an input's close enough whole numbers are outside `--outputs`, the refusal names those
+  limits, even if the numbers are outside the width too. If the input has none and is in a zone, the
+  hint names `--zone`.
+- With any of `--inputs`, `--zone` and `--outputs`, the search uses the room that they give. The
+  points (3277,0) and (62258,10000), with 16 bits, an error of 2 and that range, take 4 bytes.
 - A large table is neither refused nor warned of, since its size is printed.
 - An entry has at most 32 bits, even with a width of 64. When that's why a job is refused, the
   message says so, and doesn't say that no table at all can pass.
@@ -45,14 +61,14 @@ None.
   steps and never by the clock, so the same job always prints the same table.
 - An error of exactly the limit passes. It's measured from the exact curve, and not from a rounded
   one, so a limit below 0.5 often allows no table.
-- A curve "only rises" if no input's value is below the one before. A constant curve gets a level
-  table.
+- A curve "only rises" if no value in the working range is below the one before. A constant curve
+  gets a level table.
 - A tie in bytes goes to the even table, and a tie for the worst input goes to the lowest one.
-- A table with an entry for every input counts as an even one.
+- A table with an entry for every input in the working range counts as an even one.
 - The comparison has no crowded row if none was found, as when one step overflows the width.
 - The input may not have more bits than the width. Indexes are unsigned, like inputs.
-- The last entry of an interpolated table stands for a place beyond the last input. A crowded table
-  doesn't store that place, so its last row has no input.
+- The last entry of an interpolated table stands for a place beyond the working range, so it may be
+  outside `--outputs`. A crowded table doesn't store that place, so its last row has no input.
 - Points may come in any order, and lie between or beyond the inputs. Two with the same input are
   refused, and so is a heading that isn't a comment.
 - A line of points ends with LF, CR LF or a lone CR.
@@ -62,4 +78,4 @@ None.
   0.6667". That goes for a repeated input as well as the curve's value, but not for the report or
   the C.
 - The C takes a uint8_t for up to 8 bits, and otherwise a uint16_t. It treats an argument above the
-  range as the highest input, but a number that's too large for that type wraps at the call.
+  working range as that range's end, but a number that's too large for that type wraps at the call.
