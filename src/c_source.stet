@@ -26,7 +26,7 @@ pub fn file(passed: Passed, prefix: Prefix) -> Text {
   if table.spacing is :crowded(segments) {
     proof lookup.starts_are_inputs(table)
     starts = segments.map(segment => Int(segment.start))
-    text.add(array(lookup.input_storage(table.bits), "{prefix}_starts", starts))
+    text.add(array(lookup.input_storage(table.domain.bits), "{prefix}_starts", starts))
     text.add(array(:unsigned8, "{prefix}_shifts", segments.map(segment => Int(segment.shift))))
   }
 
@@ -49,8 +49,8 @@ fn array(storage: Storage, name: Str, numbers: [Int]) -> Text {
 fn function(passed: Passed, prefix: Str) -> Text {
   table = passed.table
   signed = "int{passed.job.device.width}_t"
-  input = lookup.input_storage(table.bits)
-  last_input = (1 << table.bits) - 1
+  input = lookup.input_storage(table.domain.bits)
+  last_input = (1 << table.domain.bits) - 1
 
   var lines = List<Text>()
   if last_input < input.highest {

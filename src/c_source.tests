@@ -1,6 +1,7 @@
 // The proof in c_steps.stet is about exactly these lines. If one changes, change that file with it.
 import ./device { Entry, Rounding }
-import ./lookup { InputBits, Spacing, Table }
+import ./domain { InputBits }
+import ./lookup { Spacing, Table }
 import ./samples { job_for, polynomial }
 import ./verify
 
@@ -11,7 +12,13 @@ fn function_for(
   rounding: Rounding,
 ) -> Text {
   job = job_for(polynomial(bits, "0"), "0", width: 16, rounding)
-  table = Table { bits, spacing, storage: :unsigned8, entries: List.filled(entry_count, Entry(0)) }
+  table = Table {
+    domain: job.curve.domain,
+    spacing,
+    storage: :unsigned8,
+    entries: List.filled(entry_count, Entry(0)),
+  }
+
   function(verify.verify(job, table), "f")
 }
 

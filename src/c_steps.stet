@@ -4,13 +4,14 @@ part proofs/c_steps
 
 import ./c_integers { Compiler, CType, OutOfRange, Value, of_storage }
 import ./device { Device, Shift }
-import ./lookup { Input, Segment, Table }
+import ./domain { Input }
+import ./lookup { Segment, Table }
 import ./verify { Passed }
 
 // The C holds offsets and indexes in the device's width, so it needs both of these.
 pub spec fn can_be_written(passed: Passed) -> Bool {
   table = passed.table
-  table.bits <= passed.job.device.width and table.entries.size <= 1 << table.bits
+  table.domain.bits <= passed.job.device.width and table.entries.size <= 1 << table.domain.bits
 }
 
 // Whether int has 16 bits or 32, and for any x that the function can be given, no step overflows,
@@ -18,12 +19,12 @@ pub spec fn can_be_written(passed: Passed) -> Bool {
 pub proof fn gives_checked_output(c: Compiler, passed: Passed, x: Input) {
   (table, device) = (passed.table, passed.job.device)
 
-  require can_be_written(passed), x <= lookup.input_storage(table.bits).highest
+  require can_be_written(passed), x <= lookup.input_storage(table.domain.bits).highest
 
   claim function(c, table, device, x) returns output
-    and output == table.output(device, min(x, (1 << table.bits) - 1))
+    and output == table.output(device, min(x, (1 << table.domain.bits) - 1))
 
-  input = min(x, (1 << table.bits) - 1)
+  input = min(x, (1 << table.domain.bits) - 1)
   prove table.stays_in_width(device, input)
   if table.spacing is :even(shift) {
     even_location_is_right(c, table, device, shift, input)
@@ -42,12 +43,13 @@ spec fn signed(device: Device) -> CType { CType { bits: device.width, is_signed:
 
 spec fn unsigned(device: Device) -> CType { CType { bits: device.width, is_signed: false } }
 
-spec fn input_type(table: Table) -> CType { of_storage(lookup.input_storage(table.bits)) }
+spec fn input_type(table: Table) -> CType { of_storage(lookup.input_storage(table.domain.bits)) }
 
 spec fn function(c: Compiler, table: Table, device: Device, argument: Int) -> Int fails OutOfRange {
-  last_input = c.literal((1 << table.bits) - 1)
+  last_input = c.literal((1 << table.domain.bits) - 1)
   var x = input_type(table).make(argument)
-  if last_input.number < lookup.input_storage(table.bits).highest and c.is_less(last_input, x) {
+  if last_input.number < lookup.input_storage(table.domain.bits).highest
+      and c.is_less(last_input, x) {
     x = last_input.cast(x.type)
   }
 

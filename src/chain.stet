@@ -33,7 +33,7 @@ pub fn shortest(corridor: Corridor, is_allowed: fn(Segment) -> Bool) -> Chain? {
   var knots = starting_knots(corridor)
   for start in 0..corridor.windows.size {
     if knots[start].is_empty() { continue }
-    for shift in 0..=corridor.bits {
+    for shift in 0..=corridor.domain.bits {
       segment = Segment { start, shift }
       if not is_allowed(segment) { continue }
       knots.edit_two(start, end_place(corridor, segment), (lefts, rights) => {
@@ -59,7 +59,7 @@ pub fn from_leaders(corridor: Corridor) -> Chain? {
     ends.clear()
     for (start, index) in leaders {
       left = knots[start][index]
-      for shift in 0..=corridor.bits {
+      for shift in 0..=corridor.domain.bits {
         segment = Segment { start, shift }
         range = match corridor.right_entries(segment, left.entry) {
           :fits(entries) => entries

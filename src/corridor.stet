@@ -4,8 +4,9 @@ part proofs/corridor
 
 import big { Integer }
 import ./device { Device, Entry }
+import ./domain { Domain, Input }
 import ./fraction { Fraction }
-import ./lookup { Input, InputBits, Segment, Storage, Table }
+import ./lookup { Segment, Storage, Table }
 import ./ratio { Ratio }
 import ./verify { Job, passes }
 
@@ -21,9 +22,10 @@ pub data Range { low: Entry, high: Entry } where low <= high
 // The outputs that one input may have, and the one of them that's closest to the curve.
 pub data Window { low: Entry, best: Entry, high: Entry } where low <= best <= high
 
-// Every input's window, for a table whose entries are of one type.
+// The working range's windows, for a table whose entries are of one type. In a corridor, inputs and
+// the starts of segments count from the start of that range.
 pub data Corridor {
-  bits: InputBits,
+  domain: Domain,
   device: Device,
   storage: Storage,
   only_rises: Bool,
@@ -57,7 +59,7 @@ pub fn all_for(job: Job) -> List<Corridor> {
   }
 
   claim if succeeds {
-    every corridor in result { corridor.bits == job.curve.bits }
+    every corridor in result { corridor.domain == job.curve.domain }
   }
 
   prove every table: Table {
@@ -67,11 +69,12 @@ pub fn all_for(job: Job) -> List<Corridor> {
   }
 
   var wide = List<WideWindow>()
-  for input, exact in job.curve.values {
-    invariant wide.size == input
-    invariant every done, window in wide { has_close_outputs(job, done, window) }
+  first = job.curve.domain.first
+  for place, exact in job.curve.values {
+    invariant wide.size == place
+    invariant every done, window in wide { has_close_outputs(job, first + done, window) }
 
-    wide.push(wide_window(job, input, exact))
+    wide.push(wide_window(job, first + place, exact))
   }
 
   corridors = Storage.all.filter_map(storage => narrowed(job, wide, storage))
@@ -80,7 +83,7 @@ pub fn all_for(job: Job) -> List<Corridor> {
 }
 
 fn wide_window(job: Job, input: Input, exact: Fraction) -> WideWindow {
-  proved require job.curve.values.get(input) == exact
+  proved require job.curve.get(input) == exact
   claim if succeeds { has_close_outputs(job, input, result) }
   claim if fails reason { is_true_of(job, reason) }
   claim if fails {
@@ -110,10 +113,13 @@ fn wide_window(job: Job, input: Input, exact: Fraction) -> WideWindow {
 // Returns none if some input has no output that this type can store.
 fn narrowed(job: Job, wide: [WideWindow], storage: Storage) -> Corridor? {
   proved require wide.size == job.curve.values.size
-  proved require every input, window in wide { has_close_outputs(job, input, window) }
+  proved require every place, window in wide {
+    has_close_outputs(job, job.curve.domain.first + place, window)
+  }
+
   claim if can_list(job, storage) { result is not none }
   claim if result is some(corridor) {
-    corridor.storage == storage and corridor.bits == job.curve.bits
+    corridor.storage == storage and corridor.domain == job.curve.domain
   }
 
   usable = usable_entries(job.device, storage)
@@ -128,7 +134,7 @@ fn narrowed(job: Job, wide: [WideWindow], storage: Storage) -> Corridor? {
   }
 
   Corridor {
-    bits: job.curve.bits,
+    domain: job.curve.domain,
     device: job.device,
     storage,
     only_rises: job.curve.only_rises(),

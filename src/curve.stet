@@ -1,16 +1,26 @@
-// A curve, as its exact value at every input.
+// A curve, as its exact value at every input in the working range.
 part proofs/curve
 
 import big { Integer }
+import ./domain { Domain }
 import ./fraction { Fraction }
-import ./lookup { InputBits }
 import ./ratio { Ratio }
 
-pub data Curve { bits: InputBits, values: List<Fraction> } where values.size == 1 << bits
+// A value's index is its input's *place*, which counts from the start of the working range.
+pub data Curve { domain: Domain, values: List<Fraction> } where values.size == domain.size()
 
 pub data Point { input: Fraction, output: Fraction }
 
 pub type PointsError = repeated_input(Fraction) | uncovered_input(Int)
+
+pub fn Curve.at(self, input: Int) -> read Fraction {
+  require @domain.first <= input <= @domain.last
+
+  @values[input - @domain.first]
+}
+
+// There's no value outside the working range.
+pub spec fn Curve.get(self, input: Int) -> Fraction? { @values.get(input - @domain.first) }
 
 // The sum c0 + c1*x + c2*x^2 and so on.
 pub spec fn polynomial_at(coefficients: [Fraction], x: Int) -> Ratio {
@@ -20,10 +30,10 @@ pub spec fn polynomial_at(coefficients: [Fraction], x: Int) -> Ratio {
 }
 
 // The constant term comes first.
-pub fn from_polynomial(bits: InputBits, coefficients: [Fraction]) -> Curve {
-  claim result.bits == bits
-  claim every input, exact in result.values {
-    exact.value().is_same_as(polynomial_at(coefficients, input))
+pub fn from_polynomial(domain: Domain, coefficients: [Fraction]) -> Curve {
+  claim result.domain == domain
+  claim every place, exact in result.values {
+    exact.value().is_same_as(polynomial_at(coefficients, domain.first + place))
   }
 
   // With one bottom for all the terms, Horner's rule needs only whole numbers.
@@ -31,14 +41,18 @@ pub fn from_polynomial(bits: InputBits, coefficients: [Fraction]) -> Curve {
   for coefficient in coefficients { bottom = least_common_multiple(bottom, coefficient.bottom) }
   tops = coefficients.map(term => exact_quotient(term.top.mul(bottom), term.bottom))
 
-  values = List.filled_by(1 << bits, input => Fraction { top: horner(tops, input), bottom })
-  prove every input, exact in values {
-    exact.value().is_same_as(polynomial_at(coefficients, input))
+  values = List.filled_by(domain.size(), place => Fraction {
+    top: horner(tops, domain.first + place),
+    bottom,
+  })
+
+  prove every place, exact in values {
+    exact.value().is_same_as(polynomial_at(coefficients, domain.first + place))
   } by {
-    common_bottom_keeps_sum(coefficients, tops, bottom.value(), input)
+    common_bottom_keeps_sum(coefficients, tops, bottom.value(), domain.first + place)
   }
 
-  Curve { bits, values }
+  Curve { domain, values }
 }
 
 fn horner(terms: [Integer], x: Int) -> Integer {
@@ -113,9 +127,9 @@ spec fn covers(points: [Point], x: Ratio) -> Bool {
 }
 
 // Joins the points, which may come in any order, with straight lines.
-pub fn from_points(bits: InputBits, take points: List<Point>) -> Curve {
+pub fn from_points(domain: Domain, take points: List<Point>) -> Curve {
   spec are_usable = has_distinct_inputs(old points)
-    and every input in 0..1 << bits { covers(old points, ratio.of(input)) }
+    and every input in domain.first..=domain.last { covers(old points, ratio.of(input)) }
 
   // This is only false of numbers that are too large for any memory to multiply.
   spec can_compare = every a in old points {
@@ -124,9 +138,11 @@ pub fn from_points(bits: InputBits, take points: List<Point>) -> Curve {
 
   claim if are_usable and can_compare { succeeds }
   claim if succeeds { are_usable }
-  claim if succeeds { result.bits == bits }
+  claim if succeeds { result.domain == domain }
   claim if succeeds {
-    every input, exact in result.values { joins_points(old points, ratio.of(input), exact.value()) }
+    every place, exact in result.values {
+      joins_points(old points, ratio.of(domain.first + place), exact.value())
+    }
   }
 
   prove if can_compare {
@@ -144,18 +160,20 @@ pub fn from_points(bits: InputBits, take points: List<Point>) -> Curve {
   proof neighbors_make_ascending(points)
 
   var values = List<Fraction>()
-  for input in 0..1 << bits {
-    invariant values.size == input
+  for input in domain.first..domain.last + 1 {
+    invariant values.size == input - domain.first
 
     // The values so far are right for the sorted points, and so for the points as they were given.
-    invariant every done, exact in values { joins_points(points, ratio.of(done), exact.value()) }
+    invariant every done, exact in values {
+      joins_points(points, ratio.of(domain.first + done), exact.value())
+    }
 
     values.push(
       value_at(points, fraction.whole(input)) else fail PointsError.uncovered_input(input)
     )
   }
 
-  Curve { bits, values }
+  Curve { domain, values }
 }
 
 // Returns none if the input is outside the sorted points, since nothing was measured there.
@@ -189,8 +207,8 @@ fn on_line(left: Point, right: Point, input: Fraction) -> Fraction {
 pub fn Curve.only_rises(self) -> Bool {
   claim result == @never_falls()
 
-  for input in 1..@values.size {
-    if @values[input].is_below(@values[input - 1]) { return false }
+  for place in 1..@values.size {
+    if @values[place].is_below(@values[place - 1]) { return false }
   }
 
   true
@@ -199,19 +217,19 @@ pub fn Curve.only_rises(self) -> Bool {
 pub fn Curve.only_falls(self) -> Bool {
   claim result == @never_rises()
 
-  for input in 1..@values.size {
-    if @values[input - 1].is_below(@values[input]) { return false }
+  for place in 1..@values.size {
+    if @values[place - 1].is_below(@values[place]) { return false }
   }
 
   true
 }
 
 pub spec fn Curve.never_falls(self) -> Bool {
-  every input in 1..@values.size { is_at_most(@values[input - 1], @values[input]) }
+  every place in 1..@values.size { is_at_most(@values[place - 1], @values[place]) }
 }
 
 pub spec fn Curve.never_rises(self) -> Bool {
-  every input in 1..@values.size { is_at_most(@values[input], @values[input - 1]) }
+  every place in 1..@values.size { is_at_most(@values[place], @values[place - 1]) }
 }
 
 spec fn is_at_most(a: Fraction, b: Fraction) -> Bool {

@@ -1,4 +1,4 @@
-import ./samples { number, polynomial, through }
+import ./samples { number, polynomial, polynomial_in, through, through_in, working }
 
 fn shown(curve: Curve) -> Text {
   curve.values.map(value => value.decimal(:half_even)).join(" ")
@@ -15,7 +15,7 @@ test "a polynomial is exact where floats would cancel" {
 
 test "a polynomial is the sum of its terms" (terms: [(i8, u8); 4]) {
   coefficients = terms.map(((top, bottom)) => number("{top}/{Int(bottom) + 1}"))
-  for input, value in from_polynomial(3, coefficients).values {
+  for input, value in from_polynomial(domain.whole(3), coefficients).values {
     var rest = value
     for power, term in coefficients {
       rest = rest.minus(term.times(fraction.whole(input.pow(power))))
@@ -50,4 +50,17 @@ test "a curve's direction counts level stretches, and the smallest dip" {
     through(2, [("0", "0"), ("1", "-1e-40"), ("3", "9")]),
   ].map(curve => (curve.only_rises(), curve.only_falls()))
   expect directions == [(true, false), (false, true), (true, true), (false, false)]
+}
+
+test "a curve has values, and a direction, only in its working range" {
+  side = polynomial_in(working(4, 5, 8), "25 -10 1")
+  expect shown(side) == "0 1 4 9" and side.at(7).decimal(:half_even) == "4"
+  expect side.only_rises() and not polynomial(4, "25 -10 1").only_rises()
+}
+
+test "points have to cover only the working range" {
+  points = [("5", "10"), ("8", "40")]
+  expect shown(through_in(working(4, 5, 8), points)) == "10 20 30 40"
+  expect through_in(working(4, 4, 8), points) fails :uncovered_input(4)
+  expect through_in(working(4, 5, 10), points) fails :uncovered_input(9)
 }

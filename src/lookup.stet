@@ -1,9 +1,6 @@
 // A lookup table, and the output that the device gets from it.
 import ./device { Device, Entry, Shift, line_stays_between }
-
-pub type InputBits = Int where 1 <= it <= 16, "must be from 1 to 16"
-
-pub type Input = Int where 0 <= it < 1 << 16
+import ./domain { Domain, Input, InputBits }
 
 // The integer types that entries can be stored in.
 pub table Storage | c_name: Str | bytes: Int | lowest: Entry  | highest: Entry {
@@ -27,30 +24,31 @@ claim every storage: Storage {
   }
 }
 
-// The inputs from one entry up to the next. The last segment may reach past the last input.
+// The inputs from one entry up to the next. The last segment may reach past the working range.
 pub data Segment { start: Input, shift: Shift }
 
 pub fn Segment.end(self) -> Int { @start + (1 << @shift) }
 
 pub type Spacing =
-  | every_input             // There's an entry for each input, and nothing to interpolate.
+  | every_input             // Each input in the working range has an entry of its own.
   | even(shift: Shift)      // Every segment has the same length.
   | crowded(List<Segment>)  // The device searches the segments, so they're stored too.
 
-pub data Table { bits: InputBits, spacing: Spacing, storage: Storage, entries: List<Entry> }
-  where covers_inputs(bits, spacing, entries.size),
+pub data Table { domain: Domain, spacing: Spacing, storage: Storage, entries: List<Entry> }
+  where covers_inputs(domain, spacing, entries.size),
     entries.all(entry => storage.lowest <= entry <= storage.highest)
 
-// Whether each input is in exactly one segment, and each segment has an entry at both ends.
-fn covers_inputs(bits: InputBits, spacing: Spacing, entry_count: Size) -> Bool {
+// Whether each input in the working range is in exactly one segment, each segment starts in that
+// range, and each has an entry at both ends.
+fn covers_inputs(domain: Domain, spacing: Spacing, entry_count: Size) -> Bool {
   match spacing {
-    :every_input => entry_count == 1 << bits
-    :even(shift) => shift <= bits and entry_count == (1 << (bits - shift)) + 1
+    :every_input => entry_count == domain.size()
+    :even(shift) => shift <= domain.bits and entry_count == ((domain.size() - 1) >> shift) + 2
     :crowded(segments) => segments.size > 0
       and entry_count == segments.size + 1
-      and segments[0].start == 0
+      and segments[0].start == domain.first
       and every i in 1..segments.size { segments[i].start == segments[i - 1].end() }
-      and segments[segments.size - 1].start < 1 << bits <= segments[segments.size - 1].end()
+      and segments[segments.size - 1].start <= domain.last < segments[segments.size - 1].end()
   }
 }
 
@@ -62,7 +60,7 @@ pub fn input_storage(bits: InputBits) -> Storage {
 // Every segment starts at a real input, and so its start can be stored as one.
 pub proof fn starts_are_inputs(table: Table) {
   claim if table.spacing is :crowded(segments) {
-    every segment in segments { segment.start <= input_storage(table.bits).highest }
+    every segment in segments { segment.start <= input_storage(table.domain.bits).highest }
   }
 }
 
@@ -76,40 +74,45 @@ pub fn Table.bytes(self) -> Int {
   spec entry_bytes = @entries.size * bytes_for(@storage.highest - @storage.lowest + 1)
   claim result == match @spacing {
     :every_input | :even(_) => entry_bytes
-    :crowded(segments) => entry_bytes + segments.size * bytes_for(1 << @bits) + segments.size
+    :crowded(segments) => entry_bytes + segments.size * bytes_for(1 << @domain.bits) + segments.size
   }
 
   segment_count = if @spacing is :crowded(segments) { segments.size } else { 0 }
-  @entries.size * @storage.bytes + segment_count * (input_storage(@bits).bytes + 1)
+  @entries.size * @storage.bytes + segment_count * (input_storage(@domain.bits).bytes + 1)
 }
 
-// The input that an entry stands for. A final entry's is beyond the last real input.
+// The input that an entry stands for. A final entry's is beyond the working range.
 pub fn Table.input_at(self, index: Size) -> Int {
   require index < @entries.size
   claim never panics
 
   match @spacing {
-    :every_input => index
-    :even(shift) => index << shift
-    :crowded(segments) => if index == 0 { 0 } else { segments[index - 1].end() }
+    :every_input => @domain.first + index
+    :even(shift) => @domain.first + (index << shift)
+    :crowded(segments) => if index == 0 { @domain.first } else { segments[index - 1].end() }
   }
 }
 
 // Returns the segment that holds an input, and the index of the entry at its start.
 pub fn Table.locate(self, input: Input) -> (Size, Segment) {
-  require input < 1 << @bits
+  require @domain.first <= input <= @domain.last
   claim result.1.start <= input < result.1.end()
   claim match @spacing {
-    :every_input => result.0 == input
-    :even(shift) => result.1.shift == shift and result.1.start == result.0 << shift
+    :every_input => result.0 == input - @domain.first
+    :even(shift) =>
+      result.1.shift == shift and result.1.start == @domain.first + (result.0 << shift)
     :crowded(segments) => segments.get(result.0) == result.1
   }
 
   claim result.0 < if @spacing is :every_input { @entries.size } else { @entries.size - 1 }
 
+  place = input - @domain.first
   match @spacing {
-    :every_input => (input, Segment { start: input, shift: 0 })
-    :even(shift) => (input >> shift, Segment { start: (input >> shift) << shift, shift })
+    :every_input => (place, Segment { start: input, shift: 0 })
+    :even(shift) => {
+      index = place >> shift
+      (index, Segment { start: @domain.first + (index << shift), shift })
+    }
     :crowded(segments) => {
       index = segments.partition_point(segment => segment.start <= input) - 1
       (index, segments[index])
@@ -120,7 +123,7 @@ pub fn Table.locate(self, input: Input) -> (Size, Segment) {
 // The printed rows lead to the segment that was checked: it's the last row whose input is at most
 // x, and the next row is one whole step further on.
 pub proof fn rows_agree_with_locate(table: Table, input: Input) {
-  require input < 1 << table.bits
+  require table.domain.first <= input <= table.domain.last
 
   spec index = table.locate(input).0
   spec segment = table.locate(input).1
@@ -130,33 +133,42 @@ pub proof fn rows_agree_with_locate(table: Table, input: Input) {
 }
 
 // Returns the device's output for an input, or none if any value on the way would overflow.
-pub fn Table.run(self, device: Device, input: Input) -> Int? {
-  require input < 1 << @bits
-  claim (result is not none) == @stays_in_width(device, input)
-  claim if result is some(output) { output == @output(device, input) }
+pub fn Table.run(self, device: Device, x: Input) -> Int? {
+  claim (result is not none) == @stays_in_width(device, x)
+  claim if result is some(output) { output == @output(device, x) }
 
+  input = @domain.nearest(x)
   (index, segment) = @locate(input)
   if @spacing is :every_input { return device.fit(@entries[index]) }
   device.interpolate(@entries[index], @entries[index + 1], input - segment.start, segment.shift)
 }
 
-pub spec fn Table.output(self, device: Device, input: Int) -> Int {
-  if not (0 <= input < 1 << @bits) { return 0 }
-  if @spacing is :every_input { return @entries[input] }
+pub spec fn Table.output(self, device: Device, x: Int) -> Int {
+  input = min(max(x, @domain.first), @domain.last)
+  if @spacing is :every_input { return @entries[input - @domain.first] }
   (index, segment) = @locate(input)
   device.line(@entries[index], @entries[index + 1], input - segment.start, segment.shift)
 }
 
-pub spec fn Table.stays_in_width(self, device: Device, input: Int) -> Bool {
-  if not (0 <= input < 1 << @bits) { return false }
-  if @spacing is :every_input { return device.holds(@entries[input]) }
+pub spec fn Table.stays_in_width(self, device: Device, x: Int) -> Bool {
+  input = min(max(x, @domain.first), @domain.last)
+  if @spacing is :every_input { return device.holds(@entries[input - @domain.first]) }
   (index, segment) = @locate(input)
   device.holds_line(@entries[index], @entries[index + 1], input - segment.start, segment.shift)
 }
 
+// An input outside the working range gives exactly the output of the nearer end.
+pub proof fn outside_gives_nearer_end(table: Table, device: Device, x: Input) {
+  claim if x < table.domain.first {
+    table.run(device, x) == table.run(device, table.domain.first)
+  }
+
+  claim if x > table.domain.last { table.run(device, x) == table.run(device, table.domain.last) }
+}
+
 // An output lies between two entries, so it fits their type.
 pub proof fn output_fits_storage(table: Table, device: Device, input: Input) {
-  require input < 1 << table.bits
+  require table.domain.first <= input <= table.domain.last
   claim table.storage.lowest <= table.output(device, input) <= table.storage.highest
 
   if table.spacing is not :every_input {

@@ -1,7 +1,10 @@
+import ./domain { whole }
+import ./samples { working }
+
 const plain = Device { width: 16, rounding: :down }
 
 fn outputs(table: Table) -> List<Int?> {
-  List.filled_by(1 << table.bits, input => table.run(plain, input))
+  List.filled_by(1 << table.domain.bits, input => table.run(plain, input))
 }
 
 fn crowded(segments: [(Input, Shift)]) -> Spacing {
@@ -9,35 +12,60 @@ fn crowded(segments: [(Input, Shift)]) -> Spacing {
 }
 
 test "a table with an entry for every input needs no arithmetic" {
-  table = Table { bits: 1, spacing: :every_input, storage: :signed16, entries: [-30_000, 30_000] }
+  table = Table {
+    domain: whole(1),
+    spacing: :every_input,
+    storage: :signed16,
+    entries: [-30_000, 30_000],
+  }
+
   expect outputs(table) == [-30_000, 30_000]
   expect table.bytes() == 4
 }
 
 test "an even table's last entry is one past the last input" {
-  table = Table { bits: 3, spacing: :even(2), storage: :unsigned8, entries: [0, 4, 44] }
+  table = Table { domain: whole(3), spacing: :even(2), storage: :unsigned8, entries: [0, 4, 44] }
   expect outputs(table) == [0, 1, 2, 3, 4, 14, 24, 34]
   expect table.bytes() == 3
 }
 
 test "a crowded table finds each input's segment, and pays for storing them" {
   spacing = crowded([(0, 0), (1, 1), (3, 3)])
-  table = Table { bits: 3, spacing, storage: :unsigned16, entries: [100, 50, 30, 22] }
+  table = Table { domain: whole(3), spacing, storage: :unsigned16, entries: [100, 50, 30, 22] }
   expect outputs(table) == [100, 50, 40, 30, 29, 28, 27, 26]
   expect table.bytes() == 4 * 2 + 3 * 2
 }
 
 test "an overflow shows only at the inputs that cause it" {
-  table = Table { bits: 2, spacing: :even(2), storage: :unsigned16, entries: [0, 12_000] }
+  table = Table { domain: whole(2), spacing: :even(2), storage: :unsigned16, entries: [0, 12_000] }
   expect outputs(table) == [0, 3000, 6000, none]
 }
 
 test "segments have to cover every input once" {
-  expect covers_inputs(2, crowded([(0, 1), (2, 1)]), 3)
-  expect not covers_inputs(2, crowded([(0, 1), (2, 1)]), 2)
-  expect not covers_inputs(2, crowded([(0, 0), (2, 1)]), 3)
-  expect not covers_inputs(2, crowded([(0, 2), (2, 1)]), 3)
-  expect not covers_inputs(2, crowded([(0, 1), (2, 0)]), 3)
-  expect not covers_inputs(2, crowded([(1, 2)]), 2)
-  expect not covers_inputs(2, crowded([]), 1)
+  expect covers_inputs(whole(2), crowded([(0, 1), (2, 1)]), 3)
+  expect not covers_inputs(whole(2), crowded([(0, 1), (2, 1)]), 2)
+  expect not covers_inputs(whole(2), crowded([(0, 0), (2, 1)]), 3)
+  expect not covers_inputs(whole(2), crowded([(0, 2), (2, 1)]), 3)
+  expect not covers_inputs(whole(2), crowded([(0, 1), (2, 0)]), 3)
+  expect not covers_inputs(whole(2), crowded([(1, 2)]), 2)
+  expect not covers_inputs(whole(2), crowded([]), 1)
+}
+
+test "every layout starts at the working range, and holds each end's output beyond it" {
+  (spacing, entries): (Spacing, List<Entry>) = each(
+    (:every_input, [10, 20, 30, 34]),
+    (:even(1), [10, 30, 38]),
+    (crowded([(2, 1), (4, 3)]), [10, 30, 62]),
+  )
+  table = Table { domain: working(3, 2, 5), spacing, storage: :unsigned8, entries }
+  expect outputs(table) == [10, 10, 10, 20, 30, 34, 34, 34]
+  expect table.input_at(0) == 2
+}
+
+test "no segment starts outside the working range" {
+  inputs = working(4, 3, 7)
+  expect covers_inputs(inputs, crowded([(3, 2), (7, 4)]), 3)
+  expect not covers_inputs(inputs, crowded([(3, 2), (7, 0), (8, 0)]), 4)
+  expect not covers_inputs(inputs, crowded([(0, 3)]), 2)
+  expect [2, 3, 4].filter(count => covers_inputs(inputs, :even(2), count)) == [3]
 }

@@ -6,8 +6,8 @@ import ./c_source
 import ./corridor { Impossible }
 import ./curve { Curve, PointsError }
 import ./device { Device, Rounding, Width }
+import ./domain { Domain, InputBits }
 import ./fraction
-import ./lookup { InputBits }
 import ./notation
 import ./report
 import ./search
@@ -38,7 +38,7 @@ Options is cli.Cli {
 type Failure = no_table(Text) | bad_input(Text) | lost_output(Text)
 
 fn read_job(options: Options) -> Job {
-  claim if succeeds { result.curve.bits == options.bits }
+  claim if succeeds { result.curve.domain.bits == options.bits }
   claim if succeeds {
     result.device.width == options.width and result.device.rounding == options.rounding
   }
@@ -48,23 +48,23 @@ fn read_job(options: Options) -> Job {
   if allowed_error.is_negative() { fail Failure.bad_input("--error can't be negative") }
 
   device = Device { width: options.width, rounding: options.rounding }
-  Job { curve: read_curve(options), allowed_error, device }
+  Job { curve: read_curve(options, domain.whole(options.bits)), allowed_error, device }
 }
 
-fn read_curve(options: Options) -> Curve {
+fn read_curve(options: Options, domain: Domain) -> Curve {
   match (options.poly, options.points) {
     (some(text), none) => {
       coefficients = notation.parse_coefficients(text) else fail Failure.bad_input(
         "--poly needs numbers with commas between them, as in 5,2e-3,1/3"
       )
-      curve.from_polynomial(options.bits, coefficients)
+      curve.from_polynomial(domain, coefficients)
     }
-    (none, some(file)) => read_points(file.path(), options.bits)
+    (none, some(file)) => read_points(file.path(), domain)
     else => fail Failure.bad_input("give the curve by either --poly or --points")
   }
 }
 
-fn read_points(path: Path?, bits: InputBits) -> Curve {
+fn read_points(path: Path?, domain: Domain) -> Curve {
   contents = io.reader_or_stdin(path).read_all() catch e { fail Failure.bad_input("{e}") }
 
   // A comment may be in any encoding, and a stray byte anywhere else makes its line a bad one.
@@ -72,14 +72,16 @@ fn read_points(path: Path?, bits: InputBits) -> Curve {
     fail Failure.bad_input("line {line.number} of the points isn't two numbers")
   }
 
-  curve.from_points(bits, points) catch e { fail Failure.bad_input(describe_points_error(e, bits)) }
+  curve.from_points(domain, points) catch e {
+    fail Failure.bad_input(describe_points_error(e, domain))
+  }
 }
 
-fn describe_points_error(error: PointsError, bits: InputBits) -> Text {
+fn describe_points_error(error: PointsError, domain: Domain) -> Text {
   match error {
     :repeated_input(input) => "two points have the input {input.described()}"
     :uncovered_input(input) =>
-      "the points don't reach input {input}, and have to cover 0 to " + "{(1 << bits) - 1}"
+      "the points don't reach input {input}, and have to cover {domain.first} to {domain.last}"
   }
 }
 
@@ -95,7 +97,7 @@ fn describe_impossible(reason: Impossible, job: Job) -> Text {
 }
 
 fn curve_at(job: Job, input: Int) -> Text {
-  "at input {input} the curve is {job.curve.values[input].described()}"
+  "at input {input} the curve is {job.curve.at(input).described()}"
 }
 
 fn run(options: Options) {

@@ -39,8 +39,8 @@ pub fn summary(chosen: Passed) -> Text {
   var text = "Smallest table found: {layout_name(table)}, {table.entries.size} entries of "
     + "{table.storage.c_name}, {table.bytes()} bytes.\n"
     + "Worst input: {worst.input} gives {worst.output}, where the curve is "
-    + "{curve.values[worst.input].decimal(:half_even)}. The error is {worst_error(chosen)}.\n"
-    + "All {curve.values.size} inputs were checked, and nothing overflows signed "
+    + "{curve.at(worst.input).decimal(:half_even)}. The error is {worst_error(chosen)}.\n"
+    + "All {1 << curve.domain.bits} inputs were checked, and nothing overflows signed "
     + "{chosen.job.device.width}-bit arithmetic.\n"
   if curve.only_rises() { text.add("The output never falls.\n") }
   if curve.only_falls() { text.add("The output never rises.\n") }

@@ -1,19 +1,31 @@
 // Short ways for tests to write numbers, curves and jobs.
 import ./curve { Curve, Point }
 import ./device { Device, Rounding, Width }
+import ./domain { Domain, Input, InputBits }
 import ./fraction { Fraction }
-import ./lookup { InputBits }
 import ./verify { Job }
 
 pub fn number(text: Str) -> Fraction { fraction.parse(text) else panic("not a number") }
 
-// The coefficients have spaces between them.
+pub fn working(bits: InputBits, first: Input, last: Input) -> Domain {
+  Domain { bits, first, last, is_chosen: true }
+}
+
 pub fn polynomial(bits: InputBits, coefficients: Str) -> Curve {
-  curve.from_polynomial(bits, coefficients.words().map(word => number(word)))
+  polynomial_in(domain.whole(bits), coefficients)
+}
+
+// The coefficients have spaces between them.
+pub fn polynomial_in(inputs: Domain, coefficients: Str) -> Curve {
+  curve.from_polynomial(inputs, coefficients.words().map(word => number(word)))
 }
 
 pub fn through(bits: InputBits, points: [(Str, Str)]) -> Curve {
-  curve.from_points(bits, points.map(((x, y)) => Point { input: number(x), output: number(y) }))
+  through_in(domain.whole(bits), points)
+}
+
+pub fn through_in(inputs: Domain, points: [(Str, Str)]) -> Curve {
+  curve.from_points(inputs, points.map(((x, y)) => Point { input: number(x), output: number(y) }))
 }
 
 pub fn job_for(

@@ -1,8 +1,9 @@
 // Looks for small tables. What it finds counts only once `verify` has passed it.
-import ./chain
+import ./chain { Chain }
 import ./corridor { Corridor }
-import ./device { Entry }
-import ./lookup { InputBits, Segment, Spacing, Storage, Table }
+import ./device { Entry, Shift }
+import ./domain { Domain }
+import ./lookup { Segment, Spacing, Storage, Table }
 import ./verify { Job, Passed, passes }
 
 // The smallest passing table that was found of each kind. A narrow width may rule out crowded ones.
@@ -49,12 +50,14 @@ pub fn find(job: Job) -> Found {
   claim if succeeds {
     every table: Table {
       if passes(job, table) {
-        result.even.table.bytes() <= table.storage.bytes << job.curve.bits
+        result.even.table.bytes() <= table.storage.bytes * job.curve.domain.size()
       }
     }
   }
 
-  claim if succeeds { result.smallest().table.entries.size <= 1 << job.curve.bits }
+  claim if succeeds {
+    result.smallest().table.entries.size <= job.curve.domain.size()
+  }
 
   corridors = corridor.all_for(job)
   even = smallest_passed(job, corridors.flat_map(each => even_tables(each)))
@@ -76,16 +79,25 @@ pub fn Found.smallest(self) -> read Passed {
 // Returns the most widely spaced table that fits, if there's one, and a table of every input.
 fn even_tables(corridor: Corridor) -> List<Table> {
   claim every table in result { table.spacing is not :crowded(_) }
-  claim result.size > 0 and result[0].bytes() == corridor.storage.bytes << corridor.bits
+  claim result.size > 0 and result[0].bytes() == corridor.storage.bytes * corridor.domain.size()
 
   listing = table_in(corridor, :every_input, corridor.windows.map(window => window.best))
-  for shift in reverse 1..=corridor.bits {
+  for shift in even_shifts(corridor.domain) {
     if chain.shortest(corridor, segment => segment.shift == shift) is some(found) {
       return [listing, table_in(corridor, :even(shift), found.entries)]
     }
   }
 
   [listing]
+}
+
+// Those that need the fewest entries come first. One segment can cover the working range, and a
+// longer one may fit where that doesn't, since it has finer slopes to choose from.
+fn even_shifts(domain: Domain) -> List<Shift> {
+  var shifts = List<Shift>()
+  for shift in domain.working_bits()..=domain.bits { shifts.push(shift) }
+  for shift in reverse 1..domain.working_bits() { shifts.push(shift) }
+  shifts
 }
 
 // There are two searches, and neither always wins. The grid's tables come first, and so win a tie.
@@ -112,27 +124,34 @@ fn is_far_behind(storage: Storage, tables: [Table]) -> Bool {
 fn leaders_table(corridor: Corridor) -> Table? {
   claim if result is some(table) { table.spacing is :crowded(_) }
 
-  found = try chain.from_leaders(corridor)
-  table_in(corridor, :crowded(found.segments), found.entries)
+  crowded_table(corridor, try chain.from_leaders(corridor))
 }
 
 // Every way through is tried, but long segments may start only at certain inputs.
 fn grid_table(corridor: Corridor) -> Table? {
   claim if result is some(table) { table.spacing is :crowded(_) }
 
-  found = try chain.shortest(corridor, segment => is_on_grid(segment, corridor.bits))
-  table_in(corridor, :crowded(found.segments), found.entries)
+  found = try chain.shortest(corridor, segment => is_on_grid(segment, corridor.domain))
+  crowded_table(corridor, found)
 }
 
 // Trying every length at every start would take time in the square of the number of inputs. So each
-// length gets at most 2^19 inputs' worth of segments, at evenly spread starts. For a 16-bit input
-// those are an eighth of the length apart, and up to 9 bits every start is tried.
-fn is_on_grid(segment: Segment, bits: InputBits) -> Bool {
-  segment.start % (1 << max(segment.shift + bits - 19, 0)) == 0
+// length gets at most 2^19 inputs' worth of segments, at evenly spread starts. For a 16-bit working
+// range those are an eighth of the length apart, and up to 9 bits every start is tried.
+fn is_on_grid(segment: Segment, domain: Domain) -> Bool {
+  bits = domain.working_bits()
+  segment.start % (1 << max(min(segment.shift, bits) + bits - 19, 0)) == 0
+}
+
+// A table's segments start at real inputs, and a chain's count from the start of the working range.
+fn crowded_table(corridor: Corridor, found: Chain) -> Table {
+  first = corridor.domain.first
+  segments = found.segments.map(segment => Segment { ..segment, start: first + segment.start })
+  table_in(corridor, :crowded(segments), found.entries)
 }
 
 fn table_in(corridor: Corridor, take spacing: Spacing, take entries: List<Entry>) -> Table {
-  Table { bits: corridor.bits, spacing, storage: corridor.storage, entries }
+  Table { domain: corridor.domain, spacing, storage: corridor.storage, entries }
 }
 
 fn smallest_passed(job: Job, tables: [Table]) -> Passed? {

@@ -1,8 +1,9 @@
 import random
 import ./curve { Curve }
 import ./device { Rounding, Width }
+import ./domain { InputBits }
 import ./notation
-import ./samples { job_for, polynomial, through }
+import ./samples { job_for, polynomial, polynomial_in, through, through_in, working }
 
 test "a straight line needs two entries" {
   job = job_for(polynomial(10, "1000 -0.5"), "0.5")
@@ -191,9 +192,53 @@ test "the grid's table is kept unless a smaller one is found" {
   expect found.table == smallest or found.table.bytes() < smallest.bytes()
 }
 
+test "a line between two corners takes 4 bytes if that's the working range" {
+  line = through_in(working(16, 3277, 62_258), [("3277", "0"), ("62258", "10000")])
+  job = job_for(line, "2")
+  expect find(job).smallest().table.bytes() == 4
+}
+
+test "a segment is longer than the working range needs only if that makes it fit" {
+  whole_slope = job_for(polynomial_in(working(12, 64, 127), "0 2"), "0")
+  expect find(whole_slope).even.table.spacing == :even(6)
+
+  // Rounding down, only a slope from 2/5 up to 1/2 gives these outputs, and no eighth is one.
+  stairs = [("8", "0"), ("10", "0"), ("11", "1"), ("12", "1"), ("13", "2")]
+  job = job_for(through_in(working(8, 8, 13), stairs), "0", rounding: :down)
+  expect find(job).even.table.spacing == :even(4)
+}
+
+test "a working range of one input gets one entry" {
+  input = each(0, 77, 255)
+  job = job_for(polynomial_in(working(8, input, input), "0 1"), "3")
+  expect find(job).smallest().table.entries == [input]
+}
+
+test "moving a curve and its working range along changes only where the segments start" (
+  first: u8,
+  heights: [i8; 3],
+  error: Tenths,
+) {
+  (near, far) = (bend_from(0, heights, error), bend_from(first, heights, error))
+  (before, after) = (find(near).smallest().table, find(far).smallest().table)
+  expect after.entries == before.entries and after.bytes() == before.bytes()
+  for index in 0..after.entries.size {
+    expect after.input_at(index) == before.input_at(index) + first
+  }
+}
+
+fn bend_from(first: u8, heights: [i8; 3], error: Tenths) -> Job {
+  start = Int(first)
+  points = "{start},{heights[0]}\n{start + 13},{heights[1]}\n{start + 50},{heights[2]}"
+  job_for(
+    curve.from_points(working(9, start, start + 50), notation.parse_points(points)),
+    "{error}/10",
+  )
+}
+
 // The points have spaces between them.
 fn joined(points: Str, bits: InputBits) -> Curve {
-  curve.from_points(bits, notation.parse_points(points.replace(" ", "\n")))
+  curve.from_points(domain.whole(bits), notation.parse_points(points.replace(" ", "\n")))
 }
 
 fn bytes_for(points: Str, bits: InputBits, error: Str, width: Width = 32) -> Int {

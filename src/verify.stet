@@ -2,8 +2,9 @@
 // here trusts the search that proposed the table.
 import ./curve { Curve }
 import ./device { Device }
+import ./domain { Input }
 import ./fraction { Fraction }
-import ./lookup { Input, Table }
+import ./lookup { Table }
 
 // What the user asked for.
 pub data Job { curve: Curve, allowed_error: Fraction, device: Device }
@@ -20,35 +21,37 @@ pub type Passed {
   claim is_worst(@job, @table, @worst)
 
   // Of equally bad inputs, the lowest is the worst.
-  claim every input in 0..@worst.input { is_closer_than(@job, @table, input, @worst.error) }
+  claim every input in @table.domain.first..@worst.input {
+    is_closer_than(@job, @table, input, @worst.error)
+  }
 
 // What the device gives for one input, and how far that is from the curve.
 pub data Reading { input: Input, output: Int, error: Fraction }
 
 pub spec fn passes(job: Job, table: Table) -> Bool {
-  table.bits == job.curve.bits
-    and every input in 0..job.curve.values.size { passes_at(job, table, input) }
+  table.domain == job.curve.domain
+    and (every input in 0..1 << table.domain.bits { table.stays_in_width(job.device, input) })
+    and every input in table.domain.first..=table.domain.last { passes_at(job, table, input) }
 }
 
 spec fn passes_at(job: Job, table: Table, input: Int) -> Bool {
   output = table.output(job.device, input)
-  previous = table.output(job.device, max(input - 1, 0))
-  table.stays_in_width(job.device, input)
-    and is_within(job, table, input, job.allowed_error)
+  previous = table.output(job.device, input - 1)
+  is_within(job, table, input, job.allowed_error)
     and (if job.curve.never_falls() { output >= previous } else { true })
     and (if job.curve.never_rises() { output <= previous } else { true })
 }
 
 // Says that |output - curve| <= limit, with both sides multiplied by the fractions' bottoms.
 spec fn is_within(job: Job, table: Table, input: Int, limit: Fraction) -> Bool {
-  exact = job.curve.values.get(input) else return false
+  exact = job.curve.get(input) else return false
   scaled_error(table.output(job.device, input), exact) * limit.bottom.value()
     <= limit.top.value() * exact.bottom.value()
 }
 
 // The same, with < in place of <=.
 spec fn is_closer_than(job: Job, table: Table, input: Int, limit: Fraction) -> Bool {
-  exact = job.curve.values.get(input) else return false
+  exact = job.curve.get(input) else return false
   scaled_error(table.output(job.device, input), exact) * limit.bottom.value()
     < limit.top.value() * exact.bottom.value()
 }
@@ -58,20 +61,21 @@ spec fn scaled_error(output: Int, exact: Fraction) -> Int {
 }
 
 spec fn is_true_reading(job: Job, table: Table, reading: Reading) -> Bool {
-  exact = job.curve.values.get(reading.input) else return false
+  exact = job.curve.get(reading.input) else return false
   reading.output == table.output(job.device, reading.input)
     and reading.error.top.value() == scaled_error(reading.output, exact)
     and reading.error.bottom.value() == exact.bottom.value()
 }
 
 spec fn is_worst(job: Job, table: Table, worst: Reading) -> Bool {
-  is_true_reading(job, table, worst)
-    and every input in 0..job.curve.values.size { is_within(job, table, input, worst.error) }
+  is_true_reading(job, table, worst) and every input in table.domain.first..=table.domain.last {
+    is_within(job, table, input, worst.error)
+  }
 }
 
 // If the curve only rises, a higher input never gets a lower output, however far apart they are.
 pub proof fn output_never_falls(passed: Passed, lower: Int, higher: Int) {
-  require passed.job.curve.never_falls(), 0 <= lower <= higher < passed.job.curve.values.size
+  require passed.job.curve.never_falls(), lower <= higher
   claim passed.table.output(passed.job.device, lower)
     <= passed.table.output(passed.job.device, higher)
   decreases higher - lower
@@ -80,7 +84,7 @@ pub proof fn output_never_falls(passed: Passed, lower: Int, higher: Int) {
 }
 
 pub proof fn output_never_rises(passed: Passed, lower: Int, higher: Int) {
-  require passed.job.curve.never_rises(), 0 <= lower <= higher < passed.job.curve.values.size
+  require passed.job.curve.never_rises(), lower <= higher
   claim passed.table.output(passed.job.device, lower)
     >= passed.table.output(passed.job.device, higher)
   decreases higher - lower
@@ -90,17 +94,24 @@ pub proof fn output_never_rises(passed: Passed, lower: Int, higher: Int) {
 
 // Fails with the first input that breaks a rule.
 pub fn verify(job: Job, take table: Table) -> Passed {
-  require table.bits == job.curve.bits
+  require table.domain == job.curve.domain
   claim succeeds == passes(job, old table)
   claim if succeeds { result.table == old table and result.job == job }
 
+  domain = table.domain
+  for input in 0..1 << domain.bits {
+    if table.run(job.device, input) is none { fail Fault.overflows(input) }
+  }
+
   (only_rises, only_falls) = (job.curve.only_rises(), job.curve.only_falls())
-  var worst = read_input(job, table, 0), previous = worst.output
-  for input in 0..job.curve.values.size {
-    invariant previous == table.output(job.device, max(input - 1, 0))
-    invariant every done in 0..input { passes_at(job, table, done) }
-    invariant every done in 0..input { is_within(job, table, done, worst.error) }
-    invariant every done in 0..worst.input { is_closer_than(job, table, done, worst.error) }
+  var worst = read_input(job, table, domain.first), previous = worst.output
+  for input in domain.first..domain.last + 1 {
+    invariant previous == table.output(job.device, input - 1)
+    invariant every done in domain.first..input { passes_at(job, table, done) }
+    invariant every done in domain.first..input { is_within(job, table, done, worst.error) }
+    invariant every done in domain.first..worst.input {
+      is_closer_than(job, table, done, worst.error)
+    }
 
     reading = read_input(job, table, input)
     if job.allowed_error.is_below(reading.error) { fail Fault.too_far(input) }
@@ -115,12 +126,10 @@ pub fn verify(job: Job, take table: Table) -> Passed {
 }
 
 fn read_input(job: Job, table: Table, input: Input) -> Reading {
-  require table.bits == job.curve.bits, input < job.curve.values.size
-  claim succeeds == table.stays_in_width(job.device, input)
-  claim if succeeds {
-    result.input == input and is_true_reading(job, table, result)
-  }
+  require job.curve.domain.first <= input <= job.curve.domain.last
+  proved require table.stays_in_width(job.device, input)
+  claim result.input == input and is_true_reading(job, table, result)
 
-  output = table.run(job.device, input) else fail Fault.overflows(input)
-  Reading { input, output, error: job.curve.values[input].distance_to(output) }
+  output = table.run(job.device, input) else panic("overflows were ruled out first")
+  Reading { input, output, error: job.curve.at(input).distance_to(output) }
 }

@@ -1,8 +1,8 @@
 import ./device { Entry }
-import ./samples { job_for, polynomial, through }
+import ./samples { job_for, polynomial, polynomial_in, through, working }
 
 fn listed(take entries: List<Entry>) -> Table {
-  Table { bits: 2, spacing: :every_input, storage: :signed32, entries }
+  Table { domain: domain.whole(2), spacing: :every_input, storage: :signed32, entries }
 }
 
 test "an error of exactly the limit passes, and a hair more doesn't" {
@@ -39,7 +39,26 @@ test "an output may turn back only if the curve does" {
 
 test "a table that is accurate still fails if it overflows" {
   line = polynomial(4, "0 1")
-  table = Table { bits: 4, spacing: :even(4), storage: :unsigned8, entries: [0, 16] }
+  table = Table {
+    domain: domain.whole(4),
+    spacing: :even(4),
+    storage: :unsigned8,
+    entries: [0, 16],
+  }
+
   expect verify(job_for(line, "0", width: 16), table).worst.error.top.is_zero()
   expect verify(job_for(line, "0", width: 8), table) fails :overflows(8)
+}
+
+test "errors and the worst input count only in the working range" {
+  job = job_for(polynomial_in(working(4, 5, 7), "0 10"), "2")
+  table = Table {
+    domain: job.curve.domain,
+    spacing: :every_input,
+    storage: :signed8,
+    entries: [52, 60, 68],
+  }
+
+  expect verify(job, table).worst.input == 5
+  expect verify(job, Table { ..table, entries: [50, 60, 67] }) fails :too_far(7)
 }

@@ -2,7 +2,7 @@ part of c_steps
 
 // What the C's i, shift and offset have to be for an input.
 spec fn location_of(table: Table, device: Device, input: Input) -> Location {
-  require input < 1 << table.bits
+  require input < 1 << table.domain.bits
 
   (index, segment) = table.locate(input)
   Location {
@@ -19,8 +19,8 @@ proof fn even_location_is_right(
   shift: Shift,
   input: Input,
 ) {
-  require table.spacing == :even(shift), table.bits <= device.width
-  require input < 1 << table.bits, table.stays_in_width(device, input)
+  require table.spacing == :even(shift), table.domain.bits <= device.width
+  require input < 1 << table.domain.bits, table.stays_in_width(device, input)
   claim even_location(c, device, shift, Value { number: input, type: input_type(table) }) returns at
     and at == location_of(table, device, input)
 
@@ -35,8 +35,8 @@ proof fn crowded_location_is_right(
   input: Input,
 ) {
   require table.spacing is :crowded(own) and own == segments
-  require table.bits <= device.width, table.entries.size <= 1 << table.bits
-  require input < 1 << table.bits, table.stays_in_width(device, input)
+  require table.domain.bits <= device.width, table.entries.size <= 1 << table.domain.bits
+  require input < 1 << table.domain.bits, table.stays_in_width(device, input)
   claim crowded_location(c, device, segments, Value {
     number: input,
     type: input_type(table),
@@ -83,8 +83,8 @@ proof fn search_finds(
 
 proof fn interpolation_is_right(c: Compiler, table: Table, device: Device, input: Input) {
   require table.spacing is not :every_input
-  require table.bits <= device.width, table.entries.size <= 1 << table.bits
-  require input < 1 << table.bits, table.stays_in_width(device, input)
+  require table.domain.bits <= device.width, table.entries.size <= 1 << table.domain.bits
+  require input < 1 << table.domain.bits, table.stays_in_width(device, input)
   claim interpolation(c, table, device, location_of(table, device, input)) returns output
     and output.number == table.output(device, input)
 

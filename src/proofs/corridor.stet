@@ -2,7 +2,7 @@ part of corridor
 
 // Says that |output - curve| <= the allowed error, with the fractions' bottoms cleared.
 spec fn is_close(job: Job, input: Int, output: Int) -> Bool {
-  exact = job.curve.values.get(input) else return false
+  exact = job.curve.get(input) else return false
   (output * exact.bottom.value() - exact.top.value()).abs() * job.allowed_error.bottom.value()
     <= job.allowed_error.top.value() * exact.bottom.value()
 }
@@ -15,7 +15,7 @@ spec fn has_close_outputs(job: Job, input: Int, window: WideWindow) -> Bool {
 
 // Whether each input has a close output that fits both the width and this type of entry.
 spec fn can_list(job: Job, storage: Storage) -> Bool {
-  every input in 0..job.curve.values.size {
+  every input in job.curve.domain.first..=job.curve.domain.last {
     any output: Int {
       is_close(job, input, output)
         and job.device.holds(output)
@@ -27,9 +27,9 @@ spec fn can_list(job: Job, storage: Storage) -> Bool {
 // What each refusal tells the user.
 pub spec fn is_true_of(job: Job, reason: Impossible) -> Bool {
   match reason {
-    :between_whole_numbers(input) => input < job.curve.values.size
+    :between_whole_numbers(input) => job.curve.get(input) is not none
       and every output: Int { not is_close(job, input, output) }
-    :outside_width(input) => input < job.curve.values.size and every output: Int {
+    :outside_width(input) => job.curve.get(input) is not none and every output: Int {
       not (is_close(job, input, output) and job.device.holds(output))
     }
     :outside_storage => every storage: Storage { not can_list(job, storage) }
@@ -40,7 +40,7 @@ proof fn passing_table_can_be_listed(job: Job, table: Table) {
   claim if passes(job, table) { can_list(job, table.storage) }
 
   if passes(job, table) {
-    prove every input in 0..job.curve.values.size {
+    prove every input in job.curve.domain.first..=job.curve.domain.last {
       output = table.output(job.device, input)
       is_close(job, input, output)
         and job.device.holds(output)
