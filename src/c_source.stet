@@ -50,11 +50,17 @@ fn function(passed: Passed, prefix: Str) -> Text {
   table = passed.table
   signed = "int{passed.job.device.width}_t"
   input = lookup.input_storage(table.domain.bits)
-  last_input = (1 << table.domain.bits) - 1
+  (first, last) = (table.domain.first, table.domain.last)
 
+  // A compiler may warn of a comparison that can't be true.
   var lines = List<Text>()
-  if last_input < input.highest {
-    lines.push("if (x > {last_input}) x = {last_input};  // Don't read past the table.")
+  if first > 0 { lines.push("if (x < {first}) x = {first};") }
+  if last < input.highest {
+    lines.push("if (x > {last}) x = {last};  // Don't read past the table.")
+  }
+
+  if first > 0 and table.spacing is not :crowded(_) {
+    lines.push("x = ({input.c_name})(x - {first});  // Count from the first entry's input.")
   }
 
   lines.append(match table.spacing {

@@ -1,17 +1,17 @@
 // The proof in c_steps.stet is about exactly these lines. If one changes, change that file with it.
 import ./device { Entry, Rounding }
-import ./domain { InputBits }
+import ./domain { Domain, whole }
 import ./lookup { Spacing, Table }
-import ./samples { job_for, polynomial }
+import ./samples { job_for, polynomial_in, working }
 import ./verify
 
 fn function_for(
-  bits: InputBits,
+  inputs: Domain,
   take spacing: Spacing,
   entry_count: Size,
   rounding: Rounding,
 ) -> Text {
-  job = job_for(polynomial(bits, "0"), "0", width: 16, rounding)
+  job = job_for(polynomial_in(inputs, "0"), "0", width: 16, rounding)
   table = Table {
     domain: job.curve.domain,
     spacing,
@@ -23,7 +23,7 @@ fn function_for(
 }
 
 test "the C for a table of every input is what was proved" {
-  expect function_for(8, :every_input, 256, :nearest) == """
+  expect function_for(whole(8), :every_input, 256, :nearest) == """
     int16_t f_lookup(uint8_t x) \{
         return (int16_t)f_entries[x];
     }
@@ -32,7 +32,7 @@ test "the C for a table of every input is what was proved" {
 }
 
 test "the C for an even table is what was proved" {
-  expect function_for(9, :even(7), 5, :nearest) == """
+  expect function_for(whole(9), :even(7), 5, :nearest) == """
     int16_t f_lookup(uint16_t x) \{
         if (x > 511) x = 511;  // Don't read past the table.
         const uint8_t shift = 7;
@@ -49,7 +49,7 @@ test "the C for an even table is what was proved" {
 
 test "the C for a crowded table is what was proved" {
   segments = [Segment { start: 0, shift: 2 }, Segment { start: 4, shift: 8 }]
-  expect function_for(8, :crowded(segments), 3, :down) == """
+  expect function_for(whole(8), :crowded(segments), 3, :down) == """
     int16_t f_lookup(uint8_t x) \{
         uint16_t i = 0, last = 1;
         while (i < last) \{
@@ -65,4 +65,32 @@ test "the C for a crowded table is what was proved" {
     }
 
     """
+}
+
+test "the C for a working range is what was proved" {
+  expect function_for(working(8, 5, 8), :every_input, 4, :nearest) == """
+    int16_t f_lookup(uint8_t x) \{
+        if (x < 5) x = 5;
+        if (x > 8) x = 8;  // Don't read past the table.
+        x = (uint8_t)(x - 5);  // Count from the first entry's input.
+        return (int16_t)f_entries[x];
+    }
+
+    """
+  expect function_for(working(16, 40_000, 65_535), :even(15), 2, :down).starts_with("""
+    int16_t f_lookup(uint16_t x) \{
+        if (x < 40000) x = 40000;
+        x = (uint16_t)(x - 40000);  // Count from the first entry's input.
+        const uint8_t shift = 15;
+
+    """)
+
+  segments = [Segment { start: 3, shift: 2 }, Segment { start: 7, shift: 8 }]
+  expect function_for(working(8, 3, 99), :crowded(segments), 3, :down).starts_with("""
+    int16_t f_lookup(uint8_t x) \{
+        if (x < 3) x = 3;
+        if (x > 99) x = 99;  // Don't read past the table.
+        uint16_t i = 0, last = 1;
+
+    """)
 }

@@ -21,10 +21,9 @@ pub proof fn gives_checked_output(c: Compiler, passed: Passed, x: Input) {
 
   require can_be_written(passed), x <= lookup.input_storage(table.domain.bits).highest
 
-  claim function(c, table, device, x) returns output
-    and output == table.output(device, min(x, (1 << table.domain.bits) - 1))
+  claim function(c, table, device, x) returns output and output == table.output(device, x)
 
-  input = min(x, (1 << table.domain.bits) - 1)
+  input = table.domain.nearest(x)
   prove table.stays_in_width(device, input)
   if table.spacing is :even(shift) {
     even_location_is_right(c, table, device, shift, input)
@@ -46,12 +45,14 @@ spec fn unsigned(device: Device) -> CType { CType { bits: device.width, is_signe
 spec fn input_type(table: Table) -> CType { of_storage(lookup.input_storage(table.domain.bits)) }
 
 spec fn function(c: Compiler, table: Table, device: Device, argument: Int) -> Int fails OutOfRange {
-  last_input = c.literal((1 << table.domain.bits) - 1)
+  (first, last) = (c.literal(table.domain.first), c.literal(table.domain.last))
   var x = input_type(table).make(argument)
-  if last_input.number < lookup.input_storage(table.domain.bits).highest
-      and c.is_less(last_input, x) {
-    x = last_input.cast(x.type)
+  if first.number > 0 and c.is_less(x, first) { x = first.cast(x.type) }
+  if last.number < lookup.input_storage(table.domain.bits).highest and c.is_less(last, x) {
+    x = last.cast(x.type)
   }
+
+  if first.number > 0 and table.spacing is not :crowded(_) { x = c.subtract(x, first).cast(x.type) }
 
   output = match table.spacing {
     :every_input => entry(table, x).cast(signed(device))

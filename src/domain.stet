@@ -1,4 +1,5 @@
 // The inputs that the device can get, and the working range among them that a table is made for.
+import ./span { Span }
 
 pub type InputBits = Int where 1 <= it <= 16, "must be from 1 to 16"
 
@@ -11,6 +12,8 @@ pub data Domain { bits: InputBits, first: Input, last: Input, is_chosen: Bool }
 pub fn whole(bits: InputBits) -> Domain {
   Domain { bits, first: 0, last: (1 << bits) - 1, is_chosen: false }
 }
+
+pub fn Domain.working_range(self) -> Span { Span { first: @first, last: @last } }
 
 // The number of inputs in the working range.
 pub fn Domain.size(self) -> Size { @last - @first + 1 }

@@ -11,17 +11,19 @@ import ./fraction
 import ./notation
 import ./report
 import ./search
+import ./span { Span }
 import ./verify { Job }
 
 // Builds a small integer lookup table for a curve, and checks it at every input.
 data Options {
-  poly: Text?,                    // the curve c0 + c1*x + c2*x^2 ..., such as 5,0.25,1/3000
-  points: cli.FileOrDash?,        // or a file with an input and an output on each line
-  bits: InputBits,                // the input x runs from 0 to 2^N - 1, for N up to 16
-  error: Text,                    // how far an output may be from the curve
-  width: Width = 32,              // the device's signed integers have 8, 16, 32 or 64 bits
+  poly: Text?,  // the curve c0 + c1*x + c2*x^2 ..., such as 5,0.25,1/3000
+  points: cli.FileOrDash?,  // or a file with an input and an output on each line
+  bits: InputBits,  // the input x runs from 0 to 2^N - 1, for N up to 16
+  error: Text,  // how far an output may be from the curve
+  inputs: Text?,  // the working range: any other input gives the nearer end's output
+  width: Width = 32,  // the device's signed integers have 8, 16, 32 or 64 bits
   rounding: Rounding = :nearest,  // whether the device adds half a step before it shifts
-  c_prefix: c_source.Prefix?,     // print the table as C, with a function called NAME_lookup
+  c_prefix: c_source.Prefix?,  // print the table as C, with a function called NAME_lookup
 } where bits <= width, "the input has more --bits than the --width holds"
 
 Options is cli.Cli {
@@ -29,6 +31,7 @@ Options is cli.Cli {
   points as "--points FILE",
   bits as "--bits N",
   error as "--error E",
+  inputs as "--inputs A..B",
   width as "--width BITS",
   rounding as "--rounding",
   c_prefix as "--c NAME"
@@ -48,7 +51,21 @@ fn read_job(options: Options) -> Job {
   if allowed_error.is_negative() { fail Failure.bad_input("--error can't be negative") }
 
   device = Device { width: options.width, rounding: options.rounding }
-  Job { curve: read_curve(options, domain.whole(options.bits)), allowed_error, device }
+  Job { curve: read_curve(options, read_domain(options)), allowed_error, device }
+}
+
+fn read_domain(options: Options) -> Domain {
+  whole = domain.whole(options.bits)
+  text = options.inputs else return whole
+  range = read_span("--inputs", text, whole.working_range())
+  Domain { bits: options.bits, first: range.first, last: range.last, is_chosen: true }
+}
+
+fn read_span(option: Str, text: Str, bounds: Span) -> Span {
+  notation.parse_span(text, bounds) else fail Failure.bad_input(
+    "{option} needs A..B, two whole numbers from {bounds.first} to {bounds.last} with A not "
+      + "above B, and can't take \"{text}\""
+  )
 }
 
 fn read_curve(options: Options, domain: Domain) -> Curve {

@@ -163,6 +163,81 @@ test "one segment covers all that follows an early corner" with scenarios {
   })
 }
 
+test "an even table starts at the working range, which is all that the points cover"
+    with scenarios {
+  options = "--points - --bits 12 --error 0 --inputs 300..3900"
+  expected = """
+    layout   entries  bytes  worst error  at input
+    even           2      4            0       300
+    crowded        2      7            0       300
+
+    Smallest table found: even, 2 entries of int16_t, 4 bytes.
+    Worst input: 300 gives -2000, where the curve is -2000. The error is 0.
+    All 4096 inputs were checked, and nothing overflows signed 32-bit arithmetic.
+    The output never falls.
+    Inputs outside 300..3900 give the output of the nearer end.
+
+    For an input x, where >> rounds down, and only x and i are unsigned:
+      x = min(max(x, 300), 3900)
+      i = (x - 300) >> 12
+      offset = (x - 300) & 4095
+      half = 2048
+      rise = entry[i + 1] - entry[i]
+      output = entry[i] + ((rise * offset + half) >> 12)
+
+    i  input  entry
+    0    300  -2000
+    1   4396   6192
+
+    """
+  with_tool(() => {
+    expect run_command(options, input: "300,-2000\n3900,5200\n")
+      == CommandResult { stdout: expected }
+  })
+}
+
+test "a crowded table's rows show real inputs, and the direction is the working range's"
+    with scenarios {
+  options = "--points - --bits 16 --error 0 --inputs 1001..61000"
+  expected = """
+    layout   entries  bytes  worst error  at input
+    even         939   1878            0      1001
+    crowded        3     12            0      1001
+
+    Smallest table found: crowded, 3 entries of int16_t, 12 bytes.
+    Worst input: 1001 gives -640, where the curve is -640. The error is 0.
+    All 65536 inputs were checked, and nothing overflows signed 32-bit arithmetic.
+    The output never falls.
+    Inputs outside 1001..61000 give the output of the nearer end.
+
+    For an input x, where >> rounds down, and only x, i and input[i] are unsigned:
+      x = min(max(x, 1001), 61000)
+      i = the last row with input[i] <= x
+      offset = x - input[i]
+      half = 1 << (shift[i] - 1), or 0 if shift[i] is 0
+      rise = entry[i + 1] - entry[i]
+      output = entry[i] + ((rise * offset + half) >> shift[i])
+
+    i  input  entry  shift
+    0   1001   -640      6
+    1   1065      0     16
+    2             0
+
+    """
+  with_tool(() => {
+    expect run_command(options, input: "0,500\n1001,-640\n1065,0\n61000,0\n62000,-9000\n")
+      == CommandResult { stdout: expected }
+  })
+}
+
+test "a working range is stated even if it starts at 0, or has every input" with scenarios {
+  with_tool(() => {
+    report = run_command("--poly 0,0,0,1 --bits 2 --error 0 --inputs 0..3").stdout
+    expect report.contains("Inputs outside 0..3 give the output of the nearer end.\n")
+    expect report.contains("  x = min(max(x, 0), 3)\n  output = entry[x - 0]\n")
+  })
+}
+
 test "prints the smallest table as C" with scenarios {
   with_tool(() => {
     source = run_command("--points corner --bits 7 --error 0 --width 16 --c level").stdout
@@ -278,6 +353,8 @@ test "exits with 2 for a bad curve" with scenarios {
       == refusal(2, "\"gone\": no such file or folder")
     expect run_command("--points corner --bits 9 --error 1")
       == refusal(2, "the points don't reach input 256, and have to cover 0 to 511")
+    expect run_command("--points corner --bits 9 --error 1 --inputs 7..300")
+      == refusal(2, "the points don't reach input 256, and have to cover 7 to 300")
     expect run_command("--points - --bits 1 --error 1", input: "0 0\n1 1\n1 2")
       == refusal(2, "two points have the input 1")
     expect run_command("--points - --bits 1 --error 1", input: "0 0\n1")
@@ -296,6 +373,9 @@ test "exits with 2 for a bad option" with scenarios {
       ("--bits 4 --error 1 --c a-b", "must be a letter and then letters, digits or _"),
       ("--bits 4 --error -1", "--error can't be negative"),
       ("--bits 4 --error 1%", "--error needs a number, such as 0.5"),
+      ("--bits 4 --error 1 --inputs 0..16", "--inputs needs A..B, two whole numbers from 0 to 15"),
+      ("--bits 4 --error 1 --inputs -1..5", "--inputs needs A..B"),
+      ("--bits 4 --error 1 --inputs 9..5", "with A not above B, and can't take \"9..5\""),
     ] {
       result = run_command("--poly 1 {options}")
       expect result.exit_code == 2 and result.stdout == "" and result.stderr.contains(message)

@@ -1,6 +1,7 @@
-// Reads the two ways of writing a curve: a list of coefficients, and a file of points.
+// Reads the two ways of writing a curve, a list of coefficients and a file of points, and a range.
 import ./curve { Point }
 import ./fraction { Fraction }
+import ./span { Span }
 
 pub data BadLine { number: Int }
 
@@ -29,4 +30,13 @@ fn parse_point(line: Str) -> Point? {
   fields = if line.has(',') { line.split(',').list() } else { line.words().list() }
   [input, output] = fields else return none
   Point { input: try fraction.parse(input), output: try fraction.parse(output) }
+}
+
+// Reads A..B. Returns none unless both are within the bounds, and A isn't above B.
+pub fn parse_span(text: Str, bounds: Span) -> Span? {
+  claim if result is some(span) { bounds.first <= span.first and span.last <= bounds.last }
+
+  (before, after) = text.cut_text("..")
+  (first, last) = (try before.to_int(), try (try after).to_int())
+  if bounds.first <= first <= last <= bounds.last { Span { first, last } } else { none }
 }

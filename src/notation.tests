@@ -17,8 +17,21 @@ test "names the line that isn't a point" {
   expect parse_points("0 0\n\n{line}\n") fails BadLine { number: 3 }
 }
 
+test "reads a range within its bounds" {
+  bounds = Span { first: -9, last: 9 }
+  expect parse_span("-9..9", bounds) == bounds
+  expect parse_span("-3..-3", bounds) == Span { first: -3, last: -3 }
+  expect parse_span(each("-10..0", "0..10", "2..1", "0..99999999999999999999"), bounds) is none
+}
+
+test "a range is two whole numbers" {
+  text = each("", "1", "..", "1..", "..1", "1...2", "1..2..3", "1.5..2", "1-2", "1..=2", "a..b")
+  expect parse_span(text, Span { first: -9, last: 9 }) is none
+}
+
 test "no text makes a parser panic" (text: Text) {
   _ = parse_coefficients(text)
+  _ = parse_span(text, Span { first: 0, last: 9 })
   _ = parse_points(text) catch _ { [] }
 }
 

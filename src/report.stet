@@ -44,6 +44,10 @@ pub fn summary(chosen: Passed) -> Text {
     + "{chosen.job.device.width}-bit arithmetic.\n"
   if curve.only_rises() { text.add("The output never falls.\n") }
   if curve.only_falls() { text.add("The output never rises.\n") }
+  if table.domain.is_chosen {
+    text.add("Inputs outside {table.domain.working_range()} give the output of the nearer end.\n")
+  }
+
   text
 }
 
@@ -60,11 +64,19 @@ fn layout_name(table: Table) -> Str {
 // People write these lines in the device's width, so each one has to be a step that was checked.
 // That rules out a whole step, 1 << shift, which may be one more than the width holds.
 fn arithmetic(table: Table, device: Device) -> Text {
+  (first, last) = (table.domain.first, table.domain.last)
+  (clamp, place, operand) = if table.domain.is_chosen {
+    ("  x = min(max(x, {first}), {last})\n", "x - {first}", "(x - {first})")
+  } else {
+    ("", "x", "x")
+  }
+
   (unsigned, location, half, shift) = match table.spacing {
-    :every_input => return "For an input x, where only x is unsigned:\n  output = entry[x]\n"
+    :every_input =>
+      return "For an input x, where only x is unsigned:\n{clamp}  output = entry[{place}]\n"
     :even(shift) => (
       "x and i",
-      "  i = x >> {shift}\n  offset = x & {(1 << shift) - 1}\n",
+      "  i = {operand} >> {shift}\n  offset = {operand} & {(1 << shift) - 1}\n",
       "{device.bias(shift)}",
       "{shift}",
     )
@@ -81,8 +93,8 @@ fn arithmetic(table: Table, device: Device) -> Text {
     :down => ("", "rise * offset")
   }
 
-  "For an input x, where >> rounds down, and only {unsigned} are unsigned:\n{location}{half_line}"
-    + "  rise = entry[i + 1] - entry[i]\n"
+  "For an input x, where >> rounds down, and only {unsigned} are unsigned:\n{clamp}{location}"
+    + "{half_line}  rise = entry[i + 1] - entry[i]\n"
     + "  output = entry[i] + (({product}) >> {shift})\n"
 }
 

@@ -2,7 +2,7 @@ part of c_steps
 
 // What the C's i, shift and offset have to be for an input.
 spec fn location_of(table: Table, device: Device, input: Input) -> Location {
-  require input < 1 << table.domain.bits
+  require table.domain.first <= input <= table.domain.last
 
   (index, segment) = table.locate(input)
   Location {
@@ -20,11 +20,13 @@ proof fn even_location_is_right(
   input: Input,
 ) {
   require table.spacing == :even(shift), table.domain.bits <= device.width
-  require input < 1 << table.domain.bits, table.stays_in_width(device, input)
-  claim even_location(c, device, shift, Value { number: input, type: input_type(table) }) returns at
+  require table.domain.first <= input <= table.domain.last, table.stays_in_width(device, input)
+
+  spec place = input - table.domain.first
+  claim even_location(c, device, shift, Value { number: place, type: input_type(table) }) returns at
     and at == location_of(table, device, input)
 
-  prove (input & ((1 << shift) - 1)) == input - ((input >> shift) << shift)
+  prove (place & ((1 << shift) - 1)) == place - ((place >> shift) << shift)
 }
 
 proof fn crowded_location_is_right(
@@ -36,7 +38,7 @@ proof fn crowded_location_is_right(
 ) {
   require table.spacing is :crowded(own) and own == segments
   require table.domain.bits <= device.width, table.entries.size <= 1 << table.domain.bits
-  require input < 1 << table.domain.bits, table.stays_in_width(device, input)
+  require table.domain.first <= input <= table.domain.last, table.stays_in_width(device, input)
   claim crowded_location(c, device, segments, Value {
     number: input,
     type: input_type(table),
@@ -84,7 +86,7 @@ proof fn search_finds(
 proof fn interpolation_is_right(c: Compiler, table: Table, device: Device, input: Input) {
   require table.spacing is not :every_input
   require table.domain.bits <= device.width, table.entries.size <= 1 << table.domain.bits
-  require input < 1 << table.domain.bits, table.stays_in_width(device, input)
+  require table.domain.first <= input <= table.domain.last, table.stays_in_width(device, input)
   claim interpolation(c, table, device, location_of(table, device, input)) returns output
     and output.number == table.output(device, input)
 
