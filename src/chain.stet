@@ -141,7 +141,7 @@ fn cross(corridor: Corridor, link: Link, left: Knot, range: Range, edit rights: 
     }
   } else {
     aim = final_aim(corridor, link.segment, left.entry)
-    var last = Knot { entry: closest(range, aim), cost: none }
+    var last = Knot { entry: range.closest_to(aim), cost: none }
     last.offer(so_far, link, aim)
     rights.push(last)
   }
@@ -166,8 +166,6 @@ fn final_aim(corridor: Corridor, segment: Segment, left: Entry) -> Int {
   last_rise = corridor.windows[segment.start + last_offset].best - left
   left + last_rise * (1 << segment.shift) / last_offset
 }
-
-fn closest(range: Range, aim: Int) -> Entry { aim.clamp(range.low, range.high) }
 
 fn trace_back(knots: [List<Knot>]) -> Chain? {
   var knot = try knots[knots.size - 1].min_by(last => last.cost else panic("it was reached"))

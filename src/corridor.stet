@@ -8,11 +8,13 @@ import ./domain { Domain, Input }
 import ./fraction { Fraction }
 import ./lookup { Segment, Storage, Table }
 import ./ratio { Ratio }
-import ./verify { Job, passes }
+import ./span { Span }
+import ./verify { Job, is_in_limits, passes }
 
 // The reasons that no table can pass. Only the last would go away with wider entries.
 pub type Impossible =
   | between_whole_numbers(Input)  // No whole number is close enough to the curve.
+  | outside_limits(Input, Span)
   | outside_width(Input)
   | outside_storage  // No one type of entry holds all the outputs.
 
@@ -40,7 +42,7 @@ pub type Fit =
   | blocked      // No longer segment fits either.
 
 // The same as a Window, before it's cut down to what can be stored.
-data WideWindow { low: Integer, best: Integer, high: Integer }
+data WideWindow { low: Int, best: Int, high: Int }
 
 // Returns a corridor for each type of entry that a passing table could have. There's at least one.
 pub fn all_for(job: Job) -> List<Corridor> {
@@ -72,7 +74,7 @@ pub fn all_for(job: Job) -> List<Corridor> {
   first = job.curve.domain.first
   for place, exact in job.curve.values {
     invariant wide.size == place
-    invariant every done, window in wide { has_close_outputs(job, first + done, window) }
+    invariant every done, window in wide { has_usable_outputs(job, first + done, window) }
 
     wide.push(wide_window(job, first + place, exact))
   }
@@ -84,12 +86,10 @@ pub fn all_for(job: Job) -> List<Corridor> {
 
 fn wide_window(job: Job, input: Input, exact: Fraction) -> WideWindow {
   proved require job.curve.get(input) == exact
-  claim if succeeds { has_close_outputs(job, input, result) }
+  claim if succeeds { has_usable_outputs(job, input, result) }
   claim if fails reason { is_true_of(job, reason) }
   claim if fails {
-    every output: Int {
-      not (is_close(job, input, output) and job.device.holds(output))
-    }
+    every output: Int { not is_usable(job, input, output) }
   }
 
   low = exact.minus(job.allowed_error).rounded(:ceiling)
@@ -103,18 +103,26 @@ fn wide_window(job: Job, input: Input, exact: Fraction) -> WideWindow {
   }
 
   if low.compare(high) > 0 { fail Impossible.between_whole_numbers(input) }
-  if is_above(low, job.device.highest()) or is_under(high, job.device.lowest()) {
+
+  // The limits fit the width, so they're the tighter of the two.
+  bounds = job.output_limits else job.device.range()
+  if is_above(low, bounds.last) or is_under(high, bounds.first) {
+    if job.output_limits is some(limits) { fail Impossible.outside_limits(input, limits) }
     fail Impossible.outside_width(input)
   }
 
-  WideWindow { low, best: exact.rounded(:half_even), high }
+  WideWindow {
+    low: closest_in(bounds, low),
+    best: closest_in(bounds, exact.rounded(:half_even)),
+    high: closest_in(bounds, high),
+  }
 }
 
 // Returns none if some input has no output that this type can store.
 fn narrowed(job: Job, wide: [WideWindow], storage: Storage) -> Corridor? {
   proved require wide.size == job.curve.values.size
   proved require every place, window in wide {
-    has_close_outputs(job, job.curve.domain.first + place, window)
+    has_usable_outputs(job, job.curve.domain.first + place, window)
   }
 
   claim if can_list(job, storage) { result is not none }
@@ -125,7 +133,7 @@ fn narrowed(job: Job, wide: [WideWindow], storage: Storage) -> Corridor? {
   usable = usable_entries(job.device, storage)
   var windows = List<Window>()
   for window in wide {
-    if is_above(window.low, usable.high) or is_under(window.high, usable.low) { return none }
+    if window.low > usable.high or window.high < usable.low { return none }
     windows.push(Window {
       low: usable.closest_to(window.low),
       best: usable.closest_to(window.best),
@@ -147,9 +155,11 @@ fn usable_entries(device: Device, storage: Storage) -> Range {
   Range { low: max(storage.lowest, device.lowest()), high: min(storage.highest, device.highest()) }
 }
 
-fn Range.closest_to(self, number: Integer) -> Entry {
-  if is_under(number, @low) { return @low }
-  if is_above(number, @high) { return @high }
+pub fn Range.closest_to(self, number: Int) -> Entry { number.clamp(@low, @high) }
+
+fn closest_in(bounds: Span, number: Integer) -> Int {
+  if is_under(number, bounds.first) { return bounds.first }
+  if is_above(number, bounds.last) { return bounds.last }
   number.to_int() else panic("a number between two Ints is an Int")
 }
 

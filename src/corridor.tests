@@ -1,5 +1,5 @@
 import ./device { Rounding }
-import ./samples { job_for, polynomial, through }
+import ./samples { job_for, limited, polynomial, through }
 
 fn storages(job: Job) -> List<Storage> { all_for(job).map(corridor => corridor.storage) }
 
@@ -22,6 +22,21 @@ test "says why no table can pass" {
   expect all_for(job_for(polynomial(2, "0 -64"), "0", width: 8)) fails :outside_width(3)
   expect all_for(job_for(polynomial(1, "1e90"), "1", width: 64)) fails :outside_width(0)
   expect all_for(job_for(polynomial(1, "-1 3e9"), "0", width: 64)) fails :outside_storage
+}
+
+test "the limits cut a window down, and don't move it" {
+  job = limited(job_for(polynomial(1, "3 10"), "2"), 4, 11)
+  expect all_for(job)[0].windows
+    == [Window { low: 4, best: 4, high: 5 }, Window { low: 11, best: 11, high: 11 }]
+}
+
+test "the limits are the reason only if there are close whole numbers, and all are outside them" {
+  steps = polynomial(2, "0 100.25")
+  expect all_for(limited(job_for(steps, "0", width: 8), 0, 5)) fails :between_whole_numbers(1)
+  expect all_for(limited(job_for(steps, "0.5", width: 8), 0, 100)) fails :outside_limits(2, _)
+  expect all_for(limited(job_for(steps, "0.3"), 1, 999)) fails :outside_limits(0, _)
+  huge = job_for(polynomial(1, "0"), "1e10", width: 64)
+  expect all_for(limited(huge, 1 << 32, 1 << 40)) fails :outside_storage
 }
 
 type Small = Int where 0 <= it <= 3

@@ -1,4 +1,5 @@
 // Imitates the integer arithmetic that the device uses to interpolate between two entries.
+import ./span { Span }
 
 // The number of bits in the device's signed integers.
 pub type Width = Int where it is 8 | 16 | 32 | 64, "must be 8, 16, 32 or 64"
@@ -61,6 +62,8 @@ pub fn Device.highest(self) -> Int {
 }
 
 pub fn Device.lowest(self) -> Int { -@highest() - 1 }
+
+pub fn Device.range(self) -> Span { Span { first: @lowest(), last: @highest() } }
 
 pub fn Device.fit(self, value: Int) -> Int? {
   claim result == if @holds(value) { some(value) } else { none }

@@ -21,6 +21,7 @@ data Options {
   bits: InputBits,  // the input x runs from 0 to 2^N - 1, for N up to 16
   error: Text,  // how far an output may be from the curve
   inputs: Text?,  // the working range: any other input gives the nearer end's output
+  outputs: Text?,  // the limits that every output stays within
   width: Width = 32,  // the device's signed integers have 8, 16, 32 or 64 bits
   rounding: Rounding = :nearest,  // whether the device adds half a step before it shifts
   c_prefix: c_source.Prefix?,  // print the table as C, with a function called NAME_lookup
@@ -32,6 +33,7 @@ Options is cli.Cli {
   bits as "--bits N",
   error as "--error E",
   inputs as "--inputs A..B",
+  outputs as "--outputs A..B",
   width as "--width BITS",
   rounding as "--rounding",
   c_prefix as "--c NAME"
@@ -51,7 +53,9 @@ fn read_job(options: Options) -> Job {
   if allowed_error.is_negative() { fail Failure.bad_input("--error can't be negative") }
 
   device = Device { width: options.width, rounding: options.rounding }
-  Job { curve: read_curve(options, read_domain(options)), allowed_error, device }
+  inputs = read_domain(options)
+  output_limits = options.outputs.map(text => read_span("--outputs", text, device.range()))
+  Job { curve: read_curve(options, inputs), allowed_error, device, output_limits }
 }
 
 fn read_domain(options: Options) -> Domain {
@@ -106,6 +110,8 @@ fn describe_impossible(reason: Impossible, job: Job) -> Text {
   match reason {
     :between_whole_numbers(input) => "no table can pass: {curve_at(job, input)}, and no whole "
       + "number is close enough (an --error of 0.5 always allows one)"
+    :outside_limits(input, limits) => "no table can pass: {curve_at(job, input)}, and --outputs "
+      + "allows only {limits.first} to {limits.last}"
     :outside_width(input) => "no table can pass: {curve_at(job, input)}, and a --width of "
       + "{job.device.width} holds only {job.device.lowest()} to {job.device.highest()}"
     :outside_storage => "no table with entries of up to 32 bits can pass: the outputs fit neither "

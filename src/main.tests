@@ -238,6 +238,35 @@ test "a working range is stated even if it starts at 0, or has every input" with
   })
 }
 
+test "every output is within the limits, though the last entry isn't" with scenarios {
+  options = "--poly -150,20 --bits 4 --error 1 --rounding down --outputs -149..149"
+  expected = """
+    layout   entries  bytes  worst error  at input
+    even           2      4            1         0
+    crowded        2      6            1         0
+
+    Smallest table found: even, 2 entries of int16_t, 4 bytes.
+    Worst input: 0 gives -149, where the curve is -150. The error is 1.
+    All 16 inputs were checked, and nothing overflows signed 32-bit arithmetic.
+    The output never falls.
+    The outputs run from -149 to 149, within -149..149.
+
+    For an input x, where >> rounds down, and only x and i are unsigned:
+      i = x >> 4
+      offset = x & 15
+      rise = entry[i + 1] - entry[i]
+      output = entry[i] + ((rise * offset) >> 4)
+
+    i  input  entry
+    0      0   -149
+    1     16    169
+
+    """
+  with_tool(() => {
+    expect run_command(options) == CommandResult { stdout: expected }
+  })
+}
+
 test "prints the smallest table as C" with scenarios {
   with_tool(() => {
     source = run_command("--points corner --bits 7 --error 0 --width 16 --c level").stdout
@@ -301,6 +330,10 @@ test "exits with 1 if no table can pass" with scenarios {
       1,
       "no table can pass: at input 32769 the curve is 32769, and a --width of 16 "
         + "holds only -32768 to 32767",
+    )
+    expect run_command("--poly 0,1 --bits 13 --error 1 --outputs 0..4095") == refusal(
+      1,
+      "no table can pass: at input 4097 the curve is 4097, and --outputs allows only 0 to 4095",
     )
   })
 }
@@ -374,6 +407,11 @@ test "exits with 2 for a bad option" with scenarios {
       ("--bits 4 --error -1", "--error can't be negative"),
       ("--bits 4 --error 1%", "--error needs a number, such as 0.5"),
       ("--bits 4 --error 1 --inputs 0..16", "--inputs needs A..B, two whole numbers from 0 to 15"),
+      (
+        "--bits 4 --error 1 --width 8 --outputs 0..128",
+        "--outputs needs A..B, two whole numbers from -128 to 127",
+      ),
+      ("--bits 4 --error 1 --outputs 0.5..9", "--outputs needs A..B"),
       ("--bits 4 --error 1 --inputs -1..5", "--inputs needs A..B"),
       ("--bits 4 --error 1 --inputs 9..5", "with A not above B, and can't take \"9..5\""),
     ] {

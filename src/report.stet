@@ -1,6 +1,7 @@
 // Describes passing tables for a person to read.
 import unicode
 import ./device { Device }
+import ./extremes
 import ./lookup { Table }
 import ./search { Found }
 import ./verify { Passed }
@@ -46,6 +47,11 @@ pub fn summary(chosen: Passed) -> Text {
   if curve.only_falls() { text.add("The output never rises.\n") }
   if table.domain.is_chosen {
     text.add("Inputs outside {table.domain.working_range()} give the output of the nearer end.\n")
+  }
+
+  if chosen.job.output_limits is some(limits) {
+    outputs = extremes.output_range(chosen)
+    text.add("The outputs run from {outputs.first} to {outputs.last}, within {limits}.\n")
   }
 
   text

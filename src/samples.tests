@@ -3,6 +3,7 @@ import ./curve { Curve, Point }
 import ./device { Device, Rounding, Width }
 import ./domain { Domain, Input, InputBits }
 import ./fraction { Fraction }
+import ./span { Span }
 import ./verify { Job }
 
 pub fn number(text: Str) -> Fraction { fraction.parse(text) else panic("not a number") }
@@ -35,4 +36,8 @@ pub fn job_for(
   rounding: Rounding = :nearest,
 ) -> Job {
   Job { curve, allowed_error: number(error), device: Device { width, rounding } }
+}
+
+pub fn limited(take job: Job, first: Int, last: Int) -> Job {
+  Job { ..job, output_limits: Span { first, last } }
 }

@@ -5,11 +5,20 @@ import ./device { Device }
 import ./domain { Input }
 import ./fraction { Fraction }
 import ./lookup { Table }
+import ./span { Span }
 
 // What the user asked for.
-pub data Job { curve: Curve, allowed_error: Fraction, device: Device }
+pub data Job { curve: Curve, allowed_error: Fraction, device: Device, output_limits: Span? = none }
+  where if output_limits is some(limits) {
+    device.range().has(limits.first) and device.range().has(limits.last)
+  }
 
-pub type Fault = overflows(Input) | too_far(Input) | falls(Input) | rises(Input)
+pub type Fault =
+  | overflows(Input)
+  | outside_limits(Input)
+  | too_far(Input)
+  | falls(Input)
+  | rises(Input)
 
 // A table that has passed. Only `verify` makes one.
 pub type Passed {
@@ -30,8 +39,18 @@ pub data Reading { input: Input, output: Int, error: Fraction }
 
 pub spec fn passes(job: Job, table: Table) -> Bool {
   table.domain == job.curve.domain
-    and (every input in 0..1 << table.domain.bits { table.stays_in_width(job.device, input) })
+    and (every input in 0..1 << table.domain.bits { is_safe_at(job, table, input) })
     and every input in table.domain.first..=table.domain.last { passes_at(job, table, input) }
+}
+
+// This goes for any input at all, in the working range or not.
+spec fn is_safe_at(job: Job, table: Table, input: Int) -> Bool {
+  table.stays_in_width(job.device, input) and is_in_limits(job, table.output(job.device, input))
+}
+
+pub spec fn is_in_limits(job: Job, output: Int) -> Bool {
+  limits = job.output_limits else return true
+  limits.first <= output <= limits.last
 }
 
 spec fn passes_at(job: Job, table: Table, input: Int) -> Bool {
@@ -73,6 +92,13 @@ spec fn is_worst(job: Job, table: Table, worst: Reading) -> Bool {
   }
 }
 
+pub fn Passed.output(self, input: Input) -> Int {
+  require input < 1 << @table.domain.bits
+  claim result == @table.output(@job.device, input)
+
+  @table.run(@job.device, input) else panic("a passing table never overflows")
+}
+
 // If the curve only rises, a higher input never gets a lower output, however far apart they are.
 pub proof fn output_never_falls(passed: Passed, lower: Int, higher: Int) {
   require passed.job.curve.never_falls(), lower <= higher
@@ -100,7 +126,12 @@ pub fn verify(job: Job, take table: Table) -> Passed {
 
   domain = table.domain
   for input in 0..1 << domain.bits {
-    if table.run(job.device, input) is none { fail Fault.overflows(input) }
+    invariant every done in 0..input { is_safe_at(job, table, done) }
+
+    output = table.run(job.device, input) else fail Fault.overflows(input)
+    if job.output_limits is some(limits) and not limits.has(output) {
+      fail Fault.outside_limits(input)
+    }
   }
 
   (only_rises, only_falls) = (job.curve.only_rises(), job.curve.only_falls())

@@ -1,5 +1,5 @@
 import ./device { Entry }
-import ./samples { job_for, polynomial, polynomial_in, through, working }
+import ./samples { job_for, limited, polynomial, polynomial_in, through, working }
 
 fn listed(take entries: List<Entry>) -> Table {
   Table { domain: domain.whole(2), spacing: :every_input, storage: :signed32, entries }
@@ -61,4 +61,12 @@ test "errors and the worst input count only in the working range" {
 
   expect verify(job, table).worst.input == 5
   expect verify(job, Table { ..table, entries: [50, 60, 67] }) fails :too_far(7)
+}
+
+test "every output has to be within the limits, but the last entry doesn't" {
+  job = job_for(polynomial(2, "0 10"), "1")
+  table = Table { domain: job.curve.domain, spacing: :even(2), storage: :signed8, entries: [0, 40] }
+  expect verify(limited(job, 0, 30), table).table == table
+  expect verify(limited(job, 1, 30), table) fails :outside_limits(0)
+  expect verify(limited(job, 0, 29), table) fails :outside_limits(3)
 }

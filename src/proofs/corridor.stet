@@ -7,19 +7,21 @@ spec fn is_close(job: Job, input: Int, output: Int) -> Bool {
     <= job.allowed_error.top.value() * exact.bottom.value()
 }
 
-spec fn has_close_outputs(job: Job, input: Int, window: WideWindow) -> Bool {
+spec fn is_usable(job: Job, input: Int, output: Int) -> Bool {
+  is_close(job, input, output) and job.device.holds(output) and is_in_limits(job, output)
+}
+
+spec fn has_usable_outputs(job: Job, input: Int, window: WideWindow) -> Bool {
   every output: Int {
-    if is_close(job, input, output) { window.low.value() <= output <= window.high.value() }
+    if is_usable(job, input, output) { window.low <= output <= window.high }
   }
 }
 
-// Whether each input has a close output that fits both the width and this type of entry.
+// Whether each input has a usable output that fits this type of entry.
 spec fn can_list(job: Job, storage: Storage) -> Bool {
   every input in job.curve.domain.first..=job.curve.domain.last {
     any output: Int {
-      is_close(job, input, output)
-        and job.device.holds(output)
-        and storage.lowest <= output <= storage.highest
+      is_usable(job, input, output) and storage.lowest <= output <= storage.highest
     }
   }
 }
@@ -29,6 +31,9 @@ pub spec fn is_true_of(job: Job, reason: Impossible) -> Bool {
   match reason {
     :between_whole_numbers(input) => job.curve.get(input) is not none
       and every output: Int { not is_close(job, input, output) }
+    :outside_limits(input, limits) => job.output_limits == limits
+      and (any output: Int { is_close(job, input, output) })
+      and every output in limits.first..=limits.last { not is_close(job, input, output) }
     :outside_width(input) => job.curve.get(input) is not none and every output: Int {
       not (is_close(job, input, output) and job.device.holds(output))
     }
@@ -42,9 +47,7 @@ proof fn passing_table_can_be_listed(job: Job, table: Table) {
   if passes(job, table) {
     prove every input in job.curve.domain.first..=job.curve.domain.last {
       output = table.output(job.device, input)
-      is_close(job, input, output)
-        and job.device.holds(output)
-        and table.storage.lowest <= output <= table.storage.highest
+      is_usable(job, input, output) and table.storage.lowest <= output <= table.storage.highest
     } by {
       lookup.output_fits_storage(table, job.device, input)
     }
