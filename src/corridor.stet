@@ -9,7 +9,7 @@ import ./fraction { Fraction }
 import ./lookup { Segment, Storage, Table }
 import ./ratio { Ratio }
 import ./span { Span }
-import ./verify { Job, is_in_limits, passes }
+import ./verify { Job, is_close, is_in_limits, passes }
 
 // The reasons that no table can pass. Only the last would go away with wider entries.
 pub type Impossible =
@@ -92,12 +92,13 @@ fn wide_window(job: Job, input: Input, exact: Fraction) -> WideWindow {
     every output: Int { not is_usable(job, input, output) }
   }
 
-  low = exact.minus(job.allowed_error).rounded(:ceiling)
-  high = exact.plus(job.allowed_error).rounded(:floor)
+  allowed_error = job.allowed_error_at(input)
+  low = exact.minus(allowed_error).rounded(:ceiling)
+  high = exact.plus(allowed_error).rounded(:floor)
   prove every output: Int {
     if is_close(job, input, output) { low.value() <= output <= high.value() }
   } by {
-    (curve, error) = (exact.value(), job.allowed_error.value())
+    (curve, error) = (exact.value(), allowed_error.value())
     ceiling_is_least(curve.minus(error), low.value(), output)
     floor_is_greatest(curve.plus(error), high.value(), output)
   }

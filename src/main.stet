@@ -7,12 +7,13 @@ import ./corridor { Impossible }
 import ./curve { Curve, PointsError }
 import ./device { Device, Rounding, Width }
 import ./domain { Domain, InputBits }
-import ./fraction
+import ./fraction { Fraction }
 import ./notation
 import ./report
 import ./search
 import ./span { Span }
 import ./verify { Job }
+import ./zones { Zone, Zones }
 
 // Builds a small integer lookup table for a curve, and checks it at every input.
 data Options {
@@ -21,6 +22,7 @@ data Options {
   bits: InputBits,  // the input x runs from 0 to 2^N - 1, for N up to 16
   error: Text,  // how far an output may be from the curve
   inputs: Text?,  // the working range: any other input gives the nearer end's output
+  zones: List<Text>,  // allow the error E at these inputs, in place of --error
   outputs: Text?,  // the limits that every output stays within
   width: Width = 32,  // the device's signed integers have 8, 16, 32 or 64 bits
   rounding: Rounding = :nearest,  // whether the device adds half a step before it shifts
@@ -33,6 +35,7 @@ Options is cli.Cli {
   bits as "--bits N",
   error as "--error E",
   inputs as "--inputs A..B",
+  zones as "--zone A..B=E",
   outputs as "--outputs A..B",
   width as "--width BITS",
   rounding as "--rounding",
@@ -48,14 +51,26 @@ fn read_job(options: Options) -> Job {
     result.device.width == options.width and result.device.rounding == options.rounding
   }
 
-  allowed_error =
-    fraction.parse(options.error) else fail Failure.bad_input("--error needs a number, such as 0.5")
-  if allowed_error.is_negative() { fail Failure.bad_input("--error can't be negative") }
-
+  allowed_error = read_error("--error", options.error)
   device = Device { width: options.width, rounding: options.rounding }
   inputs = read_domain(options)
+  zones = Zones(options.zones.map(text => read_zone(text, inputs)))
   output_limits = options.outputs.map(text => read_span("--outputs", text, device.range()))
-  Job { curve: read_curve(options, inputs), allowed_error, device, output_limits }
+  Job { curve: read_curve(options, inputs), allowed_error, zones, output_limits, device }
+}
+
+fn read_error(name: Str, text: Str) -> Fraction {
+  error = fraction.parse(text) else fail Failure.bad_input("{name} needs a number, such as 0.5")
+  if error.is_negative() { fail Failure.bad_input("{name} can't be negative") }
+  error
+}
+
+fn read_zone(text: Str, domain: Domain) -> Zone {
+  (range, some(error)) = text.cut('=') else fail Failure.bad_input(
+    "--zone needs A..B=E, such as 20..45=0.5, and can't take \"{text}\""
+  )
+  inputs = read_span("--zone", range, domain.working_range())
+  Zone { inputs, allowed_error: read_error("the error in --zone {inputs}", error) }
 }
 
 fn read_domain(options: Options) -> Domain {
@@ -108,8 +123,11 @@ fn describe_points_error(error: PointsError, domain: Domain) -> Text {
 
 fn describe_impossible(reason: Impossible, job: Job) -> Text {
   match reason {
-    :between_whole_numbers(input) => "no table can pass: {curve_at(job, input)}, and no whole "
-      + "number is close enough (an --error of 0.5 always allows one)"
+    :between_whole_numbers(input) => {
+      hint = if job.zones.at(input) is none { "an --error" } else { "a --zone error" }
+      "no table can pass: {curve_at(job, input)}, and no whole number is close enough ({hint} of "
+        + "0.5 always allows one)"
+    }
     :outside_limits(input, limits) => "no table can pass: {curve_at(job, input)}, and --outputs "
       + "allows only {limits.first} to {limits.last}"
     :outside_width(input) => "no table can pass: {curve_at(job, input)}, and a --width of "

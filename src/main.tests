@@ -338,6 +338,28 @@ test "exits with 1 if no table can pass" with scenarios {
   })
 }
 
+test "a refusal names the lowest input at fault, and the option that's to blame" with scenarios {
+  with_tool(() => {
+    expect run_command(
+      "--poly 0,0,4 --bits 8 --error 1 --inputs 5..8 --zone 8..8=0.5 --outputs 0..255"
+    )
+      == refusal(
+        1,
+        "no table can pass: at input 8 the curve is 256, and --outputs allows only 0 to 255",
+      )
+    expect run_command("--poly 0,1/3 --bits 4 --error 1 --zone 3..9=2 --zone 6..8=0") == refusal(
+      1,
+      "no table can pass: at input 7 the curve is just over 2.3333, and no whole number is close "
+        + "enough (a --zone error of 0.5 always allows one)",
+    )
+    expect run_command("--poly 0,1/3 --bits 4 --error 0 --zone 0..4=1 --zone 7..7=0") == refusal(
+      1,
+      "no table can pass: at input 5 the curve is just under 1.6667, and no whole number is close "
+        + "enough (an --error of 0.5 always allows one)",
+    )
+  })
+}
+
 test "a refusal names the limit on entries if that is the reason" with scenarios {
   expected = refusal(
     1,
@@ -412,6 +434,15 @@ test "exits with 2 for a bad option" with scenarios {
         "--outputs needs A..B, two whole numbers from -128 to 127",
       ),
       ("--bits 4 --error 1 --outputs 0.5..9", "--outputs needs A..B"),
+      (
+        "--bits 12 --error 1 --inputs 300..3900 --zone 0..300=0",
+        "--zone needs A..B, two whole numbers from 300 to 3900",
+      ),
+      ("--bits 4 --error 1 --zone 0..16=1", "--zone needs A..B, two whole numbers from 0 to 15"),
+      ("--bits 4 --error 1 --zone 0..5", "--zone needs A..B=E"),
+      ("--bits 4 --error 1 --zone 0..5=", "the error in --zone 0..5 needs a number"),
+      ("--bits 4 --error 1 --zone 0..5=1=2", "the error in --zone 0..5 needs a number"),
+      ("--bits 4 --error 1 --zone 0..5=-1", "the error in --zone 0..5 can't be negative"),
       ("--bits 4 --error 1 --inputs -1..5", "--inputs needs A..B"),
       ("--bits 4 --error 1 --inputs 9..5", "with A not above B, and can't take \"9..5\""),
     ] {

@@ -5,6 +5,7 @@ import ./domain { Domain, Input, InputBits }
 import ./fraction { Fraction }
 import ./span { Span }
 import ./verify { Job }
+import ./zones { Zone, Zones }
 
 pub fn number(text: Str) -> Fraction { fraction.parse(text) else panic("not a number") }
 
@@ -35,9 +36,21 @@ pub fn job_for(
   width: Width = 32,
   rounding: Rounding = :nearest,
 ) -> Job {
-  Job { curve, allowed_error: number(error), device: Device { width, rounding } }
+  Job {
+    curve,
+    allowed_error: number(error),
+    zones: Zones([]),
+    output_limits: none,
+    device: Device { width, rounding },
+  }
 }
 
 pub fn limited(take job: Job, first: Int, last: Int) -> Job {
   Job { ..job, output_limits: Span { first, last } }
 }
+
+pub fn zone(first: Input, last: Input, error: Str) -> Zone {
+  Zone { inputs: Span { first, last }, allowed_error: number(error) }
+}
+
+pub fn zoned(take job: Job, take zones: List<Zone>) -> Job { Job { ..job, zones: Zones(zones) } }

@@ -7,3 +7,5 @@ pub Span is Shown {
 }
 
 pub fn Span.has(self, number: Int) -> Bool { @first <= number <= @last }
+
+pub fn Span.contains(self, other: Span) -> Bool { @first <= other.first and other.last <= @last }

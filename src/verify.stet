@@ -6,12 +6,27 @@ import ./domain { Input }
 import ./fraction { Fraction }
 import ./lookup { Table }
 import ./span { Span }
+import ./zones { Zones }
 
 // What the user asked for.
-pub data Job { curve: Curve, allowed_error: Fraction, device: Device, output_limits: Span? = none }
-  where if output_limits is some(limits) {
-    device.range().has(limits.first) and device.range().has(limits.last)
+pub data Job {
+  curve: Curve,
+  allowed_error: Fraction,
+  zones: Zones,
+  output_limits: Span?,
+  device: Device,
+}
+  where zones.given.all(zone => curve.domain.working_range().contains(zone.inputs)),
+    if output_limits is some(limits) { device.range().contains(limits) }
+
+// A zone's error takes the place of the job's, whether it's tighter or looser.
+pub fn Job.allowed_error_at(self, input: Input) -> read Fraction {
+  claim every output: Int {
+    is_close(self, input, output) == is_near(@curve, input, output, result)
   }
+
+  if @zones.at(input) is some(zone) { zone.allowed_error } else { @allowed_error }
+}
 
 pub type Fault =
   | overflows(Input)
@@ -56,16 +71,30 @@ pub spec fn is_in_limits(job: Job, output: Int) -> Bool {
 spec fn passes_at(job: Job, table: Table, input: Int) -> Bool {
   output = table.output(job.device, input)
   previous = table.output(job.device, input - 1)
-  is_within(job, table, input, job.allowed_error)
+  is_close(job, input, output)
     and (if job.curve.never_falls() { output >= previous } else { true })
     and (if job.curve.never_rises() { output <= previous } else { true })
 }
 
+// Whether an output is within the error of each zone that has the input, or the job's if none has.
+pub spec fn is_close(job: Job, input: Int, output: Int) -> Bool {
+  (every zone in job.zones.given {
+    if zone.inputs.has(input) { is_near(job.curve, input, output, zone.allowed_error) }
+  }) and (is_in_zone(job, input) or is_near(job.curve, input, output, job.allowed_error))
+}
+
+pub spec fn is_in_zone(job: Job, input: Int) -> Bool {
+  any zone in job.zones.given { zone.inputs.has(input) }
+}
+
 // Says that |output - curve| <= limit, with both sides multiplied by the fractions' bottoms.
+pub spec fn is_near(curve: Curve, input: Int, output: Int, limit: Fraction) -> Bool {
+  exact = curve.get(input) else return false
+  scaled_error(output, exact) * limit.bottom.value() <= limit.top.value() * exact.bottom.value()
+}
+
 spec fn is_within(job: Job, table: Table, input: Int, limit: Fraction) -> Bool {
-  exact = job.curve.get(input) else return false
-  scaled_error(table.output(job.device, input), exact) * limit.bottom.value()
-    <= limit.top.value() * exact.bottom.value()
+  is_near(job.curve, input, table.output(job.device, input), limit)
 }
 
 // The same, with < in place of <=.
@@ -145,7 +174,7 @@ pub fn verify(job: Job, take table: Table) -> Passed {
     }
 
     reading = read_input(job, table, input)
-    if job.allowed_error.is_below(reading.error) { fail Fault.too_far(input) }
+    if job.allowed_error_at(input).is_below(reading.error) { fail Fault.too_far(input) }
     if only_rises and reading.output < previous { fail Fault.falls(input) }
     if only_falls and reading.output > previous { fail Fault.rises(input) }
 

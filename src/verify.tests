@@ -1,5 +1,5 @@
 import ./device { Entry }
-import ./samples { job_for, limited, polynomial, polynomial_in, through, working }
+import ./samples { job_for, limited, polynomial, polynomial_in, through, working, zone, zoned }
 
 fn listed(take entries: List<Entry>) -> Table {
   Table { domain: domain.whole(2), spacing: :every_input, storage: :signed32, entries }
@@ -69,4 +69,13 @@ test "every output has to be within the limits, but the last entry doesn't" {
   expect verify(limited(job, 0, 30), table).table == table
   expect verify(limited(job, 1, 30), table) fails :outside_limits(0)
   expect verify(limited(job, 0, 29), table) fails :outside_limits(3)
+}
+
+test "a zone's error takes the place of the job's, at just its inputs" {
+  job = zoned(job_for(polynomial(2, "0 10"), "1"), [zone(1, 2, "3"), zone(2, 2, "0")])
+  expect verify(job, listed([1, 13, 20, 31])).worst.input == 1
+  expect verify(job, listed([2, 13, 20, 31])) fails :too_far(0)
+  expect verify(job, listed([1, 14, 20, 31])) fails :too_far(1)
+  expect verify(job, listed([1, 13, 21, 31])) fails :too_far(2)
+  expect verify(job, listed([1, 13, 20, 32])) fails :too_far(3)
 }

@@ -1,12 +1,5 @@
 part of corridor
 
-// Says that |output - curve| <= the allowed error, with the fractions' bottoms cleared.
-spec fn is_close(job: Job, input: Int, output: Int) -> Bool {
-  exact = job.curve.get(input) else return false
-  (output * exact.bottom.value() - exact.top.value()).abs() * job.allowed_error.bottom.value()
-    <= job.allowed_error.top.value() * exact.bottom.value()
-}
-
 spec fn is_usable(job: Job, input: Int, output: Int) -> Bool {
   is_close(job, input, output) and job.device.holds(output) and is_in_limits(job, output)
 }
