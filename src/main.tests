@@ -267,6 +267,86 @@ test "every output is within the limits, though the last entry isn't" with scena
   })
 }
 
+test "each zone has a line that covers all its inputs, and the rest have one too" with scenarios {
+  options = "--poly 130,5,-1/8 --bits 3 --error 0.5 --zone 0..5=3 --zone 0..0=0"
+  expected = """
+    layout   entries  bytes  worst error  at input
+    even           2      2        1.875         3
+    crowded        2      4        1.875         3
+
+    Smallest table found: even, 2 entries of uint8_t, 2 bytes.
+    Worst input: 3 gives 142, where the curve is 143.875. The error is 1.875.
+    All 8 inputs were checked, and nothing overflows signed 32-bit arithmetic.
+    The output never falls.
+    In 0..5 the allowed error is 3, and the worst is 1.875, at input 3.
+    In 0..0 the allowed error is 0, and the worst is 0, at input 0.
+    Elsewhere the allowed error is 0.5, and the worst is 0.5, at input 6.
+
+    For an input x, where >> rounds down, and only x and i are unsigned:
+      i = x >> 3
+      offset = x & 7
+      half = 4
+      rise = entry[i + 1] - entry[i]
+      output = entry[i] + ((rise * offset + half) >> 3)
+
+    i  input  entry
+    0      0    130
+    1      8    163
+
+    """
+  with_tool(() => {
+    expect run_command(options) == CommandResult { stdout: expected }
+  })
+}
+
+test "a working range, a zone and limits work together" with scenarios {
+  options =
+    "--poly 0,0,4 --bits 8 --width 16 --error 1 --inputs 5..8 --zone 5..7=0 --outputs 0..255"
+  expected = """
+    layout   entries  bytes  worst error  at input
+    even           4      4            1         8
+    crowded        5     13            1         8
+
+    Smallest table found: even, 4 entries of uint8_t, 4 bytes.
+    Worst input: 8 gives 255, where the curve is 256. The error is 1.
+    All 256 inputs were checked, and nothing overflows signed 16-bit arithmetic.
+    The output never falls.
+    Inputs outside 5..8 give the output of the nearer end.
+    In 5..7 the allowed error is 0, and the worst is 0, at input 5.
+    Elsewhere the allowed error is 1, and the worst is 1, at input 8.
+    The outputs run from 100 to 255, within 0..255.
+
+    For an input x, where only x is unsigned:
+      x = min(max(x, 5), 8)
+      output = entry[x - 5]
+
+    i  input  entry
+    0      5    100
+    1      6    144
+    2      7    196
+    3      8    255
+
+    """
+  with_tool(() => {
+    expect run_command(options) == CommandResult { stdout: expected }
+  })
+}
+
+test "the zones' lines head the C, with no line for elsewhere if they cover the working range"
+    with scenarios {
+  expected = """
+    // Inputs outside 1..3 give the output of the nearer end.
+    // In 2..3 the allowed error is 0.3334, and the worst is 0.3334, at input 2.
+    // In 1..1 the allowed error is 0.5, and the worst is 0.3334, at input 1.
+    // The outputs run from 0 to 1, within 0..9.
+    #include <stdint.h>
+    """
+  options = "--poly 0,1/3 --bits 3 --error 0 --inputs 1..3 --zone 2..3=1/3 --zone 1..1=0.5"
+  with_tool(() => {
+    expect run_command("{options} --outputs 0..9 --c f").stdout.contains(expected)
+  })
+}
+
 test "prints the smallest table as C" with scenarios {
   with_tool(() => {
     source = run_command("--points corner --bits 7 --error 0 --width 16 --c level").stdout

@@ -2,9 +2,10 @@
 import unicode
 import ./device { Device }
 import ./extremes
+import ./fraction { Fraction }
 import ./lookup { Table }
 import ./search { Found }
-import ./verify { Passed }
+import ./verify { Passed, Reading }
 
 // The comparison, and then the smallest table's summary, arithmetic and entries.
 pub fn full(found: Found) -> Text {
@@ -49,12 +50,33 @@ pub fn summary(chosen: Passed) -> Text {
     text.add("Inputs outside {table.domain.working_range()} give the output of the nearer end.\n")
   }
 
+  text.add(zone_lines(chosen))
   if chosen.job.output_limits is some(limits) {
     outputs = extremes.output_range(chosen)
     text.add("The outputs run from {outputs.first} to {outputs.last}, within {limits}.\n")
   }
 
   text
+}
+
+fn zone_lines(chosen: Passed) -> Text {
+  zones = chosen.job.zones.given
+  var text = ""
+  for index, worst in extremes.worst_in_zones(chosen) {
+    text.add(zone_line("In {zones[index].inputs}", zones[index].allowed_error, worst))
+  }
+
+  if not zones.is_empty() and extremes.worst_elsewhere(chosen) is some(worst) {
+    text.add(zone_line("Elsewhere", chosen.job.allowed_error, worst))
+  }
+
+  text
+}
+
+// Both errors are rounded the same way, so that the worst never looks larger than what's allowed.
+fn zone_line(opening: Str, allowed_error: Fraction, worst: Reading) -> Text {
+  "{opening} the allowed error is {allowed_error.decimal(:ceiling)}, and the worst is "
+    + "{worst.error.decimal(:ceiling)}, at input {worst.input}.\n"
 }
 
 // This is rounded up, so that a table never looks better than it is.

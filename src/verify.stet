@@ -42,12 +42,7 @@ pub type Passed {
   pub readonly worst: Reading,
 }
   claim passes(@job, @table)
-  claim is_worst(@job, @table, @worst)
-
-  // Of equally bad inputs, the lowest is the worst.
-  claim every input in @table.domain.first..@worst.input {
-    is_closer_than(@job, @table, input, @worst.error)
-  }
+  claim is_worst_in(@job, @table, @table.domain.working_range(), @worst)
 
 // What the device gives for one input, and how far that is from the curve.
 pub data Reading { input: Input, output: Int, error: Fraction }
@@ -93,12 +88,12 @@ pub spec fn is_near(curve: Curve, input: Int, output: Int, limit: Fraction) -> B
   scaled_error(output, exact) * limit.bottom.value() <= limit.top.value() * exact.bottom.value()
 }
 
-spec fn is_within(job: Job, table: Table, input: Int, limit: Fraction) -> Bool {
+pub spec fn is_within(job: Job, table: Table, input: Int, limit: Fraction) -> Bool {
   is_near(job.curve, input, table.output(job.device, input), limit)
 }
 
 // The same, with < in place of <=.
-spec fn is_closer_than(job: Job, table: Table, input: Int, limit: Fraction) -> Bool {
+pub spec fn is_closer_than(job: Job, table: Table, input: Int, limit: Fraction) -> Bool {
   exact = job.curve.get(input) else return false
   scaled_error(table.output(job.device, input), exact) * limit.bottom.value()
     < limit.top.value() * exact.bottom.value()
@@ -108,17 +103,26 @@ spec fn scaled_error(output: Int, exact: Fraction) -> Int {
   (output * exact.bottom.value() - exact.top.value()).abs()
 }
 
-spec fn is_true_reading(job: Job, table: Table, reading: Reading) -> Bool {
+pub spec fn is_true_reading(job: Job, table: Table, reading: Reading) -> Bool {
   exact = job.curve.get(reading.input) else return false
   reading.output == table.output(job.device, reading.input)
     and reading.error.top.value() == scaled_error(reading.output, exact)
     and reading.error.bottom.value() == exact.bottom.value()
 }
 
-spec fn is_worst(job: Job, table: Table, worst: Reading) -> Bool {
-  is_true_reading(job, table, worst) and every input in table.domain.first..=table.domain.last {
-    is_within(job, table, input, worst.error)
-  }
+// No input in the range has a larger error. Of equally bad inputs, the lowest is the worst.
+pub spec fn is_worst_in(job: Job, table: Table, inputs: Span, worst: Reading) -> Bool {
+  is_true_reading(job, table, worst)
+    and inputs.has(worst.input)
+    and (every input in inputs.first..=inputs.last { is_within(job, table, input, worst.error) })
+    and every input in inputs.first..worst.input { is_closer_than(job, table, input, worst.error) }
+}
+
+pub fn Passed.reading(self, input: Input) -> Reading {
+  require @table.domain.first <= input <= @table.domain.last
+  claim result.input == input and is_true_reading(@job, @table, result)
+
+  read_input(@job, @table, input)
 }
 
 pub fn Passed.output(self, input: Input) -> Int {
