@@ -23,8 +23,18 @@ JOBS = [
     ("a square wave", [(x, x // 1023 % 2 * 90 + 20) for x in INPUTS], "9", 32),
 ]
 
-for name, pairs, error, width in JOBS:
-    options = ["--points", "-", "--bits", "16", "--error", error, "--width", str(width)]
+# A tight zone near the end keeps the loose windows before it from being crossed in one segment.
+RIPPLE = [(x, rng.randint(55, 65)) for x in INPUTS]
+JOBS += [
+    ("a late zone", RIPPLE, "9", 64, "--zone=65534..65535=0.5", "--outputs=0..30000"),
+    ("a zone in a vast error", JOBS[3][1], "1e12", 32, "--zone=65526..65535=0.5"),
+    ("a 14-bit working range", JOBS[3][1], "1e6", 32, "--inputs=5..16388", "--zone=16380..16388=1"),
+    ("narrow zones", RIPPLE, "9", 32, *(f"--zone={x}..{x}=0" for x in INPUTS[::3])),
+    ("wide zones", RIPPLE, "9", 32, *(f"--zone={x}..{65535 - x}=9.{x}" for x in range(30000))),
+]
+
+for name, pairs, error, width, *more in JOBS:
+    options = ["--points", "-", "--bits", "16", "--error", error, "--width", str(width), *more]
     text = "".join(f"{x},{y}\n" for x, y in pairs)
     began = time.monotonic()
     subprocess.check_output([os.environ["PROGRAM"], *options], input=text, text=True)

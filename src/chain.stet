@@ -11,7 +11,7 @@ import ./lookup { Segment }
 pub data Chain { segments: List<Segment>, entries: List<Entry> }
 
 // How many entries to try on each side of the best one. A narrower window has all of its tried.
-const tries_per_side = 8
+pub const usual_tries = 8
 
 // About how many knots go on to the next round of `from_leaders`. Its time is in proportion, and
 // more than this seldom saves a segment.
@@ -28,9 +28,14 @@ data Cost { segments: Int, drift: Int }
 
 Cost is Ordered
 
-// Returns none if the segments that are allowed can't get through.
-pub fn shortest(corridor: Corridor, is_allowed: fn(Segment) -> Bool) -> Chain? {
-  var knots = starting_knots(corridor)
+// Returns none if the segments that are allowed can't get through. `tries` is for each side of a
+// window's best entry.
+pub fn shortest(
+  corridor: Corridor,
+  is_allowed: fn(Segment) -> Bool,
+  tries: Int = usual_tries,
+) -> Chain? {
+  var knots = starting_knots(corridor, tries)
   for start in 0..corridor.windows.size {
     if knots[start].is_empty() { continue }
     for shift in 0..=corridor.domain.bits {
@@ -40,7 +45,7 @@ pub fn shortest(corridor: Corridor, is_allowed: fn(Segment) -> Bool) -> Chain? {
         for index, left in lefts {
           if not could_improve(corridor, segment, left, rights) { continue }
           :fits(range) = corridor.right_entries(segment, left.entry) else continue
-          cross(corridor, Link { segment, knot: index }, left, range, edit rights)
+          cross(corridor, Link { segment, knot: index }, left, range, tries, edit rights)
         }
       })
     }
@@ -53,7 +58,7 @@ pub fn shortest(corridor: Corridor, is_allowed: fn(Segment) -> Bool) -> Chain? {
 // Those close in on a corner and then leave from it, wherever it is. The chain may not be the
 // shortest, and there's none if all the leaders get stuck.
 pub fn from_leaders(corridor: Corridor) -> Chain? {
-  var knots = starting_knots(corridor), ends: List<Size> = [0], segments = 0
+  var knots = starting_knots(corridor, usual_tries), ends: List<Size> = [0], segments = 0
   while not ends.is_empty() and knots[corridor.windows.size].is_empty() {
     leaders = furthest_knots(knots, ends, segments)
     ends.clear()
@@ -68,7 +73,7 @@ pub fn from_leaders(corridor: Corridor) -> Chain? {
         }
 
         end = end_place(corridor, segment)
-        cross(corridor, Link { segment, knot: index }, left, range, edit knots[end])
+        cross(corridor, Link { segment, knot: index }, left, range, usual_tries, edit knots[end])
         ends.push(end)
       }
     }
@@ -97,10 +102,10 @@ fn furthest_knots(knots: [List<Knot>], inputs: [Size], segments: Int) -> List<(S
 
 // Returns a place for the knots at each input, which are made when a segment first ends there. The
 // extra place is for the final entry, which lies beyond the inputs.
-fn starting_knots(corridor: Corridor) -> List<List<Knot>> {
+fn starting_knots(corridor: Corridor, tries: Int) -> List<List<Knot>> {
   var knots = List.filled(corridor.windows.size + 1, List<Knot>())
   first = corridor.windows[0]
-  knots[0] = entries_to_try(first)
+  knots[0] = entries_to_try(first, tries)
     .map(entry => Knot { entry, cost: Cost { segments: 0, drift: (entry - first.best).abs() } })
   knots
 }
@@ -109,11 +114,11 @@ fn end_place(corridor: Corridor, segment: Segment) -> Size {
   min(segment.end(), corridor.windows.size)
 }
 
-fn entries_to_try(window: Window) -> List<Entry> {
+fn entries_to_try(window: Window, tries: Int = usual_tries) -> List<Entry> {
   var entries = List<Entry>()
-  for step in -tries_per_side..=tries_per_side {
+  for step in -tries..=tries {
     room = if step < 0 { window.best - window.low } else { window.high - window.best }
-    entries.push(window.best + room * step / tries_per_side)
+    entries.push(window.best + room * step / tries)
   }
 
   entries.dedup()
@@ -129,11 +134,23 @@ fn could_improve(corridor: Corridor, segment: Segment, left: Knot, rights: [Knot
 }
 
 // Draws a segment from a knot to the entries in a range, and improves the knots at its end.
-fn cross(corridor: Corridor, link: Link, left: Knot, range: Range, edit rights: List<Knot>) {
+fn cross(
+  corridor: Corridor,
+  link: Link,
+  left: Knot,
+  range: Range,
+  tries: Int,
+  edit rights: List<Knot>,
+) {
   so_far = left.cost else panic("a segment starts at a knot that was reached")
   if corridor.windows.get(link.segment.end()) is some(window) {
     if rights.is_empty() {
-      rights = entries_to_try(window).map(entry => Knot { entry, cost: none })
+      rights = entries_to_try(window, tries).map(entry => Knot { entry, cost: none })
+    }
+
+    // The limit is for time, which goes as the square of the number of knots at an input.
+    if corridor.has_zones and rights.size < 3 * tries {
+      add_missed_entry(window, range, edit rights)
     }
 
     for edit right in rights {
@@ -145,6 +162,15 @@ fn cross(corridor: Corridor, link: Link, left: Knot, range: Range, edit rights: 
     last.offer(so_far, link, aim)
     rights.push(last)
   }
+}
+
+// A segment that crosses a tight zone can end at only a few entries, which may all lie between the
+// ones that a loose window tries.
+fn add_missed_entry(window: Window, range: Range, edit knots: List<Knot>) {
+  entry = range.closest_to(window.best)
+  if not (window.low <= entry <= window.high) { return }
+  if knots.any(knot => range.low <= knot.entry <= range.high) { return }
+  knots.push(Knot { entry, cost: none })
 }
 
 fn Knot.offer(edit self, so_far: Cost, link: Link, aim: Int) {

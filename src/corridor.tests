@@ -1,5 +1,5 @@
 import ./device { Rounding }
-import ./samples { job_for, limited, polynomial, through }
+import ./samples { job_for, limited, polynomial, through, zone, zoned }
 
 fn storages(job: Job) -> List<Storage> { all_for(job).map(corridor => corridor.storage) }
 
@@ -39,6 +39,16 @@ test "the limits are the reason only if there are close whole numbers, and all a
   expect all_for(limited(huge, 1 << 32, 1 << 40)) fails :outside_storage
 }
 
+test "a tight zone trims the loose windows beside it, if the curve has a direction" {
+  (slope, expected): (Str, List<(Entry, Entry)>) = each(
+    ("10", [(-50, 10), (10, 10), (10, 70), (10, 80)]),
+    ("-10", [(-10, 50), (-10, -10), (-70, -10), (-80, -10)]),
+    ("0", [(0, 0), (0, 0), (0, 0), (0, 0)]),
+  )
+  job = zoned(job_for(polynomial(2, "0 {slope}"), "50"), [zone(1, 1, "0")])
+  expect (try all_for(job).last()).windows.map(window => (window.low, window.high)) == expected
+}
+
 type Small = Int where 0 <= it <= 3
 
 test "the right entries are just those that the device can use" (
@@ -61,6 +71,31 @@ test "the right entries are just those that the device can use" (
       window = corridor.windows[input]
       output = job.device.interpolate(left, right, input - segment.start, shift)
       if not (output is some(value) and window.low <= value <= window.high) { works = false }
+    }
+
+    expect works == (found is :fits(range) and range.low <= right <= range.high)
+  }
+}
+
+test "passing over wide windows doesn't miss a narrow one, wherever it is" (
+  heights: [i8; 2],
+  pinned: u8,
+  start: Start,
+  rounding: Rounding,
+) {
+  curve = through(8, [("0", "{heights[0]}/4"), ("99", "40"), ("255", "{heights[1]}/4")])
+  job = zoned(job_for(curve, "90", rounding: rounding), [zone(pinned, pinned, "2")])
+  corridor = try all_for(job).first_where(corridor => corridor.storage is :signed8)
+  segment = Segment { start, shift: each(7, 8) }
+  left = corridor.windows[start].best
+  found = corridor.right_entries(segment, left)
+
+  for right in -128..=127 {
+    var works = true
+    for input in start..min(segment.end(), 256) {
+      output = try job.device.interpolate(left, right, input - start, segment.shift)
+      window = corridor.windows[input]
+      if not (window.low <= output <= window.high) { works = false }
     }
 
     expect works == (found is :fits(range) and range.low <= right <= range.high)

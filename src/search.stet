@@ -83,7 +83,8 @@ fn even_tables(corridor: Corridor) -> List<Table> {
 
   listing = table_in(corridor, :every_input, corridor.windows.map(window => window.best))
   for shift in even_shifts(corridor.domain) {
-    if chain.shortest(corridor, segment => segment.shift == shift) is some(found) {
+    if chain.shortest(corridor, segment => segment.shift == shift, even_tries(corridor, shift))
+        is some(found) {
       return [listing, table_in(corridor, :even(shift), found.entries)]
     }
   }
@@ -131,7 +132,11 @@ fn leaders_table(corridor: Corridor) -> Table? {
 fn grid_table(corridor: Corridor) -> Table? {
   claim if result is some(table) { table.spacing is :crowded(_) }
 
-  found = try chain.shortest(corridor, segment => is_on_grid(segment, corridor.domain))
+  found = try chain.shortest(
+    corridor,
+    segment => is_on_grid(segment, corridor.domain),
+    grid_tries(corridor),
+  )
   crowded_table(corridor, found)
 }
 
@@ -141,6 +146,19 @@ fn grid_table(corridor: Corridor) -> Table? {
 fn is_on_grid(segment: Segment, domain: Domain) -> Bool {
   bits = domain.working_bits()
   segment.start % (1 << max(min(segment.shift, bits) + bits - 19, 0)) == 0
+}
+
+// A segment that crosses a tight zone can start at only a few of a loose window's entries. So with
+// zones, more of them are tried, as far as the size of the working range leaves time.
+fn grid_tries(corridor: Corridor) -> Int {
+  if not corridor.has_zones { return chain.usual_tries }
+  chain.usual_tries * (1 + (16 - corridor.domain.working_bits()) / 2)
+}
+
+// An even table has far fewer segments to try than the grid, unless they're short.
+fn even_tries(corridor: Corridor, shift: Shift) -> Int {
+  if not corridor.has_zones { return chain.usual_tries }
+  (1 << shift).clamp(grid_tries(corridor), 4 * grid_tries(corridor))
 }
 
 // A table's segments start at real inputs, and a chain's count from the start of the working range.

@@ -3,7 +3,8 @@ import ./curve { Curve }
 import ./device { Rounding, Width }
 import ./domain { InputBits }
 import ./notation
-import ./samples { job_for, polynomial, polynomial_in, through, through_in, working }
+import ./samples { job_for, polynomial, polynomial_in, through, through_in, working, zone, zoned }
+import ./zones { Zone }
 
 test "a straight line needs two entries" {
   job = job_for(polynomial(10, "1000 -0.5"), "0.5")
@@ -225,6 +226,19 @@ test "moving a curve and its working range along changes only where the segments
   for index in 0..after.entries.size {
     expect after.input_at(index) == before.input_at(index) + first
   }
+}
+
+// The counts come from trying every entry at every start.
+test "segments that cross tight zones get as few entries as can be" {
+  (error, zones, even, crowded): (Str, List<Zone>, Int, Int) = each(
+    ("50", [zone(100, 100, "0.5"), zone(201, 201, "0.5")], 9, 9),
+    ("200", [zone(100, 105, "1")], 9, 6),
+    ("200", [zone(90, 100, "1"), zone(200, 205, "1")], 65, 10),
+    ("1000", [zone(20, 40, "1"), zone(150, 170, "1")], 65, 16),
+  )
+  job = zoned(job_for(polynomial(8, "0 0 0.2"), error), zones)
+  found = find(job)
+  expect found.even.table.entries.size == even and found.crowded?.table.entries.size == crowded
 }
 
 fn bend_from(first: u8, heights: [i8; 3], error: Tenths) -> Job {
