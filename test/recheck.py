@@ -6,13 +6,42 @@ has to give the same outputs, both when gcc compiles it and when it's run with a
 """
 import bisect
 import collections
+import math
 import os
 import random
 import re
 import subprocess
 from fractions import Fraction
+from typing import NamedTuple
 
 import strict_c
+
+
+class Fit(NamedTuple):
+    """What --inputs, --zone and --outputs ask for. A zone is its two ends and its error."""
+
+    inputs: tuple = ()
+    zones: tuple = ()
+    outputs: tuple = ()
+
+    def arguments(self):
+        options = [("--inputs", "%d..%d" % self.inputs)] if self.inputs else []
+        options += [("--zone", "%d..%d=%s" % zone) for zone in self.zones]
+        options += [("--outputs", "%d..%d" % self.outputs)] if self.outputs else []
+        return [word for option in options for word in option]
+
+    def working_range(self, values):
+        return range(self.inputs[0], self.inputs[1] + 1) if self.inputs else range(len(values))
+
+    def zone_errors(self, x):
+        return [Fraction(error) for first, last, error in self.zones if first <= x <= last]
+
+    def has_output(self, values, error, x, low=-math.inf, high=math.inf):
+        """Whether a whole number from low to high is close enough at x, and within the limits."""
+        if self.outputs:
+            low, high = max(low, self.outputs[0]), min(high, self.outputs[1])
+        distance = abs(min(max(round(values[x]), low), high) - values[x])
+        return low <= high and distance <= min(self.zone_errors(x), default=error)
 
 
 def polynomial(bits, text):
@@ -22,11 +51,12 @@ def polynomial(bits, text):
 
 
 def points(bits, pairs):
-    """The pairs have whole inputs, from 0 to the last one."""
-    values = [Fraction(pairs[0][1])]
+    """The pairs have whole inputs, in order. Before the first and after the last, there's None."""
+    values = [None] * pairs[0][0] + [Fraction(pairs[0][1])]
     for (x0, y0), (x1, y1) in zip(pairs, pairs[1:]):
         slope = (Fraction(y1) - Fraction(y0)) / (x1 - x0)
         values += [Fraction(y0) + slope * step for step in range(1, x1 - x0 + 1)]
+    values += [None] * ((1 << bits) - len(values))
     return ["--bits", str(bits), "--points", "-"], "".join(f"{x},{y}\n" for x, y in pairs), values
 
 
@@ -37,12 +67,12 @@ def run(arguments, stdin, exit_code=0):
     return done.stdout
 
 
-def can_pass(values, error, width):
+def can_pass(values, error, width, fit):
     """Whether the nearest outputs that fit the width would pass, as int32_t or uint32_t."""
     limit = 1 << (width - 1)
     for low, high in [(-(1 << 31), (1 << 31) - 1), (0, (1 << 32) - 1)]:
-        nearest = [min(max(round(value), low, -limit), high, limit - 1) for value in values]
-        if all(abs(output - value) <= error for output, value in zip(nearest, values)):
+        usable = max(low, -limit), min(high, limit - 1)
+        if all(fit.has_output(values, error, x, *usable) for x in fit.working_range(values)):
             return True
     return False
 
@@ -82,7 +112,12 @@ def printed_outputs(report, count, width):
         bits_read += stored.bits * len(numbers)
     assert bits_read == 8 * int(size), f"the formula reads {bits_read // 8} bytes, and not {size}"
 
+    # The ends of the working range are unsigned, like x. Every other number is signed.
     body = ""
+    if clamp := re.fullmatch(r"x = min\(max\(x, (\d+)\), (\d+)\)", steps[0]):
+        body = f"{types['x']} A = {clamp[1]}u, B = {clamp[2]}u; if (x < A) x = A; if (x > B) x = B;"
+        steps = [re.sub(rf"\bx - {clamp[1]}\b", "x - A", step) for step in steps[1:]]
+
     for step in steps:
         assert all(int(number) < 1 << (width - 1) for number in re.findall(r"\d+", step)), step
         name, value = step.split(" = ")
@@ -125,27 +160,69 @@ def stored_bytes(source):
     return sum(int(bits) // 8 * int(count) for bits, count in arrays)
 
 
-def recheck(curve, error, width, rounding, c_pattern="", may_refuse=False):
+def fit_lines(fit, error, errors, outputs):
+    """The lines that the summary has to end with. `errors` has each input in the working range."""
+
+    def shown(number):
+        whole, places = divmod(math.ceil(Fraction(number) * 10_000), 10_000)
+        return f"{whole}.{places:04}".rstrip("0").rstrip(".")
+
+    lines = []
+    if fit.inputs:
+        lines.append("Inputs outside %d..%d give the output of the nearer end." % fit.inputs)
+
+    parts = [(f"In {first}..{last}", own, range(first, last + 1)) for first, last, own in fit.zones]
+    if fit.zones and (rest := [x for x in errors if not fit.zone_errors(x)]):
+        parts.append(("Elsewhere", error, rest))
+    for opening, allowed, inputs in parts:
+        worst = max(inputs, key=errors.get)
+        assert errors[worst] <= Fraction(allowed)
+        found = f"the worst is {shown(errors[worst])}, at input {worst}"
+        lines.append(f"{opening} the allowed error is {shown(allowed)}, and {found}.")
+
+    if fit.outputs:
+        (low, high), lowest, highest = fit.outputs, min(outputs), max(outputs)
+        assert low <= lowest and highest <= high
+        lines.append(f"The outputs run from {lowest} to {highest}, within {low}..{high}.")
+    return lines
+
+
+def recheck(curve, error, width, rounding, c_pattern="", may_refuse=False, fit=Fit()):
     """Returns the report, or None if the tool was right to refuse."""
     arguments, stdin, values = curve
     arguments = [*arguments, "--error", error, "--width", str(width), "--rounding", rounding]
+    arguments += fit.arguments()
     print(*arguments, flush=True)
-    if may_refuse and not can_pass(values, Fraction(error), width):
+    if may_refuse and not can_pass(values, Fraction(error), width, fit):
         assert run(arguments, stdin, exit_code=1) == ""
         return None
 
     report = run(arguments, stdin)
     outputs = printed_outputs(report, len(values), width)
 
-    errors = [abs(output - value) for output, value in zip(outputs, values, strict=True)]
-    assert max(errors) <= Fraction(error)
-    for is_reversed in (False, True):
-        if values == sorted(values, reverse=is_reversed):
-            assert outputs == sorted(outputs, reverse=is_reversed)
-    assert ("The output never falls." in report) == (values == sorted(values))
-    assert ("The output never rises." in report) == (values == sorted(values, reverse=True))
+    working = fit.working_range(values)
+    for x, output in enumerate(outputs):
+        assert output == outputs[min(max(x, working[0]), working[-1])]
 
-    worst = errors.index(max(errors))
+    errors = {x: abs(outputs[x] - values[x]) for x in working}
+    for x in working:
+        assert errors[x] <= min(fit.zone_errors(x), default=Fraction(error))
+
+    heights, directions = [values[x] for x in working], []
+    for is_reversed, turn in [(False, "falls"), (True, "rises")]:
+        if heights == sorted(heights, reverse=is_reversed):
+            assert outputs == sorted(outputs, reverse=is_reversed)
+            directions.append(f"The output never {turn}.")
+
+    summary = report.split("\n\n")[1].splitlines()
+    assert summary[2].startswith(f"All {len(values)} inputs were checked")
+    assert summary[3:] == directions + fit_lines(fit, error, errors, outputs)
+
+    rows = printed_columns(report.split("\n\n")[3])
+    assert rows["input"][0] == working[0]
+    assert all(start in working for start in rows["input"][: len(rows["entry"]) - 1])
+
+    worst = max(working, key=errors.get)
     shown = re.search(r"Worst input: (\d+) gives (\S+), .* (\S+)\. The error is (\S+)\.\n", report)
     assert (int(shown[1]), int(shown[2])) == (worst, outputs[worst])
     assert Fraction(shown[3]) == round(values[worst], 4)
@@ -156,6 +233,7 @@ def recheck(curve, error, width, rounding, c_pattern="", may_refuse=False):
 
     source = run([*arguments, "--c", "curve"], stdin)
     assert re.search(c_pattern, source), f"the C has no {c_pattern}"
+    assert source.startswith("".join(f"// {line}\n" for line in summary) + "#include")
     recheck_c(source, outputs)
     assert stored_bytes(source) == min(sizes)
     return report
@@ -178,6 +256,24 @@ def random_polynomial(rng, width):
     bits, size = rng.randint(1, 8), 1 << min(width - 1, 32)
     terms = [f"{rng.randint(-size, size)}/{rng.randint(1, 3) << bits * n}" for n in range(4)]
     return polynomial(bits, ",".join(terms[: rng.randint(1, 4)]))
+
+
+def random_fit(rng, values, width):
+    """The limits are near the curve's own extremes, so they often bind, or rule out any table."""
+
+    def ends(inputs):
+        return tuple(sorted(rng.choices(inputs, k=2)))
+
+    def near(value):
+        return min(max(round(value) + rng.randint(-3, 3), -(1 << width - 1)), (1 << width - 1) - 1)
+
+    fit = Fit(inputs=rng.choice([(), ends(range(len(values)))]))
+    working = fit.working_range(values)
+    errors = rng.choices(["0", "1/3", "0.5", "0.5", "2", "2", "50", "1e9"], k=rng.choice([0, 1, 3]))
+    heights = [values[x] for x in working]
+    limits = tuple(sorted([near(min(heights)), near(max(heights))]))
+    zones = [(*ends(working), error) for error in errors]
+    return fit._replace(zones=zones, outputs=rng.choice([(), limits]))
 
 
 if __name__ == "__main__":

@@ -7,7 +7,7 @@ import re
 import subprocess
 from fractions import Fraction
 
-from recheck import polynomial
+from recheck import Fit, polynomial, random_fit
 
 seen = collections.Counter()
 
@@ -29,37 +29,41 @@ def check_number(words, exact):
     seen[side or "exact"] += 1
 
 
-def has_close_output(value, error, low, high):
-    return abs(min(max(round(value), low), high) - value) <= error
+def can_list(values, error, fit, low, high):
+    return all(fit.has_output(values, error, x, low, high) for x in fit.working_range(values))
 
 
-def check_verdict(verdict, values, error, width):
+def check_verdict(verdict, values, error, width, fit):
     """A list of every output is a table too, with entries as wide as the verdict leaves open."""
     most_bits = re.fullmatch(r"no table (?:with entries of up to (\d+) bits )?can pass", verdict)[1]
     limit, entry_count = 1 << (width - 1), 1 << int(most_bits or width)
     for low in (-entry_count // 2, 0):
         usable = max(low, -limit), min(low + entry_count, limit) - 1
-        can_list = all(has_close_output(value, error, *usable) for value in values)
-        assert not can_list, f"'{verdict}', but one with entries in {usable} can"
+        assert not can_list(values, error, fit, *usable), f"'{verdict}', but {usable} would do"
 
 
-def check_reason(reason, values, error, width):
+def check_reason(reason, values, error, width, fit):
     if reason == "the outputs fit neither int32_t nor uint32_t":
         for low, high in [(-(1 << 31), (1 << 31) - 1), (0, (1 << 32) - 1)]:
-            assert not all(has_close_output(value, error, low, high) for value in values)
+            assert not can_list(values, error, fit, low, high)
         seen["entries"] += 1
         return
 
     x, words, rest = re.fullmatch(r"at input (\d+) the curve is (.+?), and (.+)", reason).groups()
-    value, limit = values[int(x)], 1 << (width - 1)
-    check_number(words, value)
-    if rest.startswith("no whole number is close enough"):
-        assert abs(round(value) - value) > error
-        seen["whole number"] += 1
+    x, limit, working = int(x), 1 << (width - 1), fit.working_range(values)
+    at_fault = [at for at in working if not fit.has_output(values, error, at, -limit, limit - 1)]
+    assert x == at_fault[0]
+    check_number(words, values[x])
+    if not fit._replace(outputs=()).has_output(values, error, x):
+        kind = "a --zone error" if fit.zone_errors(x) else "an --error"
+        assert rest == f"no whole number is close enough ({kind} of 0.5 always allows one)"
+    elif fit.outputs:
+        kind = "limits"
+        assert rest == "--outputs allows only %d to %d" % fit.outputs
     else:
+        kind = "width"
         assert rest == f"a --width of {width} holds only {-limit} to {limit - 1}"
-        assert not has_close_output(value, error, -limit, limit - 1)
-        seen["width"] += 1
+    seen[kind] += 1
 
 
 def random_number(rng):
@@ -69,16 +73,22 @@ def random_number(rng):
     return rng.choice([-1, 1]) * whole + part
 
 
-rng = random.Random(1)
-for _ in range(400):
+def try_job(rng, is_fitted):
     arguments, _, values = polynomial(2, f"{random_number(rng)},{random_number(rng)}")
     error, width = rng.choice(["0", "1e-6", "1/3", "0.5", "2"]), rng.choice([8, 16, 32, 64, 64])
-    exit_code, message = refusal([*arguments, "--error", error, "--width", str(width)])
+    fit = random_fit(rng, values, width) if is_fitted else Fit()
+    arguments += ["--error", error, "--width", str(width), *fit.arguments()]
+    exit_code, message = refusal(arguments)
     if exit_code != 0:
         assert exit_code == 1, message
         verdict, reason = message.split(": ", 1)
-        check_verdict(verdict, values, Fraction(error), width)
-        check_reason(reason, values, Fraction(error), width)
+        check_verdict(verdict, values, Fraction(error), width, fit)
+        check_reason(reason, values, Fraction(error), width, fit)
+
+
+rng = random.Random(1)
+for _ in range(400):
+    try_job(rng, is_fitted=False)
 
 for _ in range(40):
     repeated = random_number(rng)
@@ -87,5 +97,9 @@ for _ in range(40):
     assert exit_code == 2, message
     check_number(message.removeprefix("two points have the input "), repeated)
 
-for kind in ["exact", "just over ", "just under ", "whole number", "width", "entries"]:
+for _ in range(400):
+    try_job(rng, is_fitted=True)
+
+reasons = ["an --error", "a --zone error", "limits", "width", "entries"]
+for kind in ["exact", "just over ", "just under ", *reasons]:
     assert seen[kind] >= 10, f"too few refusals try {kind}"
