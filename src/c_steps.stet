@@ -6,7 +6,7 @@ import ./c_integers { Compiler, CType, OutOfRange, Value, of_storage }
 import ./device { Device, Shift }
 import ./domain { Input }
 import ./lookup { Segment, Table }
-import ./verify { Passed }
+import ./verify { Passed, is_in_limits }
 
 // The C holds offsets and indexes in the device's width, so it needs both of these.
 pub spec fn can_be_written(passed: Passed) -> Bool {
@@ -22,6 +22,9 @@ pub proof fn gives_checked_output(c: Compiler, passed: Passed, x: Input) {
   require can_be_written(passed), x <= lookup.input_storage(table.domain.bits).highest
 
   claim function(c, table, device, x) returns output and output == table.output(device, x)
+
+  // No argument gives an output outside the limits, even one that has more bits than an input.
+  claim function(c, table, device, x) returns output and is_in_limits(passed.job, output)
 
   input = table.domain.nearest(x)
   prove table.stays_in_width(device, input)

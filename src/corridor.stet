@@ -3,13 +3,14 @@
 part proofs/corridor
 
 import big { Integer }
+import ./curve { Curve }
 import ./device { Device, Entry }
 import ./domain { Domain, Input }
 import ./fraction { Fraction }
 import ./lookup { Segment, Storage, Table }
 import ./ratio { Ratio }
 import ./span { Span }
-import ./verify { Job, is_close, is_in_limits, passes }
+import ./verify { Job, is_close, is_in_limits, is_near, passes }
 
 // The reasons that no table can pass. Only the last would go away with wider entries.
 pub type Impossible =
@@ -55,7 +56,7 @@ data WideWindow { low: Int, best: Int, high: Int }
 // Returns a corridor for each type of entry that a passing table could have. There's at least one.
 pub fn all_for(job: Job) -> List<Corridor> {
   claim if succeeds { not result.is_empty() }
-  claim if fails reason { is_true_of(job, reason) }
+  claim if fails reason { is_true_of(job, reason) and names_lowest_input(job, reason) }
   claim if fails {
     every table: Table { not passes(job, table) }
   }
@@ -82,7 +83,8 @@ pub fn all_for(job: Job) -> List<Corridor> {
   first = job.curve.domain.first
   for place, exact in job.curve.values {
     invariant wide.size == place
-    invariant every done, window in wide { has_usable_outputs(job, first + done, window) }
+    invariant every done, window in wide { spans_usable_outputs(job, first + done, window) }
+    invariant every done in first..first + place { has_usable_output(job, done) }
 
     wide.push(wide_window(job, first + place, exact))
   }
@@ -94,7 +96,13 @@ pub fn all_for(job: Job) -> List<Corridor> {
 
 fn wide_window(job: Job, input: Input, exact: Fraction) -> WideWindow {
   proved require job.curve.get(input) == exact
-  claim if succeeds { has_usable_outputs(job, input, result) }
+  claim if succeeds { spans_usable_outputs(job, input, result) }
+  claim if succeeds { is_usable(job, input, result.low) }
+  claim if fails reason {
+    reason is :between_whole_numbers(named) | :outside_limits(named, _) | :outside_width(named)
+      and named == input
+  }
+
   claim if fails reason { is_true_of(job, reason) }
   claim if fails {
     every output: Int { not is_usable(job, input, output) }
@@ -120,6 +128,14 @@ fn wide_window(job: Job, input: Input, exact: Fraction) -> WideWindow {
     fail Impossible.outside_width(input)
   }
 
+  proof between_is_near(
+    job.curve,
+    input,
+    allowed_error,
+    low.value(),
+    high.value(),
+    max(low.value(), bounds.first),
+  )
   WideWindow {
     low: closest_in(bounds, low),
     best: closest_in(bounds, exact.rounded(:half_even)),
@@ -131,7 +147,7 @@ fn wide_window(job: Job, input: Input, exact: Fraction) -> WideWindow {
 fn narrowed(job: Job, wide: [WideWindow], storage: Storage) -> Corridor? {
   proved require wide.size == job.curve.values.size
   proved require every place, window in wide {
-    has_usable_outputs(job, job.curve.domain.first + place, window)
+    spans_usable_outputs(job, job.curve.domain.first + place, window)
   }
 
   claim if can_list(job, storage) { result is not none }

@@ -21,22 +21,69 @@ pub fn worst_in_zones(passed: Passed) -> List<Reading> {
   readings = List.filled_by(domain.size(), place => passed.reading(domain.first + place))
   var blocks = List<Size>()
   for block in 0..readings.size / block_size {
+    invariant blocks.size == block and are_worst_of_blocks(readings, blocks)
+
     blocks.push(worst_between(readings, blocks, block * block_size, (block + 1) * block_size))
   }
 
-  passed.job.zones.given.map(zone => {
-    (start, end) = (zone.inputs.first - domain.first, zone.inputs.last + 1 - domain.first)
-    readings[worst_between(readings, blocks, start, end)]
-  })
+  passed.job.zones.given.map(zone => worst_in(passed, readings, blocks, zone.inputs))
+}
+
+fn worst_in(passed: Passed, readings: [Reading], blocks: [Size], inputs: Span) -> Reading {
+  proved require passed.table.domain.working_range().contains(inputs)
+  proved require readings.size == passed.table.domain.size()
+    and are_worst_of_blocks(readings, blocks)
+  proved require every place, reading in readings {
+    reading.input == passed.table.domain.first + place
+      and is_true_reading(passed.job, passed.table, reading)
+  }
+
+  claim is_worst_in(passed.job, passed.table, inputs, result)
+
+  first = passed.table.domain.first
+  worst = readings[worst_between(readings, blocks, inputs.first - first, inputs.last + 1 - first)]
+  prove every input in inputs.first..=inputs.last {
+    is_within(passed.job, passed.table, input, worst.error)
+  } by {
+    prove is_true_reading(passed.job, passed.table, readings[input - first])
+  }
+
+  prove every input in inputs.first..worst.input {
+    is_closer_than(passed.job, passed.table, input, worst.error)
+  } by {
+    prove is_true_reading(passed.job, passed.table, readings[input - first])
+  }
+
+  worst
+}
+
+spec fn is_worst_between(readings: [Reading], start: Int, end: Int, worst: Int) -> Bool {
+  0 <= start <= worst < end <= readings.size
+    and (every index in start..end {
+      not readings[worst].error.value().is_below(readings[index].error.value())
+    })
+    and every index in start..worst {
+      readings[index].error.value().is_below(readings[worst].error.value())
+    }
+}
+
+spec fn are_worst_of_blocks(readings: [Reading], blocks: [Size]) -> Bool {
+  every block, worst in blocks {
+    is_worst_between(readings, block * block_size, (block + 1) * block_size, worst)
+  }
 }
 
 // Returns the index of the first of the worst readings in start..end. `blocks` has that index for
 // each block of readings that has been done so far.
 fn worst_between(readings: [Reading], blocks: [Size], start: Size, end: Size) -> Size {
   require start < end <= readings.size
+  proved require are_worst_of_blocks(readings, blocks)
+  claim is_worst_between(readings, start, end, result)
 
-  var worst = start, done = start
+  var worst = start, done = start + 1
   while done < end {
+    invariant done <= end and is_worst_between(readings, start, done, worst)
+
     is_whole_block =
       done % block_size == 0 and done + block_size <= min(end, blocks.size * block_size)
     (next, step) = if is_whole_block { (blocks[done / block_size], block_size) } else { (done, 1) }

@@ -15,7 +15,9 @@ pub fn find(job: Job) -> Found {
     every table: Table { not passes(job, table) }
   }
 
-  claim if fails reason { corridor.is_true_of(job, reason) }
+  claim if fails reason {
+    corridor.is_true_of(job, reason) and corridor.names_lowest_input(job, reason)
+  }
 
   claim if succeeds {
     result.even.job == job and result.even.table.spacing is not :crowded(_)
