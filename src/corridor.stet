@@ -115,7 +115,11 @@ fn wide_window(job: Job, input: Input, exact: Fraction) -> WideWindow {
     if is_close(job, input, output) { low.value() <= output <= high.value() }
   } by {
     (curve, error) = (exact.value(), allowed_error.value())
+
+    // Rounding each end inward loses no whole number.
     ceiling_is_least(curve.minus(error), low.value(), output)
+
+    // The prover finds this half too, but only by a long search.
     floor_is_greatest(curve.plus(error), high.value(), output)
   }
 

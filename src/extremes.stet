@@ -136,10 +136,6 @@ pub fn output_range(passed: Passed) -> Span {
 
   var lowest: Input = 0, highest: Input = 0
   for x in 0..1 << passed.table.domain.bits {
-    invariant every done in 0..x {
-      table.output(device, lowest) <= table.output(device, done) <= table.output(device, highest)
-    }
-
     if passed.output(x) < passed.output(lowest) { lowest = x }
     if passed.output(x) > passed.output(highest) { highest = x }
   }

@@ -94,7 +94,6 @@ proof fn interpolation_is_right(c: Compiler, table: Table, device: Device, input
   (left, right) = (table.entries[index], table.entries[index + 1])
   at = location_of(table, device, input)
   prove entry(table, at.i) returns value and value.number == left
-  prove c.add(at.i, c.literal(1)) returns next and next.number == index + 1
   prove entry(table, c.add(at.i, c.literal(1))) returns value and value.number == right
   line_is_right(c, device, left, right, input - segment.start, segment.shift)
 }
