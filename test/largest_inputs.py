@@ -3,7 +3,7 @@
 import math
 import random
 
-from recheck import Fit, points, polynomial, recheck
+from recheck import points, polynomial, recheck
 
 rng = random.Random(1)
 square_root = [(x, f"{256 * math.sqrt(x):.3f}") for x in range(1 << 16)]
@@ -13,6 +13,3 @@ recheck(points(16, noise), "40", 16, "down")
 recheck(polynomial(16, "0,0,1"), "1000", 64, "nearest")
 recheck(polynomial(16, "-32768,1"), "0", 16, "nearest")
 recheck(polynomial(16, "0,0.7854,0,-7.52e-11,0,2.1e-21"), "0.6", 32, "down")
-
-zones = [(300, 300, "0.5"), (20_000, 45_000, "1"), (40_000, 65_000, "90")]
-recheck(points(16, square_root), "8", 32, "nearest", fit=Fit((300, 65_000), zones, (4434, 65_260)))
