@@ -73,9 +73,13 @@ None.
   refused, and so is a heading that isn't a comment.
 - A line of points ends with LF, CR LF or a lone CR.
 - A number has at most 5,000 digits, and an exponent from -999 to 999.
-- Numbers are shown to four places, and errors are rounded up. Where that isn't exact, a refusal
-  says "just over" or "just under" first, by the side that the true value is on: 2/3 is "just under
-  0.6667". That goes for a repeated input as well as the curve's value, but not for the report or
-  the C.
+- Numbers are shown to four places, and errors are rounded up, allowed ones too. Where that isn't
+  exact, a refusal says "just over" or "just under" first, by the side that the true value is on:
+  2/3 is "just under 0.6667". That goes for a repeated input as well as the curve's value, but not
+  for the report or the C.
+- A zone's line gives its own error, even where a tighter zone overlaps it. "All N inputs were
+  checked" counts every input that `--bits` allows.
+- An even table of one segment takes the shortest step that covers the working range and was found
+  to pass.
 - The C takes a uint8_t for up to 8 bits, and otherwise a uint16_t. It treats an argument above the
   working range as that range's end, but a number that's too large for that type wraps at the call.
