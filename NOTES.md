@@ -1,7 +1,11 @@
 # Notes
 
 ## Open questions about the spec
-None.
+- May `--below` or `--above` go against the curve's direction, as a cutoff does that gives 0 above a
+  rising curve? Today rule 3 holds at every input, so that job is refused. A constant curve, and so
+  a working range of one input, both only rises and only falls, so it can't have a step at all.
+- May `--below` or `--above` be outside `--outputs`, as a code for a broken sensor would be? Today
+  rule 11 holds, so that job is refused.
 
 ## Rules that must always hold
 1. At each input in my working range, a table that I'm given is within the error allowed there, in
@@ -11,7 +15,7 @@ None.
 2. No intermediate value overflows the width that I chose, at any input. That goes for each step of
    the report's formula, as it's printed, and the formula reads only what the stated size counts.
 3. If my curve only rises in my working range, the table's output never falls. If it only falls
-   there, the output never rises.
+   there, the output never rises. That goes for every input, in the working range or not.
 4. No input in my working range has a larger error than the one that I'm told is the worst. The same
    goes for each zone's worst, and for the worst elsewhere.
 5. I get the smallest of the passing tables that were found, and I'm told that there's no table only
@@ -33,9 +37,10 @@ None.
    | (0,0) (2251,1200) (5087,5100) (8333,12000) (11753,18200) (14695,22400) (16383,23000) | 14 | 1 | 137 |
 
 9. What a refusal tells me is true. If it names an input, that's the lowest one at fault.
-10. An input outside my working range gives exactly the output of the nearer end.
-11. No input at all gives an output outside my limits, in the formula or the C. The entries alone
-    achieve this, and the limits change neither the curve nor the allowed error.
+10. When I'm given a table, each input beyond my working range gives exactly the value that I named
+    for its side, in the formula and the C. If I named none, it gives the nearer end's output.
+11. No input at all gives an output outside my limits, in the formula or the C. No output is clamped
+    to achieve this, and the limits change neither the curve nor the allowed error.
 
 ## Other rules
 - "Smallest" counts bytes of table data, and not code. A crowded table pays for its breakpoints as
@@ -47,7 +52,14 @@ None.
   two ends count as code. A crowded table stores real inputs, in the type that `--bits` calls for.
 - With `--inputs A..B`, the formula has one form for every range: it clamps x and subtracts A, even
   if A is 0. A and B are unsigned, like x. The C leaves out a step that could do nothing.
-- The ends of a range are written in digits, with a sign if need be, so `1e3` and `5.0` are refused.
+- The ends of a range, and the values of `--below` and `--above`, are written in digits, with a sign
+  if need be, so `1e3` and `5.0` are refused.
+- The values of `--below` and `--above` count as code, and needn't fit the entries' type. They count
+  in the outputs' range, but not in any error. Where the allowed error leaves room, the entries move
+  so that the output keeps its direction at the step.
+- If one of those values can't keep to rule 3 or 11, no table can pass, so the exit code is 1. The
+  refusal names the option and no input. A value outside `--outputs` is told first, then an input at
+  fault, and then a value that's against the direction, with the number that it may not pass.
 - If all of an input's close enough whole numbers are outside `--outputs`, the refusal names those
   limits, even if the numbers are outside the width too. If the input has none and is in a zone, the
   hint names `--zone`.
@@ -81,5 +93,6 @@ None.
   checked" counts every input that `--bits` allows.
 - An even table of one segment takes the shortest step that covers the working range and was found
   to pass.
-- The C takes a uint8_t for up to 8 bits, and otherwise a uint16_t. It treats an argument above the
-  working range as that range's end, but a number that's too large for that type wraps at the call.
+- The C takes a uint8_t for up to 8 bits, and otherwise a uint16_t. Any argument above the working
+  range gives the `--above` value, or else that end's output, but a number that's too large for that
+  type wraps at the call.
