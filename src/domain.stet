@@ -6,8 +6,19 @@ pub type InputBits = Int where 1 <= it <= 16, "must be from 1 to 16"
 pub type Input = Int where 0 <= it < 1 << 16
 
 // The working range runs from first to last. It has every input, unless the user chose it.
-pub data Domain { bits: InputBits, first: Input, last: Input, is_chosen: Bool }
-  where first <= last < 1 << bits, is_chosen or (first == 0 and last == (1 << bits) - 1)
+pub data Domain {
+  bits: InputBits,
+  first: Input,
+  last: Input,
+  is_chosen: Bool,
+  // The values that the user named for the inputs on each side of the working range.
+  below: Int? = none,
+  above: Int? = none,
+}
+  where first <= last < 1 << bits,
+    is_chosen or (first == 0 and last == (1 << bits) - 1),
+    below is none or first > 0,
+    above is none or last < (1 << bits) - 1
 
 pub fn whole(bits: InputBits) -> Domain {
   Domain { bits, first: 0, last: (1 << bits) - 1, is_chosen: false }
@@ -21,5 +32,10 @@ pub fn Domain.size(self) -> Size { @last - @first + 1 }
 // The fewest bits that can tell the inputs in the working range apart.
 pub fn Domain.working_bits(self) -> InputBits { max((@last - @first).bit_width(), 1) }
 
-// The input in the working range whose output this one gets.
+// The value that the user named for this input. It's none in the working range.
+pub fn Domain.named_output(self, input: Int) -> Int? {
+  if input < @first { @below } else if input > @last { @above } else { none }
+}
+
+// The input in the working range whose output this one gets, unless a value is named for it.
 pub fn Domain.nearest(self, input: Input) -> Input { min(max(input, @first), @last) }

@@ -137,6 +137,7 @@ pub fn Table.run(self, device: Device, x: Input) -> Int? {
   claim (result is not none) == @stays_in_width(device, x)
   claim if result is some(output) { output == @output(device, x) }
 
+  if @domain.named_output(x) is some(value) { return device.fit(value) }
   input = @domain.nearest(x)
   (index, segment) = @locate(input)
   if @spacing is :every_input { return device.fit(@entries[index]) }
@@ -144,6 +145,7 @@ pub fn Table.run(self, device: Device, x: Input) -> Int? {
 }
 
 pub spec fn Table.output(self, device: Device, x: Int) -> Int {
+  if @domain.named_output(x) is some(value) { return value }
   input = min(max(x, @domain.first), @domain.last)
   if @spacing is :every_input { return @entries[input - @domain.first] }
   (index, segment) = @locate(input)
@@ -151,22 +153,25 @@ pub spec fn Table.output(self, device: Device, x: Int) -> Int {
 }
 
 pub spec fn Table.stays_in_width(self, device: Device, x: Int) -> Bool {
+  if @domain.named_output(x) is some(value) { return device.holds(value) }
   input = min(max(x, @domain.first), @domain.last)
   if @spacing is :every_input { return device.holds(@entries[input - @domain.first]) }
   (index, segment) = @locate(input)
   device.holds_line(@entries[index], @entries[index + 1], input - segment.start, segment.shift)
 }
 
-// An input outside the working range gives exactly the output of the nearer end.
+// On a side that has no named value, an input gives exactly the output of the nearer end.
 pub proof fn outside_gives_nearer_end(table: Table, device: Device, x: Input) {
-  claim if x < table.domain.first {
+  claim if x < table.domain.first and table.domain.below is none {
     table.run(device, x) == table.run(device, table.domain.first)
   }
 
-  claim if x > table.domain.last { table.run(device, x) == table.run(device, table.domain.last) }
+  claim if x > table.domain.last and table.domain.above is none {
+    table.run(device, x) == table.run(device, table.domain.last)
+  }
 }
 
-// An output lies between two entries, so it fits their type.
+// In the working range, an output lies between two entries, so it fits their type.
 pub proof fn output_fits_storage(table: Table, device: Device, input: Input) {
   require table.domain.first <= input <= table.domain.last
   claim table.storage.lowest <= table.output(device, input) <= table.storage.highest

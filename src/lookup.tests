@@ -69,3 +69,15 @@ test "no segment starts outside the working range" {
   expect not covers_inputs(inputs, crowded([(0, 3)]), 2)
   expect [2, 3, 4].filter(count => covers_inputs(inputs, :even(2), count)) == [3]
 }
+
+test "a named value takes the place of the nearer end's output, on just its side" {
+  (below, above, expected): (Int?, Int?, List<Int?>) = each(
+    (-900, none, [-900, -900, 10, 20, 30, 34, 34, 34]),
+    (none, 900, [10, 10, 10, 20, 30, 34, 900, 900]),
+    (0, 32_767, [0, 0, 10, 20, 30, 34, 32_767, 32_767]),
+    (0, 32_768, [0, 0, 10, 20, 30, 34, none, none]),
+  )
+  inputs = working(3, 2, 5, below, above)
+  table = Table { domain: inputs, spacing: :even(1), storage: :unsigned8, entries: [10, 30, 38] }
+  expect outputs(table) == expected and table.bytes() == 3
+}

@@ -9,8 +9,14 @@ import ./zones { Zone, Zones }
 
 pub fn number(text: Str) -> Fraction { fraction.parse(text) else panic("not a number") }
 
-pub fn working(bits: InputBits, first: Input, last: Input) -> Domain {
-  Domain { bits, first, last, is_chosen: true }
+pub fn working(
+  bits: InputBits,
+  first: Input,
+  last: Input,
+  below: Int? = none,
+  above: Int? = none,
+) -> Domain {
+  Domain { bits, first, last, is_chosen: true, below, above }
 }
 
 pub fn polynomial(bits: InputBits, coefficients: Str) -> Curve {

@@ -50,7 +50,8 @@ pub data Reading { input: Input, output: Int, error: Fraction }
 pub spec fn passes(job: Job, table: Table) -> Bool {
   table.domain == job.curve.domain
     and (every input in 0..1 << table.domain.bits { is_safe_at(job, table, input) })
-    and every input in table.domain.first..=table.domain.last { passes_at(job, table, input) }
+    and (every input in table.domain.first..=table.domain.last { passes_at(job, table, input) })
+    and keeps_direction_at(job, table, table.domain.last + 1)
 }
 
 // This goes for any input at all, in the working range or not.
@@ -64,10 +65,13 @@ pub spec fn is_in_limits(job: Job, output: Int) -> Bool {
 }
 
 spec fn passes_at(job: Job, table: Table, input: Int) -> Bool {
+  is_close(job, input, table.output(job.device, input)) and keeps_direction_at(job, table, input)
+}
+
+spec fn keeps_direction_at(job: Job, table: Table, input: Int) -> Bool {
   output = table.output(job.device, input)
   previous = table.output(job.device, input - 1)
-  is_close(job, input, output)
-    and (if job.curve.never_falls() { output >= previous } else { true })
+  (if job.curve.never_falls() { output >= previous } else { true })
     and (if job.curve.never_rises() { output <= previous } else { true })
 }
 
@@ -132,6 +136,17 @@ pub fn Passed.output(self, input: Input) -> Int {
   @table.run(@job.device, input) else panic("a passing table never overflows")
 }
 
+// Each input beyond the working range gives exactly the value that the user named for its side.
+pub proof fn outside_gives_named_value(passed: Passed, x: Input) {
+  spec asked = passed.job.curve.domain
+  spec output = passed.table.run(passed.job.device, x)
+
+  require x < 1 << asked.bits
+
+  claim if x < asked.first and asked.below is some(value) { output == value }
+  claim if x > asked.last and asked.above is some(value) { output == value }
+}
+
 // If the curve only rises, a higher input never gets a lower output, however far apart they are.
 pub proof fn output_never_falls(passed: Passed, lower: Int, higher: Int) {
   require passed.job.curve.never_falls(), lower <= higher
@@ -168,7 +183,7 @@ pub fn verify(job: Job, take table: Table) -> Passed {
   }
 
   (only_rises, only_falls) = (job.curve.only_rises(), job.curve.only_falls())
-  var worst = read_input(job, table, domain.first), previous = worst.output
+  var worst = read_input(job, table, domain.first), previous = domain.below else worst.output
   for input in domain.first..domain.last + 1 {
     invariant previous == table.output(job.device, input - 1)
     invariant every done in domain.first..input { passes_at(job, table, done) }
@@ -184,6 +199,11 @@ pub fn verify(job: Job, take table: Table) -> Passed {
 
     previous = reading.output
     if worst.error.is_below(reading.error) { worst = reading }
+  }
+
+  if domain.above is some(value) {
+    if only_rises and value < previous { fail Fault.falls(domain.last + 1) }
+    if only_falls and value > previous { fail Fault.rises(domain.last + 1) }
   }
 
   Passed { job, table, worst }

@@ -79,3 +79,27 @@ test "a zone's error takes the place of the job's, at just its inputs" {
   expect verify(job, listed([1, 13, 21, 31])) fails :too_far(2)
   expect verify(job, listed([1, 13, 20, 32])) fails :too_far(3)
 }
+
+// The working range is 1..3, and the table gives just the curve there.
+fn verify_with(coefficients: Str, below: Int?, above: Int?) -> Reading {
+  job = limited(job_for(polynomial_in(working(3, 1, 3, below, above), coefficients), "0"), -99, 99)
+  entries = job.curve.values.map(exact => Entry(exact.rounded(:floor).to_int() else panic("small")))
+  table = Table { domain: job.curve.domain, spacing: :every_input, storage: :signed8, entries }
+  verify(job, table).worst
+}
+
+test "a named value has no error, but has to be within the limits" {
+  expect verify_with("0 10", -99, 99).error.top.is_zero()
+  expect verify_with("0 10", -100, 99) fails :outside_limits(0)
+  expect verify_with("0 10", -99, 100) fails :outside_limits(4)
+}
+
+test "the step to a named value may turn back only if the curve does" {
+  expect verify_with("0 10", 10, 30).input == 1
+  expect verify_with("0 10", 11, 30) fails :falls(1)
+  expect verify_with("0 10", 10, 29) fails :falls(4)
+  expect verify_with("0 -10", -10, -30).input == 1
+  expect verify_with("0 -10", -11, none) fails :rises(1)
+  expect verify_with("0 -10", none, -29) fails :rises(4)
+  expect verify_with("0 4 -1", 50, -50).input == 1
+}
