@@ -5,7 +5,7 @@ part proofs/corridor
 import big { Integer }
 import ./curve { Curve }
 import ./device { Device, Entry }
-import ./domain { Domain, Input }
+import ./domain { Domain, Input, Side }
 import ./fraction { Fraction }
 import ./lookup { Segment, Storage, Table }
 import ./ratio { Ratio }
@@ -17,6 +17,8 @@ pub type Impossible =
   | between_whole_numbers(Input)  // No whole number is close enough to the curve.
   | outside_limits(Input, Span)
   | outside_width(Input)
+  | named_outside_limits(side: Side, value: Int, limits: Span)
+  | against_direction(side: Side, value: Int, bound: Int)  // The value may not pass the bound.
   | outside_storage  // No one type of entry holds all the outputs.
 
 // Both ends are included.
@@ -79,6 +81,14 @@ pub fn all_for(job: Job) -> List<Corridor> {
     passing_table_can_be_listed(job, table)
   }
 
+  for side in Side.all {
+    if job.curve.domain.named_for(side) is some(value)
+        and job.output_limits is some(limits)
+        and not limits.has(value) {
+      fail Impossible.named_outside_limits(side, value, limits)
+    }
+  }
+
   var wide = List<WideWindow>()
   first = job.curve.domain.first
   for place, exact in job.curve.values {
@@ -89,7 +99,8 @@ pub fn all_for(job: Job) -> List<Corridor> {
     wide.push(wide_window(job, first + place, exact))
   }
 
-  corridors = Storage.all.filter_map(storage => narrowed(job, wide, storage))
+  between = between_named_values(job, wide)
+  corridors = Storage.all.filter_map(storage => narrowed(job, wide, between, storage))
   if corridors.is_empty() { fail Impossible.outside_storage }
   corridors
 }
@@ -147,8 +158,34 @@ fn wide_window(job: Job, input: Input, exact: Fraction) -> WideWindow {
   }
 }
 
-// Returns none if some input has no output that this type can store.
-fn narrowed(job: Job, wide: [WideWindow], storage: Storage) -> Corridor? {
+// The output keeps the curve's direction beyond the working range too. So if the curve has one, a
+// named value is the lowest or the highest output of all. Returns the outputs that this leaves.
+fn between_named_values(job: Job, wide: [WideWindow]) -> Span {
+  var first = Int.min_value(), last = Int.max_value()
+
+  // Whatever the table, some output is at most `dip`, and some output is at least `peak`.
+  var dip = Int.max_value(), peak = Int.min_value()
+  for window in wide { (dip, peak) = (min(dip, window.high), max(peak, window.low)) }
+
+  for side in Side.all {
+    value = job.curve.domain.named_for(side) else continue
+    (is_lowest, is_highest) = match side {
+      :below => (job.curve.only_rises(), job.curve.only_falls())
+      :above => (job.curve.only_falls(), job.curve.only_rises())
+    }
+
+    if is_lowest and value > dip { fail Impossible.against_direction(side, value, dip) }
+    if is_highest and value < peak { fail Impossible.against_direction(side, value, peak) }
+    if is_lowest { first = value }
+    if is_highest { last = value }
+    (dip, peak) = (min(dip, value), max(peak, value))
+  }
+
+  Span { first, last }
+}
+
+// Returns none if some input has no output in `between` that this type can store.
+fn narrowed(job: Job, wide: [WideWindow], between: Span, storage: Storage) -> Corridor? {
   proved require wide.size == job.curve.values.size
   proved require every place, window in wide {
     spans_usable_outputs(job, job.curve.domain.first + place, window)
@@ -159,7 +196,7 @@ fn narrowed(job: Job, wide: [WideWindow], storage: Storage) -> Corridor? {
     corridor.storage == storage and corridor.domain == job.curve.domain
   }
 
-  usable = usable_entries(job.device, storage)
+  usable = try usable_entries(job.device, storage).within(between)
   var windows = List<Window>()
   for window in wide {
     if window.low > usable.high or window.high < usable.low { return none }
@@ -222,6 +259,11 @@ fn usable_entries(device: Device, storage: Storage) -> Range {
 }
 
 pub fn Range.closest_to(self, number: Int) -> Entry { number.clamp(@low, @high) }
+
+fn Range.within(self, bounds: Span) -> Range? {
+  (low, high) = (max(@low, bounds.first), min(@high, bounds.last))
+  if low <= high { Range { low, high } } else { none }
+}
 
 fn closest_in(bounds: Span, number: Integer) -> Int {
   if is_under(number, bounds.first) { return bounds.first }

@@ -1,5 +1,5 @@
 import ./device { Rounding }
-import ./samples { job_for, limited, polynomial, through, zone, zoned }
+import ./samples { job_for, limited, polynomial, polynomial_in, through, working, zone, zoned }
 
 fn storages(job: Job) -> List<Storage> { all_for(job).map(corridor => corridor.storage) }
 
@@ -47,6 +47,53 @@ test "a tight zone trims the loose windows beside it, if the curve has a directi
   )
   job = zoned(job_for(polynomial(2, "0 {slope}"), "50"), [zone(1, 1, "0")])
   expect (try all_for(job).last()).windows.map(window => (window.low, window.high)) == expected
+}
+
+// The working range is 1..3.
+fn job_with(coefficients: Str, error: Str, below: Int?, above: Int?) -> Job {
+  job_for(polynomial_in(working(3, 1, 3, below, above), coefficients), error, width: 64)
+}
+
+test "named values cut the windows down, if the curve has a direction" {
+  (coefficients, below, above, expected): (Str, Int?, Int?, List<(Entry, Entry)>) = each(
+    ("0 10", 12, 27, [(12, 15), (15, 25), (25, 27)]),
+    ("40 -10", 27, 12, [(25, 27), (15, 25), (12, 15)]),
+    ("10", 12, none, [(12, 12), (12, 12), (12, 12)]),
+    ("0 4 -1", 99, 99, [(-2, 8), (-1, 9), (-2, 8)]),
+  )
+  corridor = try all_for(job_with(coefficients, "5", below, above)).last()
+  expect corridor.windows.map(window => (window.low, window.high)) == expected
+}
+
+test "a named value needn't fit a type of entry, unless the outputs have to follow it" {
+  expect storages(job_with("0 10", "0", Int.min_value(), Int.max_value())) == Storage.all
+  expect storages(job_with("0 10", "1e12", 70_000, none)) == [:unsigned32, :signed32]
+  expect all_for(job_with("0 10", "1e12", 1 << 32, none)) fails :outside_storage
+}
+
+test "a named value that can't keep the direction is refused, with the furthest that could" {
+  expect all_for(job_with("0 10", "5", 16, none)) fails :against_direction(:below, 16, 15)
+  expect all_for(job_with("0 10", "5", none, 24)) fails :against_direction(:above, 24, 25)
+  expect all_for(job_with("40 -10", "5", 24, none)) fails :against_direction(:below, 24, 25)
+  expect all_for(job_with("40 -10", "5", none, 16)) fails :against_direction(:above, 16, 15)
+  expect all_for(job_with("0 10", "99", 21, 20)) fails :against_direction(:above, 20, 21)
+  expect all_for(job_with("10", "5", 9, 11)) fails :against_direction(:above, 11, 9)
+
+  pinned = zoned(job_with("0 10", "99", 21, none), [zone(2, 2, "0")])
+  expect all_for(pinned) fails :against_direction(:below, 21, 20)
+}
+
+test "a named value outside the limits is refused, whatever the curve" {
+  expect all_for(limited(job_with("0 4 -1", "0", -1, 9), 0, 9)) fails :named_outside_limits(
+    :below,
+    -1,
+    _,
+  )
+  expect all_for(limited(job_with("0 4 -1", "0", 0, 10), 0, 9)) fails :named_outside_limits(
+    :above,
+    10,
+    _,
+  )
 }
 
 type Small = Int where 0 <= it <= 3

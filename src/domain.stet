@@ -5,6 +5,8 @@ pub type InputBits = Int where 1 <= it <= 16, "must be from 1 to 16"
 
 pub type Input = Int where 0 <= it < 1 << 16
 
+pub type Side = below | above
+
 // The working range runs from first to last. It has every input, unless the user chose it.
 pub data Domain {
   bits: InputBits,
@@ -31,6 +33,13 @@ pub fn Domain.size(self) -> Size { @last - @first + 1 }
 
 // The fewest bits that can tell the inputs in the working range apart.
 pub fn Domain.working_bits(self) -> InputBits { max((@last - @first).bit_width(), 1) }
+
+pub fn Domain.named_for(self, side: Side) -> Int? {
+  match side {
+    :below => @below
+    :above => @above
+  }
+}
 
 // The value that the user named for this input. It's none in the working range.
 pub fn Domain.named_output(self, input: Int) -> Int? {

@@ -132,6 +132,14 @@ fn describe_impossible(reason: Impossible, job: Job) -> Text {
       + "allows only {limits.first} to {limits.last}"
     :outside_width(input) => "no table can pass: {curve_at(job, input)}, and a --width of "
       + "{job.device.width} holds only {job.device.lowest()} to {job.device.highest()}"
+    :named_outside_limits(side, value, limits) => "no table can pass: --{side.name} is {value}, "
+      + "and --outputs allows only {limits.first} to {limits.last}"
+    :against_direction(side, value, bound) => {
+      turn = if (value > bound) == (side is :below) { "fall" } else { "rise" }
+      limit = if value > bound { "at most" } else { "at least" }
+      "no table can pass: --{side.name} {value} would make the output {turn}, and the curve never "
+        + "{turn}s in the working range (it has to be {limit} {bound})"
+    }
     :outside_storage => "no table with entries of up to 32 bits can pass: the outputs fit neither "
       + "int32_t nor uint32_t"
   }

@@ -228,6 +228,42 @@ test "moving a curve and its working range along changes only where the segments
   }
 }
 
+// Tries every list of outputs for the inputs 1..3, with the named values before and after it.
+fn has_passing_list(heights: [Height], errors: [Int], below: Height?, above: Height?) -> Bool {
+  var lists: List<List<Int>> = [if below is some(value) { [value] } else { [] }]
+  for index, height in heights {
+    close = List.filled_by(2 * errors[index] + 1, step => height - errors[index] + step)
+    lists = lists.flat_map(before => close.map(output => before + [output]))
+  }
+
+  if above is some(value) { lists = lists.map(before => before + [Int(value)]) }
+  lists.any(
+    outputs => (outputs.is_sorted() or not heights.is_sorted())
+      and (outputs.reversed().is_sorted() or not heights.reversed().is_sorted())
+  )
+}
+
+type Near = Int where -3 <= it <= 3
+type Leeway = Int where 0 <= it <= 3
+
+test "named values get a table just when some list of outputs keeps the direction" (
+  drawn: [(Near, Leeway); 3],
+  below: Near?,
+  above: Near?,
+) {
+  heights = drawn.map(pair => Height(pair.0))
+  points = notation.parse_points("1,{heights[0]}\n2,{heights[1]}\n3,{heights[2]}")
+  zones = List.filled_by(3, index => zone(index + 1, index + 1, "{drawn[index].1}"))
+  job = zoned(job_for(curve.from_points(working(3, 1, 3, below, above), points), "0"), zones)
+  if has_passing_list(heights, drawn.map(pair => Int(pair.1)), below, above) {
+    chosen = find(job).smallest()
+    expect chosen.output(0) == (below else chosen.output(1))
+    expect chosen.output(7) == (above else chosen.output(3))
+  } else {
+    expect find(job) fails :against_direction(_, _, _)
+  }
+}
+
 // The counts come from trying every entry at every start.
 test "segments that cross tight zones get as few entries as can be" {
   (error, zones, even, crowded): (Str, List<Zone>, Int, Int) = each(

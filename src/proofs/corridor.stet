@@ -10,11 +10,33 @@ spec fn spans_usable_outputs(job: Job, input: Int, window: WideWindow) -> Bool {
   }
 }
 
-// Whether each input has a usable output that fits this type of entry.
+// Whether no output may be below the value named for this side, if the direction is to be kept.
+spec fn is_lowest_side(curve: Curve, side: Side) -> Bool {
+  if side is :below { curve.never_falls() } else { curve.never_rises() }
+}
+
+spec fn is_highest_side(curve: Curve, side: Side) -> Bool {
+  if side is :below { curve.never_rises() } else { curve.never_falls() }
+}
+
+// Whether the way between this output and a side's named value keeps the curve's direction.
+spec fn suits_side(curve: Curve, side: Side, output: Int) -> Bool {
+  value = curve.domain.named_for(side) else return true
+  (not is_lowest_side(curve, side) or value <= output)
+    and (not is_highest_side(curve, side) or output <= value)
+}
+
+spec fn suits_sides(curve: Curve, output: Int) -> Bool {
+  suits_side(curve, :below, output) and suits_side(curve, :above, output)
+}
+
+// Whether each input has a usable output that suits the named values and fits this type of entry.
 spec fn can_list(job: Job, storage: Storage) -> Bool {
   every input in job.curve.domain.first..=job.curve.domain.last {
     any output: Int {
-      is_usable(job, input, output) and storage.lowest <= output <= storage.highest
+      is_usable(job, input, output)
+        and suits_sides(job.curve, output)
+        and storage.lowest <= output <= storage.highest
     }
   }
 }
@@ -32,7 +54,33 @@ pub spec fn is_true_of(job: Job, reason: Impossible) -> Bool {
       and every output: Int {
         not (is_close(job, input, output) and job.device.holds(output))
       }
+    :named_outside_limits(side, value, limits) => job.curve.domain.named_for(side) == value
+      and job.output_limits == limits
+      and not is_in_limits(job, value)
+    :against_direction(side, value, bound) => job.curve.domain.named_for(side) == value
+      and if value > bound {
+        is_lowest_side(job.curve, side) and must_dip_to(job, bound)
+      } else {
+        value < bound and is_highest_side(job.curve, side) and must_peak_at(job, bound)
+      }
     :outside_storage => every storage: Storage { not can_list(job, storage) }
+  }
+}
+
+// Whether some input's output has to be this low or lower.
+spec fn must_dip_to(job: Job, bound: Int) -> Bool {
+  job.curve.domain.below == bound or any input in job.curve.domain.first..=job.curve.domain.last {
+    every output: Int {
+      if is_usable(job, input, output) { output <= bound }
+    }
+  }
+}
+
+spec fn must_peak_at(job: Job, bound: Int) -> Bool {
+  job.curve.domain.below == bound or any input in job.curve.domain.first..=job.curve.domain.last {
+    every output: Int {
+      if is_usable(job, input, output) { output >= bound }
+    }
   }
 }
 
@@ -44,9 +92,11 @@ pub spec fn names_lowest_input(job: Job, reason: Impossible) -> Bool {
       | :outside_width(input) => every lower in job.curve.domain.first..input {
         has_usable_output(job, lower)
       }
-    :outside_storage => every input in job.curve.domain.first..=job.curve.domain.last {
-      has_usable_output(job, input)
-    }
+    :named_outside_limits(_, _, _) => true
+    :against_direction(_, _, _)
+      | :outside_storage => every input in job.curve.domain.first..=job.curve.domain.last {
+        has_usable_output(job, input)
+      }
   }
 }
 
