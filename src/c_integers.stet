@@ -38,7 +38,7 @@ pub spec fn CType.make(self, number: Int) -> Value fails OutOfRange {
 // An assignment and a return convert as a cast does.
 pub spec fn Value.cast(self, type: CType) -> Value fails OutOfRange { type.make(@number) }
 
-// A constant is an int if it fits, and otherwise a long.
+// A constant is an int if it fits, and otherwise the first of a long and a long long that does.
 pub spec fn Compiler.literal(self, number: Int) -> Value fails OutOfRange {
   @constant(number, true)
 }
@@ -49,7 +49,8 @@ pub spec fn Compiler.unsigned_literal(self, number: Int) -> Value fails OutOfRan
 
 spec fn Compiler.constant(self, number: Int, is_signed: Bool) -> Value fails OutOfRange {
   int = CType { bits: @int_bits, is_signed }
-  (if int.holds(number) { int } else { CType { bits: 32, is_signed } }).make(number)
+  (long, long_long) = (CType { bits: 32, is_signed }, CType { bits: 64, is_signed })
+  (if int.holds(number) { int } else if long.holds(number) { long } else { long_long }).make(number)
 }
 
 pub spec fn Compiler.promoted(self, type: CType) -> CType {
@@ -68,6 +69,10 @@ pub spec fn Compiler.common_type(self, a: Value, b: Value) -> CType fails OutOfR
 pub spec fn Compiler.is_less(self, a: Value, b: Value) -> Bool fails OutOfRange {
   type = @common_type(a, b)
   a.cast(type).number < b.cast(type).number
+}
+
+pub spec fn Compiler.negate(self, a: Value) -> Value fails OutOfRange {
+  @promoted(a.type).make(-a.number)
 }
 
 pub spec fn Compiler.add(self, a: Value, b: Value) -> Value fails OutOfRange {

@@ -54,8 +54,15 @@ fn function(passed: Passed, prefix: Str) -> Text {
 
   // A compiler may warn of a comparison that can't be true.
   var lines = List<Text>()
-  if first > 0 { lines.push("if (x < {first}) x = {first};") }
-  if last < input.highest {
+  if table.domain.below is some(value) {
+    lines.push("if (x < {first}) return {constant(value)};")
+  } else if first > 0 {
+    lines.push("if (x < {first}) x = {first};")
+  }
+
+  if table.domain.above is some(value) {
+    lines.push("if (x > {last}) return {constant(value)};")
+  } else if last < input.highest {
     lines.push("if (x > {last}) x = {last};  // Don't read past the table.")
   }
 
@@ -72,6 +79,11 @@ fn function(passed: Passed, prefix: Str) -> Text {
 
   body = lines.map(line => "    {line}\n").join("")
   "{signed} {prefix}_lookup({input.c_name} x) \{\n{body}}\n"
+}
+
+// C reads the digits before it applies the sign, and no signed type holds those of -2^63.
+fn constant(value: Int) -> Text {
+  if value == Int.min_value() { "{value + 1} - 1" } else { "{value}" }
 }
 
 // Both ways of locating x leave its segment in i, with that segment's shift and x's offset in it.

@@ -94,3 +94,24 @@ test "the C for a working range is what was proved" {
 
     """)
 }
+
+test "the C for named values is what was proved" {
+  expect function_for(working(8, 5, 8, 0, 0), :every_input, 4, :nearest) == """
+    int16_t f_lookup(uint8_t x) \{
+        if (x < 5) return 0;
+        if (x > 8) return 0;
+        x = (uint8_t)(x - 5);  // Count from the first entry's input.
+        return (int16_t)f_entries[x];
+    }
+
+    """
+  expect function_for(working(8, 5, 8, below: 0), :every_input, 4, :nearest)
+    .contains("    if (x < 5) return 0;\n    if (x > 8) x = 8;")
+  expect function_for(working(8, 5, 8, above: 0), :every_input, 4, :nearest)
+    .contains("    if (x < 5) x = 5;\n    if (x > 8) return 0;\n")
+}
+
+test "the lowest 64-bit value is written as a difference" {
+  expect constant(Int.min_value()) == "-9223372036854775807 - 1"
+  expect constant(Int.min_value() + 1) == "-9223372036854775807"
+}

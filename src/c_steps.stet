@@ -50,9 +50,16 @@ spec fn input_type(table: Table) -> CType { of_storage(lookup.input_storage(tabl
 spec fn function(c: Compiler, table: Table, device: Device, argument: Int) -> Int fails OutOfRange {
   (first, last) = (c.literal(table.domain.first), c.literal(table.domain.last))
   var x = input_type(table).make(argument)
-  if first.number > 0 and c.is_less(x, first) { x = first.cast(x.type) }
-  if last.number < lookup.input_storage(table.domain.bits).highest and c.is_less(last, x) {
-    x = last.cast(x.type)
+  if table.domain.below is some(value) {
+    if c.is_less(x, first) { return constant(c, value).cast(signed(device)).number }
+  } else if first.number > 0 {
+    if c.is_less(x, first) { x = first.cast(x.type) }
+  }
+
+  if table.domain.above is some(value) {
+    if c.is_less(last, x) { return constant(c, value).cast(signed(device)).number }
+  } else if last.number < lookup.input_storage(table.domain.bits).highest {
+    if c.is_less(last, x) { x = last.cast(x.type) }
   }
 
   if first.number > 0 and table.spacing is not :crowded(_) { x = c.subtract(x, first).cast(x.type) }
@@ -64,6 +71,14 @@ spec fn function(c: Compiler, table: Table, device: Device, argument: Int) -> In
   }
 
   output.number
+}
+
+spec fn constant(c: Compiler, value: Int) -> Value fails OutOfRange {
+  if value == Int.min_value() {
+    return c.subtract(c.negate(c.literal(-(value + 1))), c.literal(1))
+  }
+
+  if value < 0 { c.negate(c.literal(-value)) } else { c.literal(value) }
 }
 
 spec fn even_location(c: Compiler, device: Device, places: Shift, x: Value) -> Location

@@ -34,6 +34,14 @@ pub fn Domain.size(self) -> Size { @last - @first + 1 }
 // The fewest bits that can tell the inputs in the working range apart.
 pub fn Domain.working_bits(self) -> InputBits { max((@last - @first).bit_width(), 1) }
 
+// Whether the device can get any input on this side of the working range.
+pub fn Domain.has_inputs(self, side: Side) -> Bool {
+  match side {
+    :below => @first > 0
+    :above => @last < (1 << @bits) - 1
+  }
+}
+
 pub fn Domain.named_for(self, side: Side) -> Int? {
   match side {
     :below => @below

@@ -6,7 +6,7 @@ import ./c_source
 import ./corridor { Impossible }
 import ./curve { Curve, PointsError }
 import ./device { Device, Rounding, Width }
-import ./domain { Domain, InputBits }
+import ./domain { Domain, InputBits, Side }
 import ./fraction { Fraction }
 import ./notation
 import ./report
@@ -21,7 +21,9 @@ data Options {
   points: cli.FileOrDash?,  // or a file with an input and an output on each line
   bits: InputBits,  // the input x runs from 0 to 2^N - 1, for N up to 16
   error: Text,  // how far an output may be from the curve
-  inputs: Text?,  // the working range: any other input gives the nearer end's output
+  inputs: Text?,  // the working range: by default, any other input gives the nearer end's output
+  below: Text?,  // the output for every input below the working range
+  above: Text?,  // the output for every input above it
   zones: List<Text>,  // allow the error E at these inputs, in place of --error
   outputs: Text?,  // the limits that every output stays within
   width: Width = 32,  // the device's signed integers have 8, 16, 32 or 64 bits
@@ -35,6 +37,8 @@ Options is cli.Cli {
   bits as "--bits N",
   error as "--error E",
   inputs as "--inputs A..B",
+  below as "--below V",
+  above as "--above V",
   zones as "--zone A..B=E",
   outputs as "--outputs A..B",
   width as "--width BITS",
@@ -53,7 +57,7 @@ fn read_job(options: Options) -> Job {
 
   allowed_error = read_error("--error", options.error)
   device = Device { width: options.width, rounding: options.rounding }
-  inputs = read_domain(options)
+  inputs = read_domain(options, device)
   zones = Zones(options.zones.map(text => read_zone(text, inputs)))
   output_limits = options.outputs.map(text => read_span("--outputs", text, device.range()))
   Job { curve: read_curve(options, inputs), allowed_error, zones, output_limits, device }
@@ -73,11 +77,34 @@ fn read_zone(text: Str, domain: Domain) -> Zone {
   Zone { inputs, allowed_error: read_error("the error in --zone {inputs}", error) }
 }
 
-fn read_domain(options: Options) -> Domain {
-  whole = domain.whole(options.bits)
-  text = options.inputs else return whole
-  range = read_span("--inputs", text, whole.working_range())
-  Domain { bits: options.bits, first: range.first, last: range.last, is_chosen: true }
+fn read_domain(options: Options, device: Device) -> Domain {
+  var inputs = domain.whole(options.bits)
+  if options.inputs is some(text) {
+    range = read_span("--inputs", text, inputs.working_range())
+    inputs = Domain { bits: options.bits, first: range.first, last: range.last, is_chosen: true }
+  }
+
+  Domain {
+    ..inputs,
+    below: options.below.map(text => read_named_value(:below, text, inputs, device)),
+    above: options.above.map(text => read_named_value(:above, text, inputs, device)),
+  }
+}
+
+fn read_named_value(side: Side, text: Str, domain: Domain, device: Device) -> Int {
+  if not domain.is_chosen { fail Failure.bad_input("--{side.name} needs --inputs") }
+  if not domain.has_inputs(side) {
+    fail Failure.bad_input(
+      "--{side.name} needs an input {side.name} {domain.working_range()}, and --bits allows only 0 "
+        + "to {(1 << domain.bits) - 1}"
+    )
+  }
+
+  if text.to_int() is some(value) and device.range().has(value) { return value }
+  fail Failure.bad_input(
+    "--{side.name} needs a whole number from {device.lowest()} to {device.highest()}, and can't "
+      + "take \"{text}\""
+  )
 }
 
 fn read_span(option: Str, text: Str, bounds: Span) -> Span {

@@ -347,6 +347,199 @@ test "the zones' lines head the C, with no line for elsewhere if they cover the 
   })
 }
 
+test "named values take the place of both ends' outputs" with scenarios {
+  options = "--points - --bits 4 --error 0 --inputs 4..11 --below 0 --above 255"
+  expected = """
+    layout   entries  bytes  worst error  at input
+    even           2      2            0         4
+    crowded        2      4            0         4
+
+    Smallest table found: even, 2 entries of uint8_t, 2 bytes.
+    Worst input: 4 gives 80, where the curve is 80. The error is 0.
+    All 16 inputs were checked, and nothing overflows signed 32-bit arithmetic.
+    The output never falls.
+    Inputs below 4 give 0.
+    Inputs above 11 give 255.
+
+    For an input x, where >> rounds down, and only x and i are unsigned:
+      if x < 4: output = 0, and stop
+      if x > 11: output = 255, and stop
+      x = min(max(x, 4), 11)
+      i = (x - 4) >> 3
+      offset = (x - 4) & 7
+      half = 4
+      rise = entry[i + 1] - entry[i]
+      output = entry[i] + ((rise * offset + half) >> 3)
+
+    i  input  entry
+    0      4     80
+    1     12    208
+
+    """
+  with_tool(() => {
+    expect run_command(options, input: "4,80\n11,192\n") == CommandResult { stdout: expected }
+  })
+}
+
+test "a named value needn't fit the entries' type, and the other side is as before" with scenarios {
+  options = "--points - --bits 5 --error 0 --inputs 3..19 --below -1000"
+  expected = """
+    layout   entries  bytes  worst error  at input
+    even          17     17            0         3
+    crowded        3      7            0         3
+
+    Smallest table found: crowded, 3 entries of uint8_t, 7 bytes.
+    Worst input: 3 gives 10, where the curve is 10. The error is 0.
+    All 32 inputs were checked, and nothing overflows signed 32-bit arithmetic.
+    The output never falls.
+    Inputs below 3 give -1000.
+    Inputs above 19 give the output of the nearer end.
+
+    For an input x, where >> rounds down, and only x, i and input[i] are unsigned:
+      if x < 3: output = -1000, and stop
+      x = min(max(x, 3), 19)
+      i = the last row with input[i] <= x
+      offset = x - input[i]
+      half = 1 << (shift[i] - 1), or 0 if shift[i] is 0
+      rise = entry[i + 1] - entry[i]
+      output = entry[i] + ((rise * offset + half) >> shift[i])
+
+    i  input  entry  shift
+    0      3     10      0
+    1      4     50      4
+    2           178
+
+    """
+  with_tool(() => {
+    expect run_command(options, input: "3,10\n4,50\n19,170\n") == CommandResult { stdout: expected }
+  })
+}
+
+test "a falling curve can be off above its working range" with scenarios {
+  options = "--poly 200,0,-3 --bits 3 --error 0 --width 16 --inputs 2..5 --above 0"
+  expected = """
+    layout   entries  bytes  worst error  at input
+    even           4      4            0         2
+    crowded        4     10            0         2
+
+    Smallest table found: even, 4 entries of uint8_t, 4 bytes.
+    Worst input: 2 gives 188, where the curve is 188. The error is 0.
+    All 8 inputs were checked, and nothing overflows signed 16-bit arithmetic.
+    The output never rises.
+    Inputs below 2 give the output of the nearer end.
+    Inputs above 5 give 0.
+
+    For an input x, where only x is unsigned:
+      if x > 5: output = 0, and stop
+      x = min(max(x, 2), 5)
+      output = entry[x - 2]
+
+    i  input  entry
+    0      2    188
+    1      3    173
+    2      4    152
+    3      5    125
+
+    """
+  with_tool(() => {
+    expect run_command(options) == CommandResult { stdout: expected }
+  })
+}
+
+test "named values count in the outputs' range, and not in the errors" with scenarios {
+  options = "--points - --bits 4 --error 0 --inputs 2..9 --zone 2..3=0 "
+    + "--outputs -5..300 --above 300 --below -5"
+  expected = """
+    layout   entries  bytes  worst error  at input
+    even           2      2            0         2
+    crowded        2      4            0         2
+
+    Smallest table found: even, 2 entries of uint8_t, 2 bytes.
+    Worst input: 2 gives 40, where the curve is 40. The error is 0.
+    All 16 inputs were checked, and nothing overflows signed 32-bit arithmetic.
+    The output never falls.
+    Inputs below 2 give -5.
+    Inputs above 9 give 300.
+    In 2..3 the allowed error is 0, and the worst is 0, at input 2.
+    Elsewhere the allowed error is 0, and the worst is 0, at input 4.
+    The outputs run from -5 to 300, within -5..300.
+
+    For an input x, where >> rounds down, and only x and i are unsigned:
+      if x < 2: output = -5, and stop
+      if x > 9: output = 300, and stop
+      x = min(max(x, 2), 9)
+      i = (x - 2) >> 3
+      offset = (x - 2) & 7
+      half = 4
+      rise = entry[i + 1] - entry[i]
+      output = entry[i] + ((rise * offset + half) >> 3)
+
+    i  input  entry
+    0      2     40
+    1     10    200
+
+    """
+  with_tool(() => {
+    expect run_command(options, input: "2,40\n9,180\n") == CommandResult { stdout: expected }
+  })
+}
+
+test "the named values head the C, which returns them" with scenarios {
+  with_tool(() => {
+    source = run_command(
+      "--poly 0,9 --bits 4 --error 0 --inputs 4..11 --below -7 --above 300 --c f"
+    ).stdout
+    expect source.contains("// Inputs below 4 give -7.\n// Inputs above 11 give 300.\n#include")
+    expect source.contains("    if (x < 4) return -7;\n    if (x > 11) return 300;\n")
+  })
+}
+
+test "a named value that breaks the direction or the limits gets no table" with scenarios {
+  falls = "would make the output fall, and the curve never falls in the working range"
+  rises = "would make the output rise, and the curve never rises in the working range"
+  with_tool(() => {
+    for (options, reason) in [
+      ("0,10 --below 42", "--below 42 {falls} (it has to be at most 41)"),
+      ("0,10 --above 0", "--above 0 {falls} (it has to be at least 109)"),
+      ("200,-10 --below 0", "--below 0 {rises} (it has to be at least 159)"),
+      ("200,-10 --above 255", "--above 255 {rises} (it has to be at most 91)"),
+      ("50 --below 0", "--below 0 {rises} (it has to be at least 49)"),
+      ("0,10 --below -1 --outputs 0..255", "--below is -1, and --outputs allows only 0 to 255"),
+      ("0,10 --above 256 --outputs 0..255", "--above is 256, and --outputs allows only 0 to 255"),
+    ] {
+      expect run_command("--bits 4 --error 1 --inputs 4..11 --poly {options}")
+        == refusal(1, "no table can pass: {reason}")
+    }
+  })
+}
+
+test "exits with 2 for a malformed or misplaced named value" with scenarios {
+  needs_int8 = "needs a whole number from -128 to 127, and can't take"
+  with_tool(() => {
+    for (options, message) in [
+      ("--below 0", "--below needs --inputs"),
+      ("--above 0", "--above needs --inputs"),
+      (
+        "--inputs 0..11 --below 0",
+        "--below needs an input below 0..11, and --bits allows only 0 to 15",
+      ),
+      (
+        "--inputs 4..15 --above 100",
+        "--above needs an input above 4..15, and --bits allows only 0 to 15",
+      ),
+      (
+        "--inputs 4..11 --below 0.5",
+        "--below needs a whole number from -2147483648 to 2147483647, and can't take \"0.5\"",
+      ),
+      ("--width 8 --inputs 4..11 --above 128", "--above {needs_int8} \"128\""),
+      ("--width 8 --inputs 4..11 --below -129", "--below {needs_int8} \"-129\""),
+      ("--width 8 --inputs 4..11 --above 1e2", "--above {needs_int8} \"1e2\""),
+    ] {
+      expect run_command("--poly 10,1 --bits 4 --error 1 {options}") == refusal(2, message)
+    }
+  })
+}
+
 test "prints the smallest table as C" with scenarios {
   with_tool(() => {
     source = run_command("--points corner --bits 7 --error 0 --width 16 --c level").stdout

@@ -1,6 +1,7 @@
 // Describes passing tables for a person to read.
 import unicode
 import ./device { Device }
+import ./domain { Domain }
 import ./extremes
 import ./fraction { Fraction }
 import ./lookup { Table }
@@ -46,9 +47,7 @@ pub fn summary(chosen: Passed) -> Text {
     + "{chosen.job.device.width}-bit arithmetic.\n"
   if curve.only_rises() { text.add("The output never falls.\n") }
   if curve.only_falls() { text.add("The output never rises.\n") }
-  if table.domain.is_chosen {
-    text.add("Inputs outside {table.domain.working_range()} give the output of the nearer end.\n")
-  }
+  if table.domain.is_chosen { text.add(outside_lines(table.domain)) }
 
   text.add(zone_lines(chosen))
   if chosen.job.output_limits is some(limits) {
@@ -57,6 +56,17 @@ pub fn summary(chosen: Passed) -> Text {
   }
 
   text
+}
+
+fn outside_lines(domain: Domain) -> Text {
+  nearer_end = "the output of the nearer end"
+  if domain.below is none and domain.above is none {
+    return "Inputs outside {domain.working_range()} give {nearer_end}.\n"
+  }
+
+  below = domain.below.map(value => "{value}") else nearer_end
+  above = domain.above.map(value => "{value}") else nearer_end
+  "Inputs below {domain.first} give {below}.\nInputs above {domain.last} give {above}.\n"
 }
 
 fn zone_lines(chosen: Passed) -> Text {
@@ -92,16 +102,16 @@ fn layout_name(table: Table) -> Str {
 // People write these lines in the device's width, so each one has to be a step that was checked.
 // That rules out a whole step, 1 << shift, which may be one more than the width holds.
 fn arithmetic(table: Table, device: Device) -> Text {
-  (first, last) = (table.domain.first, table.domain.last)
-  (clamp, place, operand) = if table.domain.is_chosen {
-    ("  x = min(max(x, {first}), {last})\n", "x - {first}", "(x - {first})")
+  first = table.domain.first
+  (opening, place, operand) = if table.domain.is_chosen {
+    (outside_steps(table.domain), "x - {first}", "(x - {first})")
   } else {
     ("", "x", "x")
   }
 
   (unsigned, location, half, shift) = match table.spacing {
     :every_input =>
-      return "For an input x, where only x is unsigned:\n{clamp}  output = entry[{place}]\n"
+      return "For an input x, where only x is unsigned:\n{opening}  output = entry[{place}]\n"
     :even(shift) => (
       "x and i",
       "  i = {operand} >> {shift}\n  offset = {operand} & {(1 << shift) - 1}\n",
@@ -121,9 +131,17 @@ fn arithmetic(table: Table, device: Device) -> Text {
     :down => ("", "rise * offset")
   }
 
-  "For an input x, where >> rounds down, and only {unsigned} are unsigned:\n{clamp}{location}"
+  "For an input x, where >> rounds down, and only {unsigned} are unsigned:\n{opening}{location}"
     + "{half_line}  rise = entry[i + 1] - entry[i]\n"
     + "  output = entry[i] + (({product}) >> {shift})\n"
+}
+
+fn outside_steps(domain: Domain) -> Text {
+  (first, last) = (domain.first, domain.last)
+  var text = ""
+  if domain.below is some(value) { text.add("  if x < {first}: output = {value}, and stop\n") }
+  if domain.above is some(value) { text.add("  if x > {last}: output = {value}, and stop\n") }
+  text + "  x = min(max(x, {first}), {last})\n"
 }
 
 fn entry_rows(table: Table) -> Text {
