@@ -18,16 +18,30 @@ import strict_c
 
 
 class Fit(NamedTuple):
-    """What --inputs, --zone and --outputs ask for. A zone is its two ends and its error."""
+    """What --inputs, --zone, --outputs, --below and --above ask for.
+
+    A zone is its two ends and its error.
+    """
 
     inputs: tuple = ()
     zones: tuple = ()
     outputs: tuple = ()
+    below: int | None = None
+    above: int | None = None
+
+    def named(self):
+        sides = {"below": self.below, "above": self.above}
+        return {side: value for side, value in sides.items() if value is not None}
+
+    def is_named_in_limits(self):
+        low, high = self.outputs or (-math.inf, math.inf)
+        return all(low <= value <= high for value in self.named().values())
 
     def arguments(self):
         options = [("--inputs", "%d..%d" % self.inputs)] if self.inputs else []
         options += [("--zone", "%d..%d=%s" % zone) for zone in self.zones]
         options += [("--outputs", "%d..%d" % self.outputs)] if self.outputs else []
+        options += [(f"--{side}", str(value)) for side, value in self.named().items()]
         return [word for option in options for word in option]
 
     def working_range(self, values):
@@ -67,11 +81,24 @@ def run(arguments, stdin, exit_code=0):
     return done.stdout
 
 
+def between_named(values, fit):
+    """The lowest and highest output that keep the curve's direction, given the named values."""
+    heights = [values[x] for x in fit.working_range(values)]
+    lows, highs = [-math.inf], [math.inf]
+    for is_reversed, low, high in [(False, fit.below, fit.above), (True, fit.above, fit.below)]:
+        if heights == sorted(heights, reverse=is_reversed):
+            lows += [low] if low is not None else []
+            highs += [high] if high is not None else []
+    return max(lows), min(highs)
+
+
 def can_pass(values, error, width, fit):
     """Whether the nearest outputs that fit the width would pass, as int32_t or uint32_t."""
-    limit = 1 << (width - 1)
+    if not fit.is_named_in_limits():
+        return False
+    limit, (lowest, highest) = 1 << (width - 1), between_named(values, fit)
     for low, high in [(-(1 << 31), (1 << 31) - 1), (0, (1 << 32) - 1)]:
-        usable = max(low, -limit), min(high, limit - 1)
+        usable = max(low, -limit, lowest), min(high, limit - 1, highest)
         if all(fit.has_output(values, error, x, *usable) for x in fit.working_range(values)):
             return True
     return False
@@ -114,8 +141,15 @@ def printed_outputs(report, count, width):
 
     # The ends of the working range are unsigned, like x. Every other number is signed.
     body = ""
+    while stop := re.fullmatch(r"if (x [<>] \d+): output = (-?\d+), and stop", steps[0]):
+        name, signed = f"named{len(steps)}", strict_c.TYPES[types["output"]]
+        assert int(stop[2]) in signed.values(), steps[0]
+        arrays[name] = (signed, [int(stop[2])])
+        body, steps = body + f"if ({stop[1]}u) return {name}[0];", steps[1:]
+
     if clamp := re.fullmatch(r"x = min\(max\(x, (\d+)\), (\d+)\)", steps[0]):
-        body = f"{types['x']} A = {clamp[1]}u, B = {clamp[2]}u; if (x < A) x = A; if (x > B) x = B;"
+        body += f"{types['x']} A = {clamp[1]}u, B = {clamp[2]}u;"
+        body += "if (x < A) x = A; if (x > B) x = B;"
         steps = [re.sub(rf"\bx - {clamp[1]}\b", "x - A", step) for step in steps[1:]]
 
     for step in steps:
@@ -168,7 +202,11 @@ def fit_lines(fit, error, errors, outputs):
         return f"{whole}.{places:04}".rstrip("0").rstrip(".")
 
     lines = []
-    if fit.inputs:
+    if fit.named():
+        for side, end in zip(["below", "above"], fit.inputs):
+            given = fit.named().get(side, "the output of the nearer end")
+            lines.append(f"Inputs {side} {end} give {given}.")
+    elif fit.inputs:
         lines.append("Inputs outside %d..%d give the output of the nearer end." % fit.inputs)
 
     parts = [(f"In {first}..{last}", own, range(first, last + 1)) for first, last, own in fit.zones]
@@ -202,7 +240,8 @@ def recheck(curve, error, width, rounding, c_pattern="", may_refuse=False, fit=F
 
     working = fit.working_range(values)
     for x, output in enumerate(outputs):
-        assert output == outputs[min(max(x, working[0]), working[-1])]
+        side = "below" if x < working[0] else "above" if x > working[-1] else None
+        assert output == fit.named().get(side, outputs[min(max(x, working[0]), working[-1])])
 
     errors = {x: abs(outputs[x] - values[x]) for x in working}
     for x in working:
@@ -274,6 +313,21 @@ def random_fit(rng, values, width):
     limits = tuple(sorted([near(min(heights)), near(max(heights))]))
     zones = [(*ends(working), error) for error in errors]
     return fit._replace(zones=zones, outputs=rng.choice([(), limits]))
+
+
+def random_named(rng, values, width):
+    """The named values are at the width's ends, or near enough to the curve's that they bind."""
+    lowest, highest = -(1 << width - 1), (1 << width - 1) - 1
+    while not (fit := random_fit(rng, values, width)).inputs:
+        pass
+
+    def named(end, has_inputs):
+        near = min(max(round(values[end]) + rng.randint(-4, 4), lowest), highest)
+        choices = [None, near, near, near, *(fit.outputs or (lowest, highest))]
+        return rng.choice(choices) if has_inputs else None
+
+    first, last = fit.inputs
+    return fit._replace(below=named(first, first > 0), above=named(last, last < len(values) - 1))
 
 
 if __name__ == "__main__":

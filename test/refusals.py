@@ -7,7 +7,7 @@ import re
 import subprocess
 from fractions import Fraction
 
-from recheck import Fit, polynomial, random_fit
+from recheck import Fit, between_named, polynomial, random_fit, random_named
 
 seen = collections.Counter()
 
@@ -30,6 +30,10 @@ def check_number(words, exact):
 
 
 def can_list(values, error, fit, low, high):
+    if not fit.is_named_in_limits():
+        return False
+    lowest, highest = between_named(values, fit)
+    low, high = max(low, lowest), min(high, highest)
     return all(fit.has_output(values, error, x, low, high) for x in fit.working_range(values))
 
 
@@ -42,7 +46,34 @@ def check_verdict(verdict, values, error, width, fit):
         assert not can_list(values, error, fit, *usable), f"'{verdict}', but {usable} would do"
 
 
+def check_named(reason, values, error, width, fit):
+    side, value, rest = re.fullmatch(r"--(\w+) (?:is )?(-?\d+),? (.+)", reason).groups()
+    value = int(value)
+    assert fit.named()[side] == value
+    if not fit.is_named_in_limits():
+        assert rest == "and --outputs allows only %d to %d" % fit.outputs
+        assert not fit.outputs[0] <= value <= fit.outputs[1]
+        seen["named limits"] += 1
+        return
+
+    words = r"would make the output (\w+), and the curve never \1s in the working range"
+    turn, kind, bound = re.fullmatch(words + r" \(it has to be at (\w+) (\S+)\)", rest).groups()
+    heights = [values[x] for x in fit.working_range(values)]
+    assert heights == sorted(heights, reverse={"fall": False, "rise": True}[turn])
+    assert (kind == "most") == ((side, turn) in [("below", "fall"), ("above", "rise")])
+
+    # The bound itself would do, and the next number wouldn't. --below is judged first, by itself.
+    bound, step, limit = int(bound), {"most": 1, "least": -1}[kind], 1 << (width - 1)
+    assert (value - bound) * step > 0
+    for tried in (bound, bound + step):
+        other = fit._replace(**{"above": None, side: tried})
+        assert can_list(values, error, other, -limit, limit - 1) == (tried == bound), reason
+    seen[f"{side} {turn}"] += 1
+
+
 def check_reason(reason, values, error, width, fit):
+    if reason.startswith("--"):
+        return check_named(reason, values, error, width, fit)
     if reason == "the outputs fit neither int32_t nor uint32_t":
         for low, high in [(-(1 << 31), (1 << 31) - 1), (0, (1 << 32) - 1)]:
             assert not can_list(values, error, fit, low, high)
@@ -73,10 +104,10 @@ def random_number(rng):
     return rng.choice([-1, 1]) * whole + part
 
 
-def try_job(rng, is_fitted):
+def try_job(rng, draw_fit):
     arguments, _, values = polynomial(2, f"{random_number(rng)},{random_number(rng)}")
     error, width = rng.choice(["0", "1e-6", "1/3", "0.5", "2"]), rng.choice([8, 16, 32, 64, 64])
-    fit = random_fit(rng, values, width) if is_fitted else Fit()
+    fit = draw_fit(rng, values, width)
     arguments += ["--error", error, "--width", str(width), *fit.arguments()]
     exit_code, message = refusal(arguments)
     if exit_code != 0:
@@ -88,7 +119,7 @@ def try_job(rng, is_fitted):
 
 rng = random.Random(1)
 for _ in range(400):
-    try_job(rng, is_fitted=False)
+    try_job(rng, lambda *_: Fit())
 
 for _ in range(40):
     repeated = random_number(rng)
@@ -98,8 +129,12 @@ for _ in range(40):
     check_number(message.removeprefix("two points have the input "), repeated)
 
 for _ in range(400):
-    try_job(rng, is_fitted=True)
+    try_job(rng, random_fit)
 
-reasons = ["an --error", "a --zone error", "limits", "width", "entries"]
+for _ in range(1500):
+    try_job(rng, random_named)
+
+reasons = ["an --error", "a --zone error", "limits", "width", "entries", "named limits"]
+reasons += ["below fall", "below rise", "above fall", "above rise"]
 for kind in ["exact", "just over ", "just under ", *reasons]:
     assert seen[kind] >= 10, f"too few refusals try {kind}"
