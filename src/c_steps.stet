@@ -26,16 +26,23 @@ pub proof fn gives_checked_output(c: Compiler, passed: Passed, x: Input) {
   // No argument gives an output outside the limits, even one that has more bits than an input.
   claim function(c, table, device, x) returns output and is_in_limits(passed.job, output)
 
-  input = table.domain.nearest(x)
-  prove table.stays_in_width(device, input)
-  if table.spacing is :even(shift) {
-    even_location_is_right(c, table, device, shift, input)
-    interpolation_is_right(c, table, device, input)
+  // Any argument beyond the working range gives exactly the value that the user named for its side.
+  claim if x < passed.job.curve.domain.first and passed.job.curve.domain.below is some(value) {
+    function(c, table, device, x) returns output and output == value
   }
 
-  if table.spacing is :crowded(segments) {
-    crowded_location_is_right(c, table, device, segments, input)
-    interpolation_is_right(c, table, device, input)
+  claim if x > passed.job.curve.domain.last and passed.job.curve.domain.above is some(value) {
+    function(c, table, device, x) returns output and output == value
+  }
+
+  if table.domain.named_output(x) is some(value) {
+    // An argument may have more bits than an input, so go by the nearest input that was checked.
+    prove table.stays_in_width(device, x.clamp(table.domain.first - 1, table.domain.last + 1))
+    named_value_is_right(c, table, device, x, value)
+  } else {
+    input = table.domain.nearest(x)
+    prove table.stays_in_width(device, input)
+    in_range_is_right(c, table, device, input)
   }
 }
 
@@ -62,6 +69,13 @@ spec fn function(c: Compiler, table: Table, device: Device, argument: Int) -> In
     if c.is_less(last, x) { x = last.cast(x.type) }
   }
 
+  in_range(c, table, device, x)
+}
+
+// The rest of the function, once x is in the working range.
+spec fn in_range(c: Compiler, table: Table, device: Device, input: Value) -> Int fails OutOfRange {
+  first = c.literal(table.domain.first)
+  var x = input
   if first.number > 0 and table.spacing is not :crowded(_) { x = c.subtract(x, first).cast(x.type) }
 
   output = match table.spacing {

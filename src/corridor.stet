@@ -76,7 +76,7 @@ pub fn all_for(job: Job) -> List<Corridor> {
   }
 
   prove every table: Table {
-    if passes(job, table) { can_list(job, table.storage) }
+    if passes(job, table) { can_list(job, table.storage) and names_values_in_limits(job) }
   } by {
     passing_table_can_be_listed(job, table)
   }
@@ -161,11 +161,32 @@ fn wide_window(job: Job, input: Input, exact: Fraction) -> WideWindow {
 // The output keeps the curve's direction beyond the working range too. So if the curve has one, a
 // named value is the lowest or the highest output of all. Returns the outputs that this leaves.
 fn between_named_values(job: Job, wide: [WideWindow]) -> Span {
+  proved require wide.size == job.curve.values.size
+  proved require every place, window in wide {
+    spans_usable_outputs(job, job.curve.domain.first + place, window)
+  }
+
+  claim if succeeds {
+    every output: Int { result.has(output) == suits_sides(job.curve, output) }
+  }
+
+  claim if fails reason {
+    reason is :against_direction(_, _, _) and is_true_of(job, reason)
+  }
+
+  claim if fails {
+    every storage: Storage { not can_list(job, storage) }
+  }
+
   var first = Int.min_value(), last = Int.max_value()
 
   // Whatever the table, some output is at most `dip`, and some output is at least `peak`.
   var dip = Int.max_value(), peak = Int.min_value()
-  for window in wide { (dip, peak) = (min(dip, window.high), max(peak, window.low)) }
+  for window in wide {
+    invariant must_dip_to(job, dip) and must_peak_at(job, peak)
+
+    (dip, peak) = (min(dip, window.high), max(peak, window.low))
+  }
 
   for side in Side.all {
     value = job.curve.domain.named_for(side) else continue
@@ -191,6 +212,7 @@ fn narrowed(job: Job, wide: [WideWindow], between: Span, storage: Storage) -> Co
     spans_usable_outputs(job, job.curve.domain.first + place, window)
   }
 
+  proved require every output: Int { between.has(output) == suits_sides(job.curve, output) }
   claim if can_list(job, storage) { result is not none }
   claim if result is some(corridor) {
     corridor.storage == storage and corridor.domain == job.curve.domain

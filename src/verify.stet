@@ -148,22 +148,20 @@ pub proof fn outside_gives_named_value(passed: Passed, x: Input) {
 }
 
 // If the curve only rises, a higher input never gets a lower output, however far apart they are.
-pub proof fn output_never_falls(passed: Passed, lower: Int, higher: Int) {
-  require passed.job.curve.never_falls(), lower <= higher
-  claim passed.table.output(passed.job.device, lower)
-    <= passed.table.output(passed.job.device, higher)
+pub proof fn output_never_falls(job: Job, table: Table, lower: Int, higher: Int) {
+  require passes(job, table), job.curve.never_falls(), lower <= higher
+  claim table.output(job.device, lower) <= table.output(job.device, higher)
   decreases higher - lower
 
-  if lower < higher { output_never_falls(passed, lower, higher - 1) }
+  if lower < higher { output_never_falls(job, table, lower, higher - 1) }
 }
 
-pub proof fn output_never_rises(passed: Passed, lower: Int, higher: Int) {
-  require passed.job.curve.never_rises(), lower <= higher
-  claim passed.table.output(passed.job.device, lower)
-    >= passed.table.output(passed.job.device, higher)
+pub proof fn output_never_rises(job: Job, table: Table, lower: Int, higher: Int) {
+  require passes(job, table), job.curve.never_rises(), lower <= higher
+  claim table.output(job.device, lower) >= table.output(job.device, higher)
   decreases higher - lower
 
-  if lower < higher { output_never_rises(passed, lower, higher - 1) }
+  if lower < higher { output_never_rises(job, table, lower, higher - 1) }
 }
 
 // Fails with the first input that breaks a rule.

@@ -12,6 +12,30 @@ spec fn location_of(table: Table, device: Device, input: Input) -> Location {
   }
 }
 
+proof fn named_value_is_right(c: Compiler, table: Table, device: Device, x: Input, value: Int) {
+  require table.domain.named_output(x) == value, device.holds(value), input_type(table).holds(x)
+  claim function(c, table, device, x) returns output and output == value
+
+  prove constant(c, value) returns written and written.number == value
+}
+
+proof fn in_range_is_right(c: Compiler, table: Table, device: Device, input: Input) {
+  require table.domain.bits <= device.width, table.entries.size <= 1 << table.domain.bits
+  require table.domain.first <= input <= table.domain.last, table.stays_in_width(device, input)
+  claim in_range(c, table, device, Value { number: input, type: input_type(table) }) returns output
+    and output == table.output(device, input)
+
+  if table.spacing is :even(shift) {
+    even_location_is_right(c, table, device, shift, input)
+    interpolation_is_right(c, table, device, input)
+  }
+
+  if table.spacing is :crowded(segments) {
+    crowded_location_is_right(c, table, device, segments, input)
+    interpolation_is_right(c, table, device, input)
+  }
+}
+
 proof fn even_location_is_right(
   c: Compiler,
   table: Table,

@@ -30,6 +30,12 @@ spec fn suits_sides(curve: Curve, output: Int) -> Bool {
   suits_side(curve, :below, output) and suits_side(curve, :above, output)
 }
 
+spec fn names_values_in_limits(job: Job) -> Bool {
+  every side: Side {
+    if job.curve.domain.named_for(side) is some(value) { is_in_limits(job, value) }
+  }
+}
+
 // Whether each input has a usable output that suits the named values and fits this type of entry.
 spec fn can_list(job: Job, storage: Storage) -> Bool {
   every input in job.curve.domain.first..=job.curve.domain.last {
@@ -105,15 +111,35 @@ spec fn has_usable_output(job: Job, input: Int) -> Bool {
 }
 
 proof fn passing_table_can_be_listed(job: Job, table: Table) {
-  claim if passes(job, table) { can_list(job, table.storage) }
+  claim if passes(job, table) { can_list(job, table.storage) and names_values_in_limits(job) }
 
   if passes(job, table) {
+    prove is_in_limits(job, table.output(job.device, 0))
+    prove is_in_limits(job, table.output(job.device, job.curve.domain.last + 1))
     prove every input in job.curve.domain.first..=job.curve.domain.last {
       output = table.output(job.device, input)
-      is_usable(job, input, output) and table.storage.lowest <= output <= table.storage.highest
+      is_usable(job, input, output)
+        and suits_sides(job.curve, output)
+        and table.storage.lowest <= output <= table.storage.highest
     } by {
       lookup.output_fits_storage(table, job.device, input)
+      output_suits_sides(job, table, input)
     }
+  }
+}
+
+proof fn output_suits_sides(job: Job, table: Table, input: Int) {
+  require passes(job, table), table.domain.first <= input <= table.domain.last
+  claim suits_sides(job.curve, table.output(job.device, input))
+
+  if job.curve.never_falls() {
+    verify.output_never_falls(job, table, table.domain.first - 1, input)
+    verify.output_never_falls(job, table, input, table.domain.last + 1)
+  }
+
+  if job.curve.never_rises() {
+    verify.output_never_rises(job, table, table.domain.first - 1, input)
+    verify.output_never_rises(job, table, input, table.domain.last + 1)
   }
 }
 
