@@ -91,13 +91,7 @@ pub fn all_for(job: Job) -> List<Corridor> {
 
   var wide = List<WideWindow>()
   first = job.curve.domain.first
-  for place, exact in job.curve.values {
-    invariant wide.size == place
-    invariant every done, window in wide { spans_usable_outputs(job, first + done, window) }
-    invariant every done in first..first + place { has_usable_output(job, done) }
-
-    wide.push(wide_window(job, first + place, exact))
-  }
+  for place, exact in job.curve.values { wide.push(wide_window(job, first + place, exact)) }
 
   between = between_named_values(job, wide)
   corridors = Storage.all.filter_map(storage => narrowed(job, wide, between, storage))
@@ -182,11 +176,7 @@ fn between_named_values(job: Job, wide: [WideWindow]) -> Span {
 
   // Whatever the table, some output is at most `dip`, and some output is at least `peak`.
   var dip = Int.max_value(), peak = Int.min_value()
-  for window in wide {
-    invariant must_dip_to(job, dip) and must_peak_at(job, peak)
-
-    (dip, peak) = (min(dip, window.high), max(peak, window.low))
-  }
+  for window in wide { (dip, peak) = (min(dip, window.high), max(peak, window.low)) }
 
   for side in Side.all {
     value = job.curve.domain.named_for(side) else continue

@@ -114,8 +114,9 @@ proof fn passing_table_can_be_listed(job: Job, table: Table) {
   claim if passes(job, table) { can_list(job, table.storage) and names_values_in_limits(job) }
 
   if passes(job, table) {
+    // Each named value is the output at some input, and so is within the limits.
     prove is_in_limits(job, table.output(job.device, 0))
-    prove is_in_limits(job, table.output(job.device, job.curve.domain.last + 1))
+      and is_in_limits(job, table.output(job.device, job.curve.domain.last + 1))
     prove every input in job.curve.domain.first..=job.curve.domain.last {
       output = table.output(job.device, input)
       is_usable(job, input, output)
