@@ -33,6 +33,10 @@ JOBS += [
     ("wide zones", RIPPLE, "9", 32, *(f"--zone={x}..{65535 - x}=9.{x}" for x in range(30000))),
 ]
 
+# The named values cut a loose window down at both ends.
+NAMED = ["--inputs=1..65534", "--below=5", "--above=105"]
+JOBS += [("named values", JOBS[1][1], "40", 32, *NAMED)]
+
 for name, pairs, error, width, *more in JOBS:
     options = ["--points", "-", "--bits", "16", "--error", error, "--width", str(width), *more]
     text = "".join(f"{x},{y}\n" for x, y in pairs)
