@@ -1,0 +1,44 @@
+# Reviews
+
+## 2027-01-07, at 771d99b
+**No bug found.**
+
+### What was tried
+- 8,584 drawn jobs, of 1 to 16 bits, with every width, both roundings and every mix of options,
+  against a checker written for this review. The C of all 6,154 tables was compiled by gcc and run
+  at every argument. Errors, limits, direction, named values and the worst input were all right.
+  Each of the other jobs was refused, and the checker agreed that no table could pass.
+- 483 curves at eleven errors each, to see whether a looser job gets a larger table (3, below).
+- slow/timing.py and 37 more hard jobs, such as noise, fast waves, thousands of zones, a polynomial
+  of degree 60 and a million points. The slowest took 6.9 s.
+- Odd numbers and malformed values of `--below`. Points with a byte order mark, quotes, thousands
+  separators or the same content twice, and points from a link, a pipe, a folder, an empty file or
+  the tool's own report. A full and a closed standard output.
+
+### For the owner to decide
+README.md or NOTES.md allows the first five, and neither speaks of the last. Each could hurt a user.
+
+1. **Should the C take a wider argument?** One that doesn't fit the parameter wraps at the call, and
+   can then get the other side's value: off where full on was meant, or the reverse. With
+   `--poly 0,1 --bits 8 --error 0 --inputs 50..200 --below 0 --above 255 --c f`, `f_lookup(256)`
+   gives 0 and `f_lookup(-1)` gives 255. README.md's fan gives 4095 for -1, as a reading less an
+   offset might be. When the argument is an `int` variable, `gcc -Wall -Wextra` says nothing. The
+   ticket says that "any argument above the range" gives the `--above` value.
+2. **May a named value go against the curve's direction, or outside `--outputs`?** These are the
+   open questions in NOTES.md. All of these exit 1:
+   - a fan at one speed in its range, off below it and full on above it, though that output would
+     never fall: `--poly 2000 --bits 12 --error 1 --inputs 1000..3000 --below 0 --above 4095`
+   - README.md's fan with `--above 0` as a cutoff, or with `--below 4095` for a broken sensor
+   - that fan with `--below 0 --outputs 800..3600`
+3. **May a looser error give a much larger table?** Take the points (0,207) (1150,169) (2529,76)
+   (4095,53), with `--bits 12 --zone 3165..4033=0.5`. `--error 3` takes 53 bytes and `--error 5`
+   takes 85, though the first table passes both. Five of the 483 curves grew by over 30% at some
+   looser error, and all five had a zone of 0.5. NOTES.md says that the search uses the room that
+   zones give, but also that it needn't find the smallest table.
+4. **Should a huge table come with a warning?** The points (0,-30000) (65000,-30000) (65001,30000)
+   (65535,30000), with `--bits 16 --error 100`, take 67 bytes. With `--width 16` they take 131,072,
+   which is more than 16-bit addresses reach. Nothing says that one step is the reason.
+5. **Should a last line of points with no line end be warned of?** A file that's cut short in its
+   last number still reads as points, so `4095,3600` becomes `4095,36` and gets a table.
+6. **Should an option that's given twice be refused?** The last one wins, with no warning.
+   `--points a.csv --points b.csv` ignores a.csv, and `--below 1 --below 2` gives 2.
