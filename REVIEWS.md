@@ -16,7 +16,7 @@
   the tool's own report. A full and a closed standard output.
 
 ### For the owner to decide
-README.md or NOTES.md allows the first five, and neither speaks of the last. Each could hurt a user.
+Each could hurt a user. README.md or NOTES.md names the first four, and neither names the last two.
 
 1. **Should the C take a wider argument?** One that doesn't fit the parameter wraps at the call, and
    can then get the other side's value: off where full on was meant, or the reverse. With
