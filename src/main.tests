@@ -690,6 +690,29 @@ test "exits with 2 for a bad curve" with scenarios {
   })
 }
 
+test "a # that touches a number is refused, and doesn't start a comment" with scenarios {
+  with_tool(() => {
+    for line in ["0,1.#INF00", "0,-1.#IND00", "0,5#note", "0,5#note # cold", "0,5,#note"] {
+      expect run_command("--points - --bits 12 --error 1", input: "1,9000\n{line}\n4095,100\n")
+        == refusal(2, "line 2 of the points isn't two numbers")
+    }
+  })
+}
+
+test "a comment starts a line, or follows a space or a tab" with scenarios {
+  options = "--points - --bits 3 --error 0"
+  with_tool(() => {
+    plain = run_command(options, input: "0,10\n7,150\n")
+    expect plain.stdout.ends_with("0      0     10\n1      8    170\n")
+    for points in [
+      "#input,output\n0,10 #cold#1\n  # warm\n7,150\t# hot\n",
+      "\u{feff}#input,output\n0,10\n#N/A,99\n7,150\n",
+    ] {
+      expect run_command(options, input: points) == plain
+    }
+  })
+}
+
 test "exits with 2 for a bad option" with scenarios {
   with_tool(() => {
     for (options, message) in [
