@@ -17,6 +17,19 @@ test "names the line that isn't a point" {
   expect parse_points("0 0\n\n{line}\n") fails BadLine { number: 3 }
 }
 
+// The library's reader of floats says what the whole word means.
+test "a reading counts as a whole or is refused, whatever is in it" {
+  mark = Char(u8(each(33..127)))
+  word = each("{mark}", "4{mark}", "4{mark}2", "4.{mark}5", "-4e1{mark}", "4.{mark}INF00")
+  line = each("7,{word}", "7 {word}", "7\t{word} # warm")
+  points = parse_points(line) catch _ { return }
+
+  [point] = points else panic("the line has one point")
+  (dividend, divisor) = word.cut('/')
+  meant = (try dividend.to_float()) / (try (divisor else "1").to_float())
+  expect point.output.top.divide_to_float(point.output.bottom) == meant
+}
+
 test "reads a range within its bounds" {
   bounds = Span { first: -9, last: 9 }
   expect parse_span("-9..9", bounds) == bounds
