@@ -12,18 +12,25 @@ pub fn parse_coefficients(text: Str) -> List<Fraction>? {
   coefficients
 }
 
-// Each line has an input and an output, with a comma or spaces between them. A # starts a comment.
+// Each line has an input and an output, with a comma or spaces between them.
 pub fn parse_points(text: Str) -> List<Point> {
   var points = List<Point>()
 
   // A lone CR ends a line too, or a comment could swallow the points after it.
   for index, line in text.replace("\r\n", "\n").replace("\r", "\n").lines() {
-    (content, _) = line.cut('#')
+    content = without_comment(line)
     if content.is_blank() { continue }
     points.push(parse_point(content) else fail BadLine { number: index + 1 })
   }
 
   points
+}
+
+// A # that touches something else may be part of a bad reading, such as 1.#INF00. It's left in, so
+// that its line is refused.
+fn without_comment(line: Str) -> Str {
+  (before, _) = line.cut('#')
+  if before.is_empty() or before.ends_with(" ") or before.ends_with("\t") { before } else { line }
 }
 
 fn parse_point(line: Str) -> Point? {

@@ -68,7 +68,7 @@ table Separator | text: Str {
 table Remark | text: Str {
   absent     | ""
   words      | " # at 20 \u{b0}C"
-  old_point  | "#1,2"
+  old_point  | "\t#1,2#3"
 }
 
 data Line { point: (i16, i16)?, separator: Separator, remark: Remark, ending: Ending }
