@@ -748,6 +748,25 @@ test "exits with 2 for a bad option" with scenarios {
   })
 }
 
+test "an option that's given twice is refused, however it's spelled, unless it's --zone"
+    with scenarios {
+  job = "--bits 8 --error 1 --inputs 10..50 --below 0 --above 99 --zone 10..20=0 --zone 10..20=0 "
+    + "--outputs 0..99 --width 16 --rounding down --c f {each("--poly 0,1", "--points -")}"
+  with_tool(() => {
+    expect run_command("--poly 0,1 --bits 8 --error 0 --inputs 10..50 --inputs 100..200")
+      == refusal(2, "--inputs was given twice (see --help)")
+
+    expect run_command(job, input: "0 0\n99 99").exit_code == 0
+    for option in job.words().list().chunks(2) {
+      if option[0] == "--zone" { continue }
+      for again in [option.join(" "), option.join("=")] {
+        expect run_command("{again} {job}")
+          == refusal(2, "{option[0]} was given twice (see --help)")
+      }
+    }
+  })
+}
+
 test "a reader that goes away ends the tool with 141" with scenarios {
   with_tool(() => {
     process = start_command("--poly 1 --bits 4 --error 1")
