@@ -41,7 +41,7 @@
     for its side, in the formula and the C. If I named none, it gives the nearer end's output.
 11. No input at all gives an output outside my limits, in the formula or the C. No output is clamped
     to achieve this, and the limits change neither the curve nor the allowed error.
-12. No part of a number that I gave is dropped without a refusal.
+12. No part of a number that I gave, and no option, is dropped without a refusal.
 
 ## Other rules
 - "Smallest" counts bytes of table data, and not code. A crowded table pays for its breakpoints as
