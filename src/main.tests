@@ -748,6 +748,15 @@ test "exits with 2 for a bad option" with scenarios {
   })
 }
 
+test "a number that's beyond a limit is told that limit" with scenarios {
+  with_tool(() => {
+    expect run_command("--poly 0,1 --bits 8 --error 1e1000")
+      == refusal(2, "--error: a number has to have an exponent from -999 to 999")
+    expect run_command("--points - --bits 1 --error 1", input: "0 0\n1 {"9".repeat(5001)}")
+      == refusal(2, "line 2 of the points: a number can have at most 5,000 digits")
+  })
+}
+
 test "an option that's given twice is refused, however it's spelled, unless it's --zone"
     with scenarios {
   job = "--bits 8 --error 1 --inputs 10..50 --below 0 --above 99 --zone 10..20=0 --zone 10..20=0 "
