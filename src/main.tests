@@ -757,6 +757,41 @@ test "a number that's beyond a limit is told that limit" with scenarios {
   })
 }
 
+test "wherever a number is given, its refusal names the place and just the limit that it broke"
+    with scenarios {
+  (digits, exponent) = ("at most 5,000 digits", "an exponent from -999 to 999")
+  (number, broken): (Text, Str?) = each(
+    ("9".repeat(5001), digits),
+    ("-1." + "0".repeat(5000), digits),
+    ("1e1000", exponent),
+    ("-2.5E-1000", exponent),
+    ("1/1e1000", exponent),
+    ("1e99999999999999999999", exponent),
+    ("xe1000", none),
+    ("1e1000x", none),
+    ("9".repeat(5001) + "x", none),
+  )
+  with_tool(() => {
+    for (place, options) in [
+      ("--error", "--poly 1 --bits 4 --error N"),
+      ("--poly", "--poly 1,N --bits 4 --error 1"),
+      ("--bits", "--poly 1 --bits N --error 1"),
+      ("--width", "--poly 1 --bits 4 --error 1 --width=N"),
+      ("--zone", "--poly 1 --bits 4 --error 1 --zone 1..2=N"),
+      ("--zone", "--poly 1 --bits 4 --error 1 --zone 1..N=2"),
+      ("--inputs", "--poly 1 --bits 4 --error 1 --inputs N..2"),
+      ("--outputs", "--poly 1 --bits 4 --error 1 --outputs 1..N"),
+      ("--below", "--poly 1 --bits 4 --error 1 --inputs 1..2 --below N"),
+      ("--above", "--poly 1 --bits 4 --error 1 --inputs 1..2 --above N"),
+      ("line 2", "--points - --bits 4 --error 1"),
+    ] {
+      result = run_command(options.replace("N", number), input: "0 0\n{number},1\n")
+      expect result.exit_code == 2 and result.stdout == "" and result.stderr.contains(place)
+      for limit in [digits, exponent] { expect result.stderr.contains(limit) == (broken == limit) }
+    }
+  })
+}
+
 test "an option that's given twice is refused, however it's spelled, unless it's --zone"
     with scenarios {
   job = "--bits 8 --error 1 --inputs 10..50 --below 0 --above 99 --zone 10..20=0 --zone 10..20=0 "
