@@ -85,7 +85,8 @@
 - Points may come in any order, and lie between or beyond the inputs. Two with the same input are
   refused, and so is a heading that isn't a comment.
 - A line of points ends with LF, CR LF or a lone CR.
-- A number has at most 5,000 digits, and an exponent from -999 to 999.
+- A number has at most 5,000 digits, and an exponent from -999 to 999. Its refusal names its option
+  or line, and the limit that it broke. Where a whole number is needed, zeros in front don't count.
 - Numbers are shown to four places, and errors are rounded up, allowed ones too. Where that isn't
   exact, a refusal says "just over" or "just under" first, by the side that the true value is on:
   2/3 is "just under 0.6667". That goes for a repeated input as well as the curve's value, but not

@@ -9,6 +9,13 @@ pub data Fraction { top: Integer, bottom: Integer } where bottom.sign() > 0
 // An exponent has at most three digits, as a double's does, so that a few typed characters can't
 // ask for a number that fills the memory.
 const max_exponent = 999
+const max_digits = 5000
+
+// What a number that's well written can still be refused for.
+pub table Limit | rule: Str {
+  digits        | "a number can have at most 5,000 digits"
+  exponent      | "a number has to have an exponent from -999 to 999"
+}
 
 const shown_places = 4
 
@@ -20,7 +27,8 @@ pub fn whole(number: Int) -> Fraction {
   Fraction { top: Integer.from_int(number), bottom: Integer.from_int(1) }
 }
 
-// Reads a number such as 12, -0.5 or 2.5e-7, or a quotient of two of them, such as 1/3.
+// Reads a number such as 12, -0.5 or 2.5e-7, or a quotient of two of them, such as 1/3. Returns
+// none for any other text, and fails with the Limit that a number breaks.
 pub fn parse(text: Str) -> Fraction? {
   (dividend, divisor) = text.cut('/')
   number = try parse_decimal(dividend)
@@ -30,19 +38,27 @@ pub fn parse(text: Str) -> Fraction? {
 fn parse_decimal(text: Str) -> Fraction? {
   lowered = text.trim().lower_ascii()
   (mantissa, exponent_text) = lowered.cut('e')
-  exponent = try (exponent_text else "0").to_int()
-  if not (-max_exponent <= exponent <= max_exponent) { return none }
-
   (before_point, after_point) = mantissa.cut('.')
   places = after_point else ""
-  if not places.bytes.all(byte => byte.is_digit()) { return none }
+  (digits, power) = ("{before_point}{places}", exponent_text else "0")
+  if not (are_digits(places) and is_whole(digits) and is_whole(power)) { return none }
 
-  digits = try Integer.parse_decimal("{before_point}{places}")
+  top = Integer.parse_decimal(digits, max_digits) else fail Limit.digits
+  exponent = power.to_int() else fail Limit.exponent
+  if not (-max_exponent <= exponent <= max_exponent) { fail Limit.exponent }
+
   Fraction {
-    top: digits.mul(power_of_ten(max(exponent, 0))),
+    top: top.mul(power_of_ten(max(exponent, 0))),
     bottom: power_of_ten(places.size + max(-exponent, 0)),
   }
 }
+
+fn is_whole(text: Str) -> Bool {
+  digits = text.strip_prefix("-") else text.trim_prefix("+")
+  not digits.is_empty() and are_digits(digits)
+}
+
+fn are_digits(text: Str) -> Bool { text.bytes.all(byte => byte.is_digit()) }
 
 fn power_of_ten(exponent: Size) -> Integer { Integer.from_int(10).pow(exponent) }
 

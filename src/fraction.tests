@@ -34,16 +34,16 @@ test "a number reads the same wherever its point is" (
 
 test "a number has at most 5,000 digits, and an exponent from -999 to 999" {
   expect parse(each("1e-999", "1e999", "9".repeat(5000), "." + "9".repeat(5000))) is not none
-  expect parse(each("9".repeat(5001), "9." + "9".repeat(5000))) is none
+  expect parse(each("9".repeat(5001), "9." + "9".repeat(5000))) fails :digits
+  expect parse(each("1e1000", "1e-1000", "1e-9223372036854775808")) fails :exponent
 }
 
 test "refuses what isn't a number" {
   expect parse(each("", ".", "-", "x", "1e", "e5", ".-5", "1.2.3", "1 2", "nan", "inf")) is none
+  expect parse(each("-+1", "+-1", "1e-", "1e--1", "1e1.5", "1e1e1", "1_000")) is none
 }
 
-test "refuses a zero divisor, a second divisor and a huge exponent" {
-  expect parse(each("1/0", "1/2/3", "1e1000", "1e-1000", "1e-9223372036854775808")) is none
-}
+test "refuses a zero divisor and a second divisor" { expect parse(each("1/0", "1/2/3")) is none }
 
 test "arithmetic agrees with floats" (a: i8, b: i8, c: i8, d: i8) {
   if b == 0 or d == 0 { return }

@@ -7,7 +7,7 @@ import ./corridor { Impossible }
 import ./curve { Curve, PointsError }
 import ./device { Device, Rounding, Width }
 import ./domain { Domain, InputBits, Side }
-import ./fraction { Fraction }
+import ./fraction { Fraction, Limit }
 import ./notation
 import ./report
 import ./search
@@ -64,9 +64,21 @@ fn read_job(options: Options) -> Job {
 }
 
 fn read_error(name: Str, text: Str) -> Fraction {
-  error = fraction.parse(text) else fail Failure.bad_input("{name} needs a number, such as 0.5")
+  parsed = fraction.parse(text) catch limit { fail beyond_limit(name, limit) }
+  error = parsed else fail Failure.bad_input("{name} needs a number, such as 0.5")
   if error.is_negative() { fail Failure.bad_input("{name} can't be negative") }
   error
+}
+
+fn beyond_limit(place: Str, limit: Limit) -> Failure { :bad_input("{place}: {limit.rule}") }
+
+// What to add to the refusal of a whole number, or of a range of them, that breaks a limit too.
+fn limit_note(text: Str) -> Text {
+  for number in text.split_text("..") {
+    _ = fraction.parse(number) catch limit { return " ({limit.rule})" }
+  }
+
+  ""
 }
 
 fn read_zone(text: Str, domain: Domain) -> Zone {
@@ -103,21 +115,22 @@ fn read_named_value(side: Side, text: Str, domain: Domain, device: Device) -> In
   if text.to_int() is some(value) and device.range().has(value) { return value }
   fail Failure.bad_input(
     "--{side.name} needs a whole number from {device.lowest()} to {device.highest()}, and can't "
-      + "take \"{text}\""
+      + "take \"{text}\"{limit_note(text)}"
   )
 }
 
 fn read_span(option: Str, text: Str, bounds: Span) -> Span {
   notation.parse_span(text, bounds) else fail Failure.bad_input(
     "{option} needs A..B, two whole numbers from {bounds.first} to {bounds.last} with A not "
-      + "above B, and can't take \"{text}\""
+      + "above B, and can't take \"{text}\"{limit_note(text)}"
   )
 }
 
 fn read_curve(options: Options, domain: Domain) -> Curve {
   match (options.poly, options.points) {
     (some(text), none) => {
-      coefficients = notation.parse_coefficients(text) else fail Failure.bad_input(
+      parsed = notation.parse_coefficients(text) catch limit { fail beyond_limit("--poly", limit) }
+      coefficients = parsed else fail Failure.bad_input(
         "--poly needs numbers with commas between them, as in 5,2e-3,1/3"
       )
       curve.from_polynomial(domain, coefficients)
@@ -132,7 +145,9 @@ fn read_points(path: Path?, domain: Domain) -> Curve {
 
   // A comment may be in any encoding, and a stray byte anywhere else makes its line a bad one.
   points = notation.parse_points(contents.utf8_lossy()) catch line {
-    fail Failure.bad_input("line {line.number} of the points isn't two numbers")
+    place = "line {line.number} of the points"
+    if line.broken_limit is some(limit) { fail beyond_limit(place, limit) }
+    fail Failure.bad_input("{place} isn't two numbers")
   }
 
   curve.from_points(domain, points) catch e {
@@ -195,8 +210,21 @@ fn report_error(exit_code: u8, message: Str) -> u8 {
   io.report(exit_code, "fixtab: {system.unquoted_line(message)}")
 }
 
+// The library reads these two numbers itself, and knows nothing of the limits.
+fn report_bad_option(error: cli.Error) -> u8 {
+  if "{error.name}" is "--bits" | "--width" and error.position is some(position) {
+    note = limit_note(Env.args()[position].trim_prefix("{error.name}="))
+    if not note.is_empty() { return report_error(2, "{error}{note}") }
+  }
+
+  cli.report(error)
+}
+
 fn main() -> u8 {
-  options = cli.read<Options>("fixtab", reject_repeats: true) catch e { return cli.report(e) }
+  options = cli.read<Options>("fixtab", reject_repeats: true) catch e {
+    return report_bad_option(e)
+  }
+
   run(options) catch failure {
     return match failure {
       :no_table(message) => report_error(1, message)

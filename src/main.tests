@@ -718,6 +718,9 @@ test "exits with 2 for a bad option" with scenarios {
     for (options, message) in [
       ("--bits 0 --error 1", "must be from 1 to 16"),
       ("--bits 17 --error 1", "must be from 1 to 16"),
+      ("--error 1", "--bits is needed"),
+      ("--error 1 --bits", "--bits needs a value"),
+      ("--error 1 --bits=", "--bits has to be an integer"),
       ("--bits 4 --error 1 --width 12", "must be 8, 16, 32 or 64"),
       ("--bits 9 --error 1 --width 8", "the input has more --bits than the --width holds"),
       ("--bits 4 --error 1 --c 2x", "must be a letter and then letters, digits or _"),

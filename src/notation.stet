@@ -1,9 +1,9 @@
 // Reads the two ways of writing a curve, a list of coefficients and a file of points, and a range.
 import ./curve { Point }
-import ./fraction { Fraction }
+import ./fraction { Fraction, Limit }
 import ./span { Span }
 
-pub data BadLine { number: Int }
+pub data BadLine { number: Int, broken_limit: Limit? = none }
 
 // The coefficients have commas between them.
 pub fn parse_coefficients(text: Str) -> List<Fraction>? {
@@ -20,7 +20,9 @@ pub fn parse_points(text: Str) -> List<Point> {
   for index, line in text.replace("\r\n", "\n").replace("\r", "\n").lines() {
     content = without_comment(line)
     if content.is_blank() { continue }
-    points.push(parse_point(content) else fail BadLine { number: index + 1 })
+    number = index + 1
+    point = parse_point(content) catch broken_limit { fail BadLine { number, broken_limit } }
+    points.push(point else fail BadLine { number })
   }
 
   points

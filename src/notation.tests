@@ -14,7 +14,7 @@ test "reads points with commas, spaces, comments and a spreadsheet's line ends" 
 
 test "names the line that isn't a point" {
   line = each("1", "1 2 3", "1,2,3", "1 2,5", "1,", "adc,degrees")
-  expect parse_points("0 0\n\n{line}\n") fails BadLine { number: 3 }
+  expect parse_points("0 0\n\n{line}\n") fails BadLine { number: 3, broken_limit: none }
 }
 
 // The library's reader of floats says what the whole word means.
@@ -43,7 +43,7 @@ test "a range is two whole numbers" {
 }
 
 test "no text makes a parser panic" (text: Text) {
-  _ = parse_coefficients(text)
+  _ = parse_coefficients(text) catch _ { none }
   _ = parse_span(text, Span { first: 0, last: 9 })
   _ = parse_points(text) catch _ { [] }
 }
