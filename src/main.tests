@@ -551,6 +551,13 @@ test "prints the smallest table as C" with scenarios {
   })
 }
 
+test "one entry and one byte are singular, above the C too" with scenarios {
+  options = "--poly 200 --bits 4 --error 0 --inputs 3..3 {each("", "--c f")}"
+  with_tool(() => {
+    expect run_command(options).stdout.contains("found: even, 1 entry of uint8_t, 1 byte.\n")
+  })
+}
+
 test "states the arithmetic that was asked for" with scenarios {
   with_tool(() => {
     plain = run_command("--poly -1,-1 --bits 8 --error 0 --width 16 --rounding down").stdout
