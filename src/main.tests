@@ -558,6 +558,19 @@ test "one entry and one byte are singular, above the C too" with scenarios {
   })
 }
 
+// With no error allowed, these squares need an entry for every input.
+test "each count in the summary is plain digits, with a singular just if it's 1" with scenarios {
+  (constant, entry_bytes) = each((0, 1), (1000, 2), (100_000, 4))
+  count = each(1, 3, 11, 1001)
+  if count > 11 and entry_bytes < 4 { return }
+  (bytes, last) = (count * entry_bytes, count - 1)
+  with_tool(() => {
+    report = run_command("--poly {constant},0,2 --bits 10 --error 0 --inputs 0..{last}").stdout
+    expect report.contains(", {count} {if count == 1 { "entry" } else { "entries" }} of ")
+    expect report.contains(", {bytes} {if bytes == 1 { "byte" } else { "bytes" }}.\n")
+  })
+}
+
 test "states the arithmetic that was asked for" with scenarios {
   with_tool(() => {
     plain = run_command("--poly -1,-1 --bits 8 --error 0 --width 16 --rounding down").stdout
