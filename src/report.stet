@@ -39,8 +39,9 @@ fn comparison_row(passed: Passed) -> List<Text> {
 
 pub fn summary(chosen: Passed) -> Text {
   (table, worst, curve) = (chosen.table, chosen.worst, chosen.job.curve)
-  var text = "Smallest table found: {layout_name(table)}, {table.entries.size} entries of "
-    + "{table.storage.c_name}, {table.bytes()} bytes.\n"
+  var text = "Smallest table found: {layout_name(table)}, "
+    + "{counted(table.entries.size, "entry", "entries")} of {table.storage.c_name}, "
+    + "{counted(table.bytes(), "byte", "bytes")}.\n"
     + "Worst input: {worst.input} gives {worst.output}, where the curve is "
     + "{curve.at(worst.input).decimal(:half_even)}. The error is {worst_error(chosen)}.\n"
     + "All {1 << curve.domain.bits} inputs were checked, and nothing overflows signed "
@@ -56,6 +57,11 @@ pub fn summary(chosen: Passed) -> Text {
   }
 
   text
+}
+
+// The library's `with_noun` would put commas in the number.
+fn counted(count: Int, singular: Str, plural: Str) -> Text {
+  "{count} {if count == 1 { singular } else { plural }}"
 }
 
 fn outside_lines(domain: Domain) -> Text {

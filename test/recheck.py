@@ -127,7 +127,7 @@ def printed_outputs(report, count, width):
 
     columns = printed_columns(listing)
     read = {name: numbers for name, numbers in columns.items() if f"{name}[" in " ".join(steps)}
-    entry_type, size = re.search(r"entries of (\w+), (\d+) bytes", summary).groups()
+    entry_type, size = re.search(r"entr(?:y|ies) of (\w+), (\d+) byte", summary).groups()
     input_type = "uint8_t" if count <= 256 else "uint16_t"
     stored_as = {"entry": entry_type, "input": input_type, "shift": "uint8_t"}
     arrays, bits_read = {}, 0
@@ -268,7 +268,7 @@ def recheck(curve, error, width, rounding, c_pattern="", may_refuse=False, fit=F
     assert 0 <= Fraction(shown[4]) - errors[worst] < Fraction(1, 10_000)
 
     sizes = [int(line.split()[2]) for line in report.split("\n\n")[0].splitlines()[1:]]
-    assert f", {min(sizes)} bytes." in report
+    assert (", 1 byte." if min(sizes) == 1 else f", {min(sizes)} bytes.") in report
 
     source = run([*arguments, "--c", "curve"], stdin)
     assert re.search(c_pattern, source), f"the C has no {c_pattern}"
