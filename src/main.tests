@@ -494,6 +494,102 @@ test "the named values head the C, which returns them" with scenarios {
   })
 }
 
+test "a fan at one speed can be off below its range and full on above it" with scenarios {
+  options = "--poly 2048 --bits 12 --error 0 --inputs 1000..3000 --below 0 --above 4095"
+  expected = """
+    layout   entries  bytes  worst error  at input
+    even           2      4            0      1000
+    crowded        2      7            0      1000
+
+    Smallest table found: even, 2 entries of uint16_t, 4 bytes.
+    Worst input: 1000 gives 2048, where the curve is 2048. The error is 0.
+    All 4096 inputs were checked, and nothing overflows signed 32-bit arithmetic.
+    The output never falls.
+    Inputs below 1000 give 0.
+    Inputs above 3000 give 4095.
+
+    For an input x, where >> rounds down, and only x and i are unsigned:
+      if x < 1000: output = 0, and stop
+      if x > 3000: output = 4095, and stop
+      x = min(max(x, 1000), 3000)
+      i = (x - 1000) >> 11
+      offset = (x - 1000) & 2047
+      half = 1024
+      rise = entry[i + 1] - entry[i]
+      output = entry[i] + ((rise * offset + half) >> 11)
+
+    i  input  entry
+    0   1000   2048
+    1   3048   2048
+
+    """
+  with_tool(() => {
+    expect run_command(options) == CommandResult { stdout: expected }
+  })
+}
+
+test "a level curve whose steps go both ways is told no direction" with scenarios {
+  options = "--poly 2000 --bits 12 --error 1 --inputs 1000..3000 --below 1999 --above 0"
+  expected = """
+    layout   entries  bytes  worst error  at input
+    even           2      4            0      1000
+    crowded        2      7            0      1000
+
+    Smallest table found: even, 2 entries of uint16_t, 4 bytes.
+    Worst input: 1000 gives 2000, where the curve is 2000. The error is 0.
+    All 4096 inputs were checked, and nothing overflows signed 32-bit arithmetic.
+    Inputs below 1000 give 1999.
+    Inputs above 3000 give 0.
+
+    For an input x, where >> rounds down, and only x and i are unsigned:
+      if x < 1000: output = 1999, and stop
+      if x > 3000: output = 0, and stop
+      x = min(max(x, 1000), 3000)
+      i = (x - 1000) >> 11
+      offset = (x - 1000) & 2047
+      half = 1024
+      rise = entry[i + 1] - entry[i]
+      output = entry[i] + ((rise * offset + half) >> 11)
+
+    i  input  entry
+    0   1000   2000
+    1   3048   2000
+
+    """
+  with_tool(() => {
+    expect run_command(options) == CommandResult { stdout: expected }
+  })
+}
+
+test "a working range of one input can have steps" with scenarios {
+  options = "--poly 200 --bits 4 --error 0 --inputs 3..3 --below 255 --above 0"
+  expected = """
+    layout   entries  bytes  worst error  at input
+    even           1      1            0         3
+    crowded        2      4            0         3
+
+    Smallest table found: even, 1 entry of uint8_t, 1 byte.
+    Worst input: 3 gives 200, where the curve is 200. The error is 0.
+    All 16 inputs were checked, and nothing overflows signed 32-bit arithmetic.
+    The output never rises.
+    Inputs below 3 give 255.
+    Inputs above 3 give 0.
+
+    For an input x, where only x is unsigned:
+      if x < 3: output = 255, and stop
+      if x > 3: output = 0, and stop
+      x = min(max(x, 3), 3)
+      output = entry[x - 3]
+
+    i  input  entry
+    0      3    200
+
+    """
+  with_tool(() => {
+    expect run_command(options) == CommandResult { stdout: expected }
+  })
+}
+
 test "a named value that breaks the direction or the limits gets no table" with scenarios {
   falls = "would make the output fall, and the curve never falls in the working range"
   rises = "would make the output rise, and the curve never rises in the working range"
@@ -504,6 +600,7 @@ test "a named value that breaks the direction or the limits gets no table" with 
       ("200,-10 --below 0", "--below 0 {rises} (it has to be at least 159)"),
       ("200,-10 --above 255", "--above 255 {rises} (it has to be at most 91)"),
       ("50 --below 0", "--below 0 {rises} (it has to be at least 49)"),
+      ("50 --below 0 --outputs 8..99", "--below is 0, and --outputs allows only 8 to 99"),
       ("0,10 --below -1 --outputs 0..255", "--below is -1, and --outputs allows only 0 to 255"),
       ("0,10 --above 256 --outputs 0..255", "--above is 256, and --outputs allows only 0 to 255"),
     ] {
