@@ -59,6 +59,9 @@ data WideWindow { low: Int, best: Int, high: Int }
 pub fn all_for(job: Job) -> List<Corridor> {
   claim if succeeds { not result.is_empty() }
   claim if fails reason { is_true_of(job, reason) and names_lowest_input(job, reason) }
+
+  // Only a curve that really rises or falls is refused for its direction.
+  claim if fails :against_direction(_, _, _) { job.curve.never_falls() != job.curve.never_rises() }
   claim if fails {
     every table: Table { not passes(job, table) }
   }

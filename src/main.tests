@@ -590,6 +590,36 @@ test "a working range of one input can have steps" with scenarios {
   })
 }
 
+type Near = Int where -3 <= it <= 3
+type Inner = Int where 1 <= it <= 6
+
+// The summary's first two lines and the comparison above them, and then the rows.
+fn table_in_report(report: Str) -> (Text, Text?) {
+  (report.cut_text("All ").0, report.split_text("\n\n").last())
+}
+
+test "a level curve gets the same table with any steps, and is told just the directions that hold" (
+  halves: Near,
+  error: Inner,
+  ends: [Inner; 2],
+  below: Near?,
+  above: Near?,
+) with scenarios {
+  inputs = ends.sorted()
+  job = "--poly {halves}/2 --bits 3 --error {error}/2 --inputs {inputs[0]}..{inputs[1]}"
+  steps = (below.map(value => " --below {value}") else "")
+    + (above.map(value => " --above {value}") else "")
+  with_tool(() => {
+    report = run_command(job + steps).stdout
+    expect table_in_report(report) == table_in_report(run_command(job).stdout)
+
+    level = report.words().last()?.to_int() else panic("a report ends with an entry")
+    outputs: List<Int> = [below else level, level, above else level]
+    expect report.contains("The output never falls.") == outputs.is_sorted()
+    expect report.contains("The output never rises.") == outputs.reversed().is_sorted()
+  })
+}
+
 test "a named value that breaks the direction or the limits gets no table" with scenarios {
   falls = "would make the output fall, and the curve never falls in the working range"
   rises = "would make the output rise, and the curve never rises in the working range"
