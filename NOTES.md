@@ -1,11 +1,7 @@
 # Notes
 
 ## Open questions about the spec
-- May `--below` or `--above` go against the curve's direction, as a cutoff does that gives 0 above a
-  rising curve? Today rule 3 holds at every input, so that job is refused. A constant curve, and so
-  a working range of one input, both only rises and only falls, so it can't have a step at all.
-- May `--below` or `--above` be outside `--outputs`, as a code for a broken sensor would be? Today
-  rule 11 holds, so that job is refused.
+None.
 
 ## Rules that must always hold
 1. At each input in my working range, a table that I'm given is within the error allowed there, in
@@ -15,7 +11,9 @@
 2. No intermediate value overflows the width that I chose, at any input. That goes for each step of
    the report's formula, as it's printed, and the formula reads only what the stated size counts.
 3. If my curve only rises in my working range, the table's output never falls. If it only falls
-   there, the output never rises. That goes for every input, in the working range or not.
+   there, the output never rises. That goes for every input, in the working range or not, except
+   that a level curve's steps to `--below` and `--above` may go either way. What the report says of
+   direction is true over every input.
 4. No input in my working range has a larger error than the one that I'm told is the worst. The same
    goes for each zone's worst, and for the worst elsewhere.
 5. I get the smallest of the passing tables that were found, and I'm told that there's no table only
@@ -74,8 +72,9 @@
   steps and never by the clock, so the same job always prints the same table.
 - An error of exactly the limit passes. It's measured from the exact curve, and not from a rounded
   one, so a limit below 0.5 often allows no table.
-- A curve "only rises" if no value in the working range is below the one before. A constant curve
-  gets a level table.
+- A curve "only rises" if no value in the working range is below the one before. A curve that's level
+  there gets a level table, and the same one with `--below` and `--above` as without. Each of the two
+  lines on direction is printed for it just if it's true, steps included.
 - A tie in bytes goes to the even table, and a tie for the worst input goes to the lowest one.
 - A table with an entry for every input in the working range counts as an even one.
 - The comparison has no crowded row if none was found, as when one step overflows the width.

@@ -176,6 +176,7 @@ fn between_named_values(job: Job, wide: [WideWindow]) -> Span {
   }
 
   var first = Int.min_value(), last = Int.max_value()
+  if job.curve.is_level() { return Span { first, last } }
 
   // Whatever the table, some output is at most `dip`, and some output is at least `peak`.
   var dip = Int.max_value(), peak = Int.min_value()

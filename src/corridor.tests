@@ -58,7 +58,7 @@ test "named values cut the windows down, if the curve has a direction" {
   (coefficients, below, above, expected): (Str, Int?, Int?, List<(Entry, Entry)>) = each(
     ("0 10", 12, 27, [(12, 15), (15, 25), (25, 27)]),
     ("40 -10", 27, 12, [(25, 27), (15, 25), (12, 15)]),
-    ("10", 12, none, [(12, 12), (12, 12), (12, 12)]),
+    ("10", 12, none, [(5, 15), (5, 15), (5, 15)]),
     ("0 4 -1", 99, 99, [(-2, 8), (-1, 9), (-2, 8)]),
   )
   corridor = try all_for(job_with(coefficients, "5", below, above)).last()
@@ -77,7 +77,7 @@ test "a named value that can't keep the direction is refused, with the furthest 
   expect all_for(job_with("40 -10", "5", 24, none)) fails :against_direction(:below, 24, 25)
   expect all_for(job_with("40 -10", "5", none, 16)) fails :against_direction(:above, 16, 15)
   expect all_for(job_with("0 10", "99", 21, 20)) fails :against_direction(:above, 20, 21)
-  expect all_for(job_with("10", "5", 9, 11)) fails :against_direction(:above, 11, 9)
+  expect all_for(job_with("10 -1/99", "5", 9, 11)) fails :against_direction(:above, 11, 9)
 
   pinned = zoned(job_with("0 10", "99", 21, none), [zone(2, 2, "0")])
   expect all_for(pinned) fails :against_direction(:below, 21, 20)

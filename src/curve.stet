@@ -224,6 +224,13 @@ pub fn Curve.only_falls(self) -> Bool {
   true
 }
 
+// A level curve has no direction for the steps to its named values to keep.
+pub fn Curve.is_level(self) -> Bool {
+  claim result == (@never_falls() and @never_rises())
+
+  @only_rises() and @only_falls()
+}
+
 pub spec fn Curve.never_falls(self) -> Bool {
   every place in 1..@values.size { is_at_most(@values[place - 1], @values[place]) }
 }

@@ -629,7 +629,7 @@ test "a named value that breaks the direction or the limits gets no table" with 
       ("0,10 --above 0", "--above 0 {falls} (it has to be at least 109)"),
       ("200,-10 --below 0", "--below 0 {rises} (it has to be at least 159)"),
       ("200,-10 --above 255", "--above 255 {rises} (it has to be at most 91)"),
-      ("50 --below 0", "--below 0 {rises} (it has to be at least 49)"),
+      ("50,-1/99 --below 0", "--below 0 {rises} (it has to be at least 49)"),
       ("50 --below 0 --outputs 8..99", "--below is 0, and --outputs allows only 8 to 99"),
       ("0,10 --below -1 --outputs 0..255", "--below is -1, and --outputs allows only 0 to 255"),
       ("0,10 --above 256 --outputs 0..255", "--above is 256, and --outputs allows only 0 to 255"),

@@ -46,8 +46,8 @@ pub fn summary(chosen: Passed) -> Text {
     + "{curve.at(worst.input).decimal(:half_even)}. The error is {worst_error(chosen)}.\n"
     + "All {1 << curve.domain.bits} inputs were checked, and nothing overflows signed "
     + "{chosen.job.device.width}-bit arithmetic.\n"
-  if curve.only_rises() { text.add("The output never falls.\n") }
-  if curve.only_falls() { text.add("The output never rises.\n") }
+  if curve.only_rises() and extremes.never_falls(chosen) { text.add("The output never falls.\n") }
+  if curve.only_falls() and extremes.never_rises(chosen) { text.add("The output never rises.\n") }
   if table.domain.is_chosen { text.add(outside_lines(table.domain)) }
 
   text.add(zone_lines(chosen))

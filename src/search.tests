@@ -237,10 +237,13 @@ fn has_passing_list(heights: [Height], errors: [Int], below: Height?, above: Hei
   }
 
   if above is some(value) { lists = lists.map(before => before + [Int(value)]) }
-  lists.any(
-    outputs => (outputs.is_sorted() or not heights.is_sorted())
-      and (outputs.reversed().is_sorted() or not heights.reversed().is_sorted())
-  )
+
+  // A level curve's own height passes, whatever is named.
+  heights.all(height => height == heights[0])
+    or lists.any(
+      outputs => (outputs.is_sorted() or not heights.is_sorted())
+        and (outputs.reversed().is_sorted() or not heights.reversed().is_sorted())
+    )
 }
 
 type Near = Int where -3 <= it <= 3

@@ -69,10 +69,17 @@ spec fn passes_at(job: Job, table: Table, input: Int) -> Bool {
 }
 
 spec fn keeps_direction_at(job: Job, table: Table, input: Int) -> Bool {
+  if not is_held_to_direction(job.curve, input - 1, input) { return true }
   output = table.output(job.device, input)
   previous = table.output(job.device, input - 1)
   (if job.curve.never_falls() { output >= previous } else { true })
     and (if job.curve.never_rises() { output <= previous } else { true })
+}
+
+// Any two inputs are, except that a level curve's named values may lie either way.
+pub spec fn is_held_to_direction(curve: Curve, lower: Int, higher: Int) -> Bool {
+  not (curve.never_falls() and curve.never_rises())
+    or (curve.domain.named_output(lower) is none and curve.domain.named_output(higher) is none)
 }
 
 // Whether an output is within the error of each zone that has the input, or the job's if none has.
@@ -150,6 +157,7 @@ pub proof fn outside_gives_named_value(passed: Passed, x: Input) {
 // If the curve only rises, a higher input never gets a lower output, however far apart they are.
 pub proof fn output_never_falls(job: Job, table: Table, lower: Int, higher: Int) {
   require passes(job, table), job.curve.never_falls(), lower <= higher
+  require is_held_to_direction(job.curve, lower, higher)
   claim table.output(job.device, lower) <= table.output(job.device, higher)
   decreases higher - lower
 
@@ -158,6 +166,7 @@ pub proof fn output_never_falls(job: Job, table: Table, lower: Int, higher: Int)
 
 pub proof fn output_never_rises(job: Job, table: Table, lower: Int, higher: Int) {
   require passes(job, table), job.curve.never_rises(), lower <= higher
+  require is_held_to_direction(job.curve, lower, higher)
   claim table.output(job.device, lower) >= table.output(job.device, higher)
   decreases higher - lower
 
@@ -181,9 +190,13 @@ pub fn verify(job: Job, take table: Table) -> Passed {
   }
 
   (only_rises, only_falls) = (job.curve.only_rises(), job.curve.only_falls())
-  var worst = read_input(job, table, domain.first), previous = domain.below else worst.output
+  (below, above) = if job.curve.is_level() { (none, none) } else { (domain.below, domain.above) }
+  var worst = read_input(job, table, domain.first), previous = below else worst.output
   for input in domain.first..domain.last + 1 {
-    invariant previous == table.output(job.device, input - 1)
+    invariant previous == table.output(
+      job.device,
+      if below is none { max(input - 1, domain.first) } else { input - 1 },
+    )
     invariant every done in domain.first..input { passes_at(job, table, done) }
     invariant every done in domain.first..input { is_within(job, table, done, worst.error) }
     invariant every done in domain.first..worst.input {
@@ -199,7 +212,7 @@ pub fn verify(job: Job, take table: Table) -> Passed {
     if worst.error.is_below(reading.error) { worst = reading }
   }
 
-  if domain.above is some(value) {
+  if above is some(value) {
     if only_rises and value < previous { fail Fault.falls(domain.last + 1) }
     if only_falls and value > previous { fail Fault.rises(domain.last + 1) }
   }

@@ -103,3 +103,18 @@ test "the step to a named value may turn back only if the curve does" {
   expect verify_with("0 -10", none, -29) fails :rises(4)
   expect verify_with("0 4 -1", 50, -50).input == 1
 }
+
+test "a level curve's steps may go either way, but its table has to be level" {
+  expect verify_with("10", each(9, 10, 11), each(9, 10, 11)).input == 1
+
+  job = job_for(polynomial_in(working(3, 1, 2, -99, 99), "10"), "5")
+  table = Table {
+    domain: job.curve.domain,
+    spacing: :every_input,
+    storage: :signed8,
+    entries: [9, 10],
+  }
+
+  expect verify(job, table) fails :rises(2)
+  expect verify(job, Table { ..table, entries: [10, 9] }) fails :falls(2)
+}

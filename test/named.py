@@ -10,6 +10,11 @@ from recheck import Fit, points, polynomial, random_curve, random_named, recheck
 fan = points(12, [(1000, 800), (3000, 3600)])
 assert ", 4 bytes." in recheck(fan, "1", 32, "nearest", fit=Fit((1000, 3000), below=0, above=4095))
 
+# A fan at one speed in its range may step either way on each side.
+for below, above in [(0, 4095), (4095, 0), (0, 0), (4095, 4095)]:
+    fit = Fit((1000, 3000), below=below, above=above)
+    recheck(polynomial(12, "2048"), "0", 32, "nearest", fit=fit)
+
 # The ends of each width, none of which fits the entries' type, on each side.
 for width in [8, 16, 32, 64]:
     lowest, highest = -(1 << width - 1), (1 << width - 1) - 1

@@ -84,6 +84,8 @@ def run(arguments, stdin, exit_code=0):
 def between_named(values, fit):
     """The lowest and highest output that keep the curve's direction, given the named values."""
     heights = [values[x] for x in fit.working_range(values)]
+    if min(heights) == max(heights):
+        return -math.inf, math.inf
     lows, highs = [-math.inf], [math.inf]
     for is_reversed, low, high in [(False, fit.below, fit.above), (True, fit.above, fit.below)]:
         if heights == sorted(heights, reverse=is_reversed):
@@ -250,8 +252,11 @@ def recheck(curve, error, width, rounding, c_pattern="", may_refuse=False, fit=F
     heights, directions = [values[x] for x in working], []
     for is_reversed, turn in [(False, "falls"), (True, "rises")]:
         if heights == sorted(heights, reverse=is_reversed):
-            assert outputs == sorted(outputs, reverse=is_reversed)
-            directions.append(f"The output never {turn}.")
+            # A level curve's steps may go either way.
+            held = [outputs[x] for x in working] if min(heights) == max(heights) else outputs
+            assert held == sorted(held, reverse=is_reversed)
+            if outputs == sorted(outputs, reverse=is_reversed):
+                directions.append(f"The output never {turn}.")
 
     summary = report.split("\n\n")[1].splitlines()
     assert summary[2].startswith(f"All {len(values)} inputs were checked")

@@ -60,6 +60,7 @@ def check_named(reason, values, error, width, fit):
     turn, kind, bound = re.fullmatch(words + r" \(it has to be at (\w+) (\S+)\)", rest).groups()
     heights = [values[x] for x in fit.working_range(values)]
     assert heights == sorted(heights, reverse={"fall": False, "rise": True}[turn])
+    assert min(heights) < max(heights)
     assert (kind == "most") == ((side, turn) in [("below", "fall"), ("above", "rise")])
 
     # The bound itself would do, and the next number wouldn't. --below is judged first, by itself.

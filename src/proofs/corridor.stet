@@ -10,13 +10,15 @@ spec fn spans_usable_outputs(job: Job, input: Int, window: WideWindow) -> Bool {
   }
 }
 
+spec fn has_direction(curve: Curve) -> Bool { curve.never_falls() != curve.never_rises() }
+
 // Whether no output may be below the value named for this side, if the direction is to be kept.
 spec fn is_lowest_side(curve: Curve, side: Side) -> Bool {
-  if side is :below { curve.never_falls() } else { curve.never_rises() }
+  has_direction(curve) and if side is :below { curve.never_falls() } else { curve.never_rises() }
 }
 
 spec fn is_highest_side(curve: Curve, side: Side) -> Bool {
-  if side is :below { curve.never_rises() } else { curve.never_falls() }
+  has_direction(curve) and if side is :below { curve.never_rises() } else { curve.never_falls() }
 }
 
 // Whether the way between this output and a side's named value keeps the curve's direction.
@@ -133,12 +135,12 @@ proof fn output_suits_sides(job: Job, table: Table, input: Int) {
   require passes(job, table), table.domain.first <= input <= table.domain.last
   claim suits_sides(job.curve, table.output(job.device, input))
 
-  if job.curve.never_falls() {
+  if has_direction(job.curve) and job.curve.never_falls() {
     verify.output_never_falls(job, table, table.domain.first - 1, input)
     verify.output_never_falls(job, table, input, table.domain.last + 1)
   }
 
-  if job.curve.never_rises() {
+  if has_direction(job.curve) and job.curve.never_rises() {
     verify.output_never_rises(job, table, table.domain.first - 1, input)
     verify.output_never_rises(job, table, input, table.domain.last + 1)
   }
