@@ -280,6 +280,19 @@ test "segments that cross tight zones get as few entries as can be" {
   expect found.even.table.entries.size == even and found.crowded?.table.entries.size == crowded
 }
 
+test "more room beside a tight zone doesn't swell these tables" {
+  set_time_limit(120s)
+  middle = zone(8000, 9000, "0.5")
+  (points, bits, error, zones, most): (Str, InputBits, Str, List<Zone>, Int) = each(
+    ("0,1171 16383,93", 14, "2", [zone(1276, 3284, "0.5")], 42),
+    ("0,0 16383,500", 14, "10", [middle], 32),
+    ("0,0 16383,500", 14, "2", [middle, zone(0, 7999, "10")], 32),
+    ("0,207 1150,169 2529,76 4095,53", 12, "5", [zone(3165, 4033, "0.5")], 53),
+  )
+  job = zoned(job_for(joined(points, bits), error), zones)
+  expect find(job).smallest().table.bytes() <= most
+}
+
 fn bend_from(first: u8, heights: [i8; 3], error: Tenths) -> Job {
   start = Int(first)
   points = "{start},{heights[0]}\n{start + 13},{heights[1]}\n{start + 50},{heights[2]}"
