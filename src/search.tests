@@ -293,6 +293,24 @@ test "more room beside a tight zone doesn't swell these tables" {
   expect find(job).smallest().table.bytes() <= most
 }
 
+// A tighter job's table passes the looser one too. The search doesn't promise to come near it for
+// every curve, so the seeds are fixed.
+test "a looser error beside a tight zone costs at most a segment more than any tighter one" {
+  set_time_limit(120s)
+  var rng = random.new(each(0..10))
+  inputs = [0, 4095] + List.filled_by(rng.below(2), _ => 1 + rng.below(4094))
+  points = inputs.map(input => "{input},{rng.below(1200)}").join(" ")
+  first = rng.below(3500)
+  zones = [zone(first, first + 100 + rng.below(496), "0.5")]
+
+  var fewest = Int.max_value()
+  for error in ["1", "3", "10", "300"] {
+    table = find(zoned(job_for(joined(points, 12), error), zones)).smallest().table
+    expect table.bytes() - (table.storage.bytes + 3) <= fewest
+    fewest = min(fewest, table.bytes())
+  }
+}
+
 fn bend_from(first: u8, heights: [i8; 3], error: Tenths) -> Job {
   start = Int(first)
   points = "{start},{heights[0]}\n{start + 13},{heights[1]}\n{start + 50},{heights[2]}"
