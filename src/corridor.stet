@@ -7,6 +7,7 @@ import ./curve { Curve }
 import ./device { Device, Entry }
 import ./domain { Domain, Input, Side }
 import ./fraction { Fraction }
+import ./hull { Hull, Line }
 import ./lookup { Segment, Storage, Table }
 import ./ratio { Ratio }
 import ./span { Span }
@@ -27,12 +28,6 @@ pub data Range { low: Entry, high: Entry } where low <= high
 // The outputs that one input may have, and the one of them that's closest to the curve.
 pub data Window { low: Entry, best: Entry, high: Entry } where low <= best <= high
 
-// The outputs that several windows all have. There are none if low is above high.
-pub data Shared { low: Entry, high: Entry }
-
-// How many inputs of a long segment can be passed over at once.
-const stride = 32
-
 // The working range's windows, for a table whose entries are of one type. In a corridor, inputs and
 // the starts of segments count from the start of that range.
 pub data Corridor {
@@ -43,7 +38,8 @@ pub data Corridor {
   only_falls: Bool,
   has_zones: Bool,
   windows: List<Window>,
-  shared: List<Shared>,  // One for each stride, which covers its windows and the next stride's.
+  floor: Hull,    // Of the windows' low ends.
+  ceiling: Hull,  // Of their high ends, negated.
 }
 
 // Whether a segment can be drawn from a given entry.
@@ -238,10 +234,8 @@ fn narrowed(job: Job, wide: [WideWindow], between: Span, storage: Storage) -> Co
     only_rises,
     only_falls,
     has_zones: not job.zones.given.is_empty(),
-    shared: List.filled_by(
-      windows.size.ceil_div(stride),
-      index => shared_by(windows[index * stride..].first_items(2 * stride)),
-    ),
+    floor: Hull(windows.map(window => window.low)),
+    ceiling: Hull(windows.map(window => -window.high)),
     windows,
   }
 }
@@ -262,12 +256,6 @@ fn trim_for_rising(edit windows: [Window]) {
       high: min(windows[place].high, windows[place + 1].high),
     }
   }
-}
-
-fn shared_by(windows: [Window]) -> Shared {
-  var (low, high) = (windows[0].low, windows[0].high)
-  for window in windows { (low, high) = (max(low, window.low), min(high, window.high)) }
-  Shared { low, high }
 }
 
 fn usable_entries(device: Device, storage: Storage) -> Range {
@@ -303,33 +291,28 @@ pub fn Corridor.right_entries(self, segment: Segment, left: Entry) -> Fit {
   step = 1 << segment.shift
   bias = @device.bias(segment.shift)
 
-  // The last offset limits the rise most, so starting there saves most of the divisions. The rest
-  // go upward, so that a segment that's far too long fails at its first bend and not at its last.
   last_offset = @last_offset(segment)
-  for near in 0..last_offset by stride {
-    far = min(near + stride, last_offset) - 1
-
-    // Wide windows seldom limit the rise, and can't if every line so far stays in all of them.
-    if near > 0 {
-      shared = @shared[(segment.start + near) / stride]
-      lowest = left + ((min(low * near, low * far) + bias) >> segment.shift)
-      highest = left + ((max(high * near, high * far) + bias) >> segment.shift)
-      if shared.low <= lowest and highest <= shared.high { continue }
-    }
-
-    for turn in near..far + 1 {
+  if last_offset > hull.min_span {
+    last = segment.start + last_offset
+    upside_down = Line { segment, left: -left, bias: u16(step - 1 - bias) }
+    low = max(low, @floor.least_rise(Line { segment, left, bias: u16(bias) }, last))
+    high = min(high, -@ceiling.least_rise(upside_down, last))
+  } else {
+    // The last offset limits the rise most, so starting there saves most of the divisions.
+    for turn in 0..last_offset {
       offset = if turn == 0 { last_offset } else { turn }
       window = @windows[segment.start + offset]
       least_product = (window.low - left) * step - bias
       greatest_product = (window.high - left + 1) * step - 1 - bias
       if low * offset < least_product { low = least_product.ceil_div(offset) }
       if high * offset > greatest_product { high = greatest_product.floor_div(offset) }
-
-      // Rounding the two limits to whole rises can part them by one, but not by more.
-      if low > high {
-        return if low - high == 1 { :near_miss } else { :blocked }
-      }
+      if low > high { break }
     }
+  }
+
+  // Rounding the two limits to whole rises can part them by one, but not by more.
+  if low > high {
+    return if low - high == 1 { :near_miss } else { :blocked }
   }
 
   :fits(Range { low: left + low, high: left + high })

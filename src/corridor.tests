@@ -124,7 +124,7 @@ test "the right entries are just those that the device can use" (
   }
 }
 
-test "passing over wide windows doesn't miss a narrow one, wherever it is" (
+test "a long segment doesn't miss a narrow window among wide ones, wherever it is" (
   heights: [i8; 2],
   pinned: u8,
   start: Start,
