@@ -17,8 +17,10 @@ pub const usual_tries = 8
 // more than this seldom saves a segment.
 const leaders_per_round = 512
 
-// An entry, and the cheapest way that has been found to reach it.
-data Knot { entry: Entry, cost: Cost?, previous: Link? = none }
+// An entry, how far it is from the curve, and the cheapest way that has been found to reach it.
+// That way's cost leaves out the entry's own drift, so that two ways can be compared with no
+// arithmetic.
+data Knot { entry: Entry, drift: Int, arrival: Cost? = none, previous: Link? = none }
 
 // The segment that ends at a knot, and which of the knots at its start it comes from.
 data Link { segment: Segment, knot: Size }
@@ -43,7 +45,8 @@ pub fn shortest(
       if not is_allowed(segment) { continue }
       knots.edit_two(start, end_place(corridor, segment), (lefts, rights) => {
         for index, left in lefts {
-          if not could_improve(corridor, segment, left, rights) { continue }
+          onward = left.onward_cost() else continue
+          if not could_improve(corridor, segment, onward, rights) { continue }
           :fits(range) = corridor.right_entries(segment, left.entry) else continue
           cross(corridor, Link { segment, knot: index }, left, range, tries, edit rights)
         }
@@ -93,7 +96,7 @@ fn furthest_knots(knots: [List<Knot>], inputs: [Size], segments: Int) -> List<(S
   for input in reverse inputs {
     if furthest.size >= leaders_per_round { break }
     for index, knot in knots[input] {
-      if knot.cost?.segments == segments { furthest.push((input, index)) }
+      if knot.arrival?.segments == segments { furthest.push((input, index)) }
     }
   }
 
@@ -106,7 +109,7 @@ fn starting_knots(corridor: Corridor, tries: Int) -> List<List<Knot>> {
   var knots = List.filled(corridor.windows.size + 1, List<Knot>())
   first = corridor.windows[0]
   knots[0] = entries_to_try(first, tries)
-    .map(entry => Knot { entry, cost: Cost { segments: 0, drift: (entry - first.best).abs() } })
+    .map(entry => Knot { ..Knot(entry, first.best), arrival: Cost { segments: 0, drift: 0 } })
   knots
 }
 
@@ -127,10 +130,9 @@ fn entries_to_try(window: Window, tries: Int = usual_tries) -> List<Entry> {
 
 // Whether a segment, if it fits, might be a cheaper way to any knot at its end. Most aren't, and
 // this is much quicker than checking their inputs.
-fn could_improve(corridor: Corridor, segment: Segment, left: Knot, rights: [Knot]) -> Bool {
-  so_far = left.cost else return false
-  window = corridor.windows.get(segment.end()) else return true
-  rights.is_empty() or rights.any(right => right.better_cost(so_far, window.best) is not none)
+fn could_improve(corridor: Corridor, segment: Segment, cost: Cost, rights: [Knot]) -> Bool {
+  if segment.end() >= corridor.windows.size { return true }
+  rights.is_empty() or rights.any(right => right.is_dearer_than(cost))
 }
 
 // Draws a segment from a knot to the entries in a range, and improves the knots at its end.
@@ -142,10 +144,10 @@ fn cross(
   tries: Int,
   edit rights: List<Knot>,
 ) {
-  so_far = left.cost else panic("a segment starts at a knot that was reached")
+  cost = left.onward_cost() else panic("a segment starts at a knot that was reached")
   if corridor.windows.get(link.segment.end()) is some(window) {
     if rights.is_empty() {
-      rights = entries_to_try(window, tries).map(entry => Knot { entry, cost: none })
+      rights = entries_to_try(window, tries).map(entry => Knot(entry, window.best))
     }
 
     // The limit is for time, which goes as the square of the number of knots at an input.
@@ -154,12 +156,12 @@ fn cross(
     }
 
     for edit right in rights {
-      if range.low <= right.entry <= range.high { right.offer(so_far, link, window.best) }
+      if range.low <= right.entry <= range.high { right.offer(cost, link) }
     }
   } else {
     aim = final_aim(corridor, link.segment, left.entry)
-    var last = Knot { entry: range.closest_to(aim), cost: none }
-    last.offer(so_far, link, aim)
+    var last = Knot(range.closest_to(aim), aim)
+    last.offer(cost, link)
     rights.push(last)
   }
 }
@@ -170,19 +172,25 @@ fn add_missed_entry(window: Window, range: Range, edit knots: List<Knot>) {
   entry = range.closest_to(window.best)
   if not (window.low <= entry <= window.high) { return }
   if knots.any(knot => range.low <= knot.entry <= range.high) { return }
-  knots.push(Knot { entry, cost: none })
+  knots.push(Knot(entry, window.best))
 }
 
-fn Knot.offer(edit self, so_far: Cost, link: Link, aim: Int) {
-  cost = @better_cost(so_far, aim) else return
-  @cost = cost
+fn Knot.new(entry: Entry, aim: Int) -> Knot { Knot { entry, drift: (entry - aim).abs() } }
+
+// The cost of arriving anywhere by one more segment from this knot. It's none if it wasn't reached.
+fn Knot.onward_cost(self) -> Cost? {
+  @arrival.map(so_far => Cost { segments: so_far.segments + 1, drift: so_far.drift + @drift })
+}
+
+fn Knot.is_dearer_than(self, cost: Cost) -> Bool {
+  known = @arrival else return true
+  cost < known
+}
+
+fn Knot.offer(edit self, cost: Cost, link: Link) {
+  if not @is_dearer_than(cost) { return }
+  @arrival = cost
   @previous = link
-}
-
-// The cost of reaching this knot by one more segment, unless a way that's as cheap is known.
-fn Knot.better_cost(self, so_far: Cost, aim: Int) -> Cost? {
-  cost = Cost { segments: so_far.segments + 1, drift: so_far.drift + (@entry - aim).abs() }
-  if @cost is some(known) and known <= cost { none } else { cost }
 }
 
 // The curve has no value at the final entry, so aim it at the curve's value for the last input.
@@ -194,7 +202,8 @@ fn final_aim(corridor: Corridor, segment: Segment, left: Entry) -> Int {
 }
 
 fn trace_back(knots: [List<Knot>]) -> Chain? {
-  var knot = try knots[knots.size - 1].min_by(last => last.cost else panic("it was reached"))
+  var knot =
+    try knots[knots.size - 1].min_by(last => last.onward_cost() else panic("it was reached"))
   var segments = List<Segment>(), entries: List<Entry> = [knot.entry]
   while knot.previous is some(link) {
     knot = knots[link.segment.start][link.knot]

@@ -327,10 +327,9 @@ fn Corridor.safe_rises(self, segment: Segment, left: Entry) -> (Int, Int)? {
 
   // The product is largest at the last offset.
   last_offset = @last_offset(segment)
-  if last_offset > 0 {
-    low = max(low, @device.lowest() / last_offset)
-    high = min(high, (@device.highest() - @device.bias(segment.shift)) / last_offset)
-  }
+  (least, greatest) = (@device.lowest(), @device.highest() - @device.bias(segment.shift))
+  if low * last_offset < least { low = least / last_offset }
+  if high * last_offset > greatest { high = greatest / last_offset }
 
   (if @only_rises { 0 } else { low }, if @only_falls { 0 } else { high })
 }
