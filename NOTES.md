@@ -64,6 +64,15 @@ None.
   hint names `--zone`.
 - With any of `--inputs`, `--zone` and `--outputs`, the search uses the room that they give. The
   points (3277,0) and (62258,10000), with 16 bits, an error of 2 and that range, take 4 bytes.
+- A looser job may get a larger table, but these, with a tight zone, get this many bytes or fewer.
+
+  | Points | Options | Bytes |
+  |-|-|-|
+  | (0,1171) (16383,93) | `--bits 14 --zone 1276..3284=0.5 --error 2` | 42 |
+  | (0,0) (16383,500) | `--bits 14 --zone 8000..9000=0.5 --error 10` | 32 |
+  | (0,0) (16383,500) | `--bits 14 --zone 8000..9000=0.5 --error 2 --zone 0..7999=10` | 32 |
+  | (0,207) (1150,169) (2529,76) (4095,53) | `--bits 12 --zone 3165..4033=0.5 --error 5` | 53 |
+
 - A large table is neither refused nor warned of, since its size is printed.
 - An entry has at most 32 bits, even with a width of 64. When that's why a job is refused, the
   message says so, and doesn't say that no table at all can pass.
@@ -72,9 +81,9 @@ None.
   steps and never by the clock, so the same job always prints the same table.
 - An error of exactly the limit passes. It's measured from the exact curve, and not from a rounded
   one, so a limit below 0.5 often allows no table.
-- A curve "only rises" if no value in the working range is below the one before. A curve that's level
-  there gets a level table, and the same one with `--below` and `--above` as without. Each of the two
-  lines on direction is printed for it just if it's true, steps included.
+- A curve "only rises" if no value in the working range is below the one before. A curve that's
+  level there gets a level table, and the same one with `--below` and `--above` as without. Each of
+  the two lines on direction is printed for it just if it's true, steps included.
 - A tie in bytes goes to the even table, and a tie for the worst input goes to the lowest one.
 - A table with an entry for every input in the working range counts as an even one.
 - The comparison has no crowded row if none was found, as when one step overflows the width.

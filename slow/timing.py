@@ -33,6 +33,13 @@ JOBS += [
     ("wide zones", RIPPLE, "9", 32, *(f"--zone={x}..{65535 - x}=9.{x}" for x in range(30000))),
 ]
 
+# With zones, every start is tried. That's slowest where each input is a corner of a hull.
+BOWL = [(x, (x - 20_000) ** 2 // 2) for x in INPUTS]
+JOBS += [
+    ("a zone in noise", JOBS[3][1], "47", 32, "--zone=65000..65100=0.5"),
+    ("a zone in a deep bowl", BOWL, "1e9", 64, "--zone=65516..65516=0.5"),
+]
+
 # The named values cut a loose window down at both ends.
 NAMED = ["--inputs=1..65534", "--below=5", "--above=105"]
 JOBS += [("named values", JOBS[1][1], "40", 32, *NAMED)]

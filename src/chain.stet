@@ -10,8 +10,11 @@ import ./lookup { Segment }
 // There's one more entry than there are segments.
 pub data Chain { segments: List<Segment>, entries: List<Entry> }
 
-// How many entries to try on each side of the best one. A narrower window has all of its tried.
-pub const usual_tries = 8
+// How many entries to try on each side of the best one: some that are spread evenly up to the
+// window's end, and some that are right beside the best. A narrower window has all of its tried.
+pub data Tries { spread: Int, beside: Int = 0 }
+
+pub const usual_tries = Tries { spread: 8 }
 
 // About how many knots go on to the next round of `from_leaders`. Its time is in proportion, and
 // more than this seldom saves a segment.
@@ -30,25 +33,33 @@ data Cost { segments: Int, drift: Int }
 
 Cost is Ordered
 
-// Returns none if the segments that are allowed can't get through. `tries` is for each side of a
-// window's best entry.
+// Returns none if the segments that are allowed can't get through.
 pub fn shortest(
   corridor: Corridor,
   is_allowed: fn(Segment) -> Bool,
-  tries: Int = usual_tries,
+  tries: Tries = usual_tries,
 ) -> Chain? {
-  var knots = starting_knots(corridor, tries)
+  var knots = starting_knots(corridor, tries), is_blocked = List<Bool>()
   for start in 0..corridor.windows.size {
     if knots[start].is_empty() { continue }
+    is_blocked.clear()
+    is_blocked.grow_by(knots[start].size, false)
     for shift in 0..=corridor.domain.bits {
       segment = Segment { start, shift }
       if not is_allowed(segment) { continue }
       knots.edit_two(start, end_place(corridor, segment), (lefts, rights) => {
+        var to_beat = cost_to_beat(corridor, segment, rights)
         for index, left in lefts {
           onward = left.onward_cost() else continue
-          if not could_improve(corridor, segment, onward, rights) { continue }
-          :fits(range) = corridor.right_entries(segment, left.entry) else continue
-          cross(corridor, Link { segment, knot: index }, left, range, tries, edit rights)
+          if is_blocked[index] or (to_beat is some(known) and known <= onward) { continue }
+          match corridor.right_entries(segment, left.entry) {
+            :fits(range) => {
+              cross(corridor, Link { segment, knot: index }, left, range, tries, edit rights)
+              to_beat = cost_to_beat(corridor, segment, rights)
+            }
+            :near_miss => {}
+            :blocked => is_blocked[index] = true
+          }
         }
       })
     }
@@ -105,7 +116,7 @@ fn furthest_knots(knots: [List<Knot>], inputs: [Size], segments: Int) -> List<(S
 
 // Returns a place for the knots at each input, which are made when a segment first ends there. The
 // extra place is for the final entry, which lies beyond the inputs.
-fn starting_knots(corridor: Corridor, tries: Int) -> List<List<Knot>> {
+fn starting_knots(corridor: Corridor, tries: Tries) -> List<List<Knot>> {
   var knots = List.filled(corridor.windows.size + 1, List<Knot>())
   first = corridor.windows[0]
   knots[0] = entries_to_try(first, tries)
@@ -117,22 +128,34 @@ fn end_place(corridor: Corridor, segment: Segment) -> Size {
   min(segment.end(), corridor.windows.size)
 }
 
-fn entries_to_try(window: Window, tries: Int = usual_tries) -> List<Entry> {
+fn entries_to_try(window: Window, tries: Tries = usual_tries) -> List<Entry> {
   var entries = List<Entry>()
-  for step in -tries..=tries {
+  for step in -tries.spread..=tries.spread {
     room = if step < 0 { window.best - window.low } else { window.high - window.best }
-    entries.push(window.best + room * step / tries)
+    entries.push(window.best + room * step / tries.spread)
+  }
+
+  if tries.beside > 0 {
+    (low, high) = (window.best - tries.beside, window.best + tries.beside)
+    for entry in max(low, window.low)..=min(high, window.high) { entries.push(entry) }
+    entries.sort()
   }
 
   entries.dedup()
   entries
 }
 
-// Whether a segment, if it fits, might be a cheaper way to any knot at its end. Most aren't, and
-// this is much quicker than checking their inputs.
-fn could_improve(corridor: Corridor, segment: Segment, cost: Cost, rights: [Knot]) -> Bool {
-  if segment.end() >= corridor.windows.size { return true }
-  rights.is_empty() or rights.any(right => right.is_dearer_than(cost))
+// A segment that costs this much is no cheaper a way to any knot at its end. Most aren't, and this
+// is much quicker than checking their inputs. It's none if any cost might do.
+fn cost_to_beat(corridor: Corridor, segment: Segment, rights: [Knot]) -> Cost? {
+  if segment.end() >= corridor.windows.size { return none }
+  var dearest = try rights.first()?.arrival
+  for right in rights {
+    cost = try right.arrival
+    if dearest < cost { dearest = cost }
+  }
+
+  dearest
 }
 
 // Draws a segment from a knot to the entries in a range, and improves the knots at its end.
@@ -141,7 +164,7 @@ fn cross(
   link: Link,
   left: Knot,
   range: Range,
-  tries: Int,
+  tries: Tries,
   edit rights: List<Knot>,
 ) {
   cost = left.onward_cost() else panic("a segment starts at a knot that was reached")
@@ -151,7 +174,7 @@ fn cross(
     }
 
     // The limit is for time, which goes as the square of the number of knots at an input.
-    if corridor.has_zones and rights.size < 3 * tries {
+    if corridor.has_zones and rights.size < 3 * (tries.spread + tries.beside) {
       add_missed_entry(window, range, edit rights)
     }
 
@@ -182,13 +205,8 @@ fn Knot.onward_cost(self) -> Cost? {
   @arrival.map(so_far => Cost { segments: so_far.segments + 1, drift: so_far.drift + @drift })
 }
 
-fn Knot.is_dearer_than(self, cost: Cost) -> Bool {
-  known = @arrival else return true
-  cost < known
-}
-
 fn Knot.offer(edit self, cost: Cost, link: Link) {
-  if not @is_dearer_than(cost) { return }
+  if @arrival is some(known) and known <= cost { return }
   @arrival = cost
   @previous = link
 }

@@ -31,6 +31,11 @@ test "a narrow window is tried in full, and a wide one at its ends and its best"
   expect wide.size == 17 and wide.has(0) and wide.has(77) and wide.has(1_000_000)
 }
 
+test "the entries beside the best are tried too, as far as the window has them" {
+  window = Window { low: 76, best: 77, high: 1077 }
+  expect entries_to_try(window, Tries { spread: 2, beside: 2 }) == [76, 77, 78, 79, 577, 1077]
+}
+
 test "the leaders land on a corner by the bits of its input, and leave it in one segment" {
   corner = signed16(job_for(through(8, [("0", "0"), ("37", "74"), ("255", "-144")]), "0"))
   chain = try from_leaders(corner)

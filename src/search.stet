@@ -1,5 +1,5 @@
 // Looks for small tables. What it finds counts only once `verify` has passed it.
-import ./chain { Chain }
+import ./chain { Chain, Tries }
 import ./corridor { Corridor }
 import ./device { Entry, Shift }
 import ./domain { Domain }
@@ -103,7 +103,7 @@ fn even_shifts(domain: Domain) -> List<Shift> {
   shifts
 }
 
-// There are two searches, and neither always wins. The grid's tables come first, and so win a tie.
+// There are three searches, and none always wins. The earlier one's tables win a tie.
 fn crowded_tables(corridors: [Corridor]) -> List<Table> {
   claim every table in result { table.spacing is :crowded(_) }
   claim every each in corridors {
@@ -111,8 +111,16 @@ fn crowded_tables(corridors: [Corridor]) -> List<Table> {
   }
 
   on_grid = corridors.filter_map(each => grid_table(each))
-  on_grid + corridors.filter_map(each => {
+  so_far = on_grid + corridors.filter_map(each => {
     if is_far_behind(each.storage, on_grid) { none } else { leaders_table(each) }
+  })
+
+  // There's time to try every start for only the types of entry that have done best.
+  var storages = List<Storage>()
+  for table in so_far.sorted_by(table => table.bytes()) { storages.push_unique(table.storage) }
+  so_far + corridors.filter_map(each => {
+    is_ahead = storages.first_items(min(1 + spare_bits(each), 3)).has(each.storage)
+    if each.has_zones and is_ahead { any_start_table(each) } else { none }
   })
 }
 
@@ -142,7 +150,19 @@ fn grid_table(corridor: Corridor) -> Table? {
   crowded_table(corridor, found)
 }
 
-// Trying every length at every start would take time in the square of the number of inputs. So each
+// A long segment may be able to cross a tight zone from just one start and entry, well before it.
+// The grid seldom has that start, and the more room there is, the sooner the leaders pass it by. So
+// this tries every length at every start, with fewer entries. However loose a window is, they
+// include those beside the best, which a tighter error would have led to.
+fn any_start_table(corridor: Corridor) -> Table? {
+  claim if result is some(table) { table.spacing is :crowded(_) }
+
+  count = grid_tries(corridor).spread / 4
+  tries = Tries { spread: count, beside: count }
+  crowded_table(corridor, try chain.shortest(corridor, _ => true, tries))
+}
+
+// Trying every length at every start, with all the usual entries, would take too long. So each
 // length gets at most 2^19 inputs' worth of segments, at evenly spread starts. For a 16-bit working
 // range those are an eighth of the length apart, and up to 9 bits every start is tried.
 fn is_on_grid(segment: Segment, domain: Domain) -> Bool {
@@ -152,15 +172,19 @@ fn is_on_grid(segment: Segment, domain: Domain) -> Bool {
 
 // A segment that crosses a tight zone can start at only a few of a loose window's entries. So with
 // zones, more of them are tried, as far as the size of the working range leaves time.
-fn grid_tries(corridor: Corridor) -> Int {
+fn grid_tries(corridor: Corridor) -> Tries {
   if not corridor.has_zones { return chain.usual_tries }
-  chain.usual_tries * (1 + (16 - corridor.domain.working_bits()) / 2)
+  Tries { spread: chain.usual_tries.spread * (1 + spare_bits(corridor) / 2) }
 }
 
+// Each one halves the working range, and so leaves time for more tries.
+fn spare_bits(corridor: Corridor) -> Size { 16 - corridor.domain.working_bits() }
+
 // An even table has far fewer segments to try than the grid, unless they're short.
-fn even_tries(corridor: Corridor, shift: Shift) -> Int {
+fn even_tries(corridor: Corridor, shift: Shift) -> Tries {
   if not corridor.has_zones { return chain.usual_tries }
-  (1 << shift).clamp(grid_tries(corridor), 4 * grid_tries(corridor))
+  on_grid = grid_tries(corridor).spread
+  Tries { spread: (1 << shift).clamp(on_grid, 4 * on_grid) }
 }
 
 // A table's segments start at real inputs, and a chain's count from the start of the working range.
