@@ -41,7 +41,6 @@ pub proof fn gives_checked_output(c: Compiler, passed: Passed, x: Input) {
     named_value_is_right(c, table, device, x, value)
   } else {
     input = table.domain.nearest(x)
-    prove table.stays_in_width(device, input)
     in_range_is_right(c, table, device, input)
   }
 }
