@@ -37,7 +37,7 @@ JOBS += [
 BOWL = [(x, (x - 20_000) ** 2 // 2) for x in INPUTS]
 JOBS += [
     ("a zone in noise", JOBS[3][1], "47", 32, "--zone=65000..65100=0.5"),
-    ("a zone in a deep bowl", BOWL, "1e9", 64, "--zone=65516..65516=0.5"),
+    ("a zone in a deep bowl", BOWL, "1e9", 32, "--zone=65516..65516=0.5"),
 ]
 
 # The named values cut a loose window down at both ends.
