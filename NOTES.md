@@ -22,17 +22,22 @@ None.
    none of its steps goes out of range, whether `int` has 16 bits or 32.
 7. The curve that my table is checked against is exactly my polynomial, or the straight lines
    between my points.
-8. Each of these jobs with sharp corners gets this many bytes or fewer. The width is 32 unless it's
-   given, and the rounding is nearest.
+8. Each of these jobs gets this many bytes or fewer, and no change to the search makes any job's
+   table larger.
 
-   | Points | Bits | Error | Bytes |
-   |-|-|-|-|
-   | (0,0) (64,0) (32832,32768) (65535,65) | 16 | 0 | 17 |
-   | (0,0) (1,5) (2,9) (65535,9), width 16 | 16 | 0 | 13 |
-   | (0,0) (13107,0) (65535,25000) | 16 | 1 | 42 |
-   | (0,0) (3277,0) (62258,10000) (65535,10000) | 16 | 1 | 67 |
-   | (0,0) (9001,1200) (20345,5100) (33333,12000) (47011,18200) (58777,22400) (65535,23000) | 16 | 2 | 117 |
-   | (0,0) (2251,1200) (5087,5100) (8333,12000) (11753,18200) (14695,22400) (16383,23000) | 14 | 1 | 137 |
+   | Points | Options | Bytes |
+   |-|-|-|
+   | (0,0) (64,0) (32832,32768) (65535,65) | `--bits 16 --error 0` | 17 |
+   | (0,0) (1,5) (2,9) (65535,9) | `--bits 16 --error 0 --width 16` | 13 |
+   | (0,0) (13107,0) (65535,25000) | `--bits 16 --error 1` | 42 |
+   | (0,0) (3277,0) (62258,10000) (65535,10000) | `--bits 16 --error 1` | 67 |
+   | (0,0) (9001,1200) (20345,5100) (33333,12000) (47011,18200) (58777,22400) (65535,23000) | `--bits 16 --error 2` | 117 |
+   | (0,0) (2251,1200) (5087,5100) (8333,12000) (11753,18200) (14695,22400) (16383,23000) | `--bits 14 --error 1` | 137 |
+   | (3277,0) (62258,10000) | `--bits 16 --error 2 --inputs 3277..62258` | 4 |
+   | (0,1171) (16383,93) | `--bits 14 --error 2 --zone 1276..3284=0.5` | 42 |
+   | (0,0) (16383,500) | `--bits 14 --error 10 --zone 8000..9000=0.5` | 32 |
+   | (0,0) (16383,500) | `--bits 14 --error 2 --zone 8000..9000=0.5 --zone 0..7999=10` | 32 |
+   | (0,207) (1150,169) (2529,76) (4095,53) | `--bits 12 --error 5 --zone 3165..4033=0.5` | 53 |
 
 9. What a refusal tells me is true. If it names an input, that's the lowest one at fault.
 10. When I'm given a table, each input beyond my working range gives exactly the value that I named
@@ -42,67 +47,48 @@ None.
 12. No part of a number that I gave, and no option, is dropped without a refusal.
 
 ## Other rules
-- "Smallest" counts bytes of table data, and not code. A crowded table pays for its breakpoints as
-  well as its values, so it can lose with fewer entries.
-- The input is unsigned, and the width is signed. So outputs above 32,767 need a width of 32 or 64.
-- Points are joined by straight lines, with nothing beyond them: points that don't cover the working
-  range are refused, and told that range.
-- Every layout starts at the working range's first input, and no segment starts after its last. The
-  two ends count as code. A crowded table stores real inputs, in the type that `--bits` calls for.
+### Reading a job
+- The input may not have more bits than the width.
+- A number has at most 5,000 digits, and an exponent from -999 to 999. Its refusal names its option
+  or line, and the limit that it broke.
+- A whole number is written in digits, with a sign if need be, so `1e3` and `5.0` are refused. Zeros
+  in front don't count toward its digits. If it breaks a limit, that's added in brackets to the
+  usual refusal.
+- Points may lie between or beyond the inputs. Their lines end with LF, CR LF or a lone CR, and a
+  heading that isn't a comment is refused. Points that don't cover the working range are told it.
+
+### The table
+- An error of exactly the limit passes. A limit below 0.5 often allows no table.
+- The search uses the room that `--inputs`, `--zone` and `--outputs` give. Where the allowed error
+  leaves room, the entries move so that the output keeps its direction at a step.
+- Every layout starts at the working range's first input, and no segment starts after its last. A
+  crowded table stores real inputs, in the type that `--bits` calls for.
+- An even table of one segment takes the shortest step that covers the working range and was found
+  to pass.
+- The size leaves out code, and so the working range's ends and the values of `--below` and
+  `--above`. A large table is neither refused nor warned of, since its size is printed.
+
+### The report and the C
+- A table with an entry for every input in the working range counts as an even one. The comparison
+  has no crowded row if none was found, as when one step overflows the width.
+- "The output never falls." is printed just when no value of the curve in the working range is below
+  the one before, and no output is, at any input. "The output never rises." goes the same way.
+- "All N inputs were checked" counts every input that `--bits` allows. The values of `--below` and
+  `--above` count in the outputs' range, but not in any error.
+- A zone's line gives its own error, even where a tighter zone overlaps it.
+- Numbers are shown to four places, and errors are rounded up, allowed ones too.
 - With `--inputs A..B`, the formula has one form for every range: it clamps x and subtracts A, even
-  if A is 0. A and B are unsigned, like x. The C leaves out a step that could do nothing.
-- The ends of a range, and the values of `--below` and `--above`, are written in digits, with a sign
-  if need be, so `1e3` and `5.0` are refused.
-- The values of `--below` and `--above` count as code, and needn't fit the entries' type. They count
-  in the outputs' range, but not in any error. Where the allowed error leaves room, the entries move
-  so that the output keeps its direction at the step.
-- If one of those values can't keep to rule 3 or 11, no table can pass, so the exit code is 1. The
-  refusal names the option and no input. A value outside `--outputs` is told first, then an input at
-  fault, and then a value that's against the direction, with the number that it may not pass.
+  if A is 0. A, B and the indexes are unsigned, like x. The C leaves out a step that could do
+  nothing.
+- A crowded table doesn't store its last entry's place, so its last row has no input.
+
+### Refusals
+- When no table can pass, a `--below` or `--above` that's outside `--outputs` is told first. Next is
+  an input at fault, and then a value that's against the direction, with the number that it may not
+  pass. The refusal of a value names its option and no input.
 - If all of an input's close enough whole numbers are outside `--outputs`, the refusal names those
   limits, even if the numbers are outside the width too. If the input has none and is in a zone, the
   hint names `--zone`.
-- With any of `--inputs`, `--zone` and `--outputs`, the search uses the room that they give. The
-  points (3277,0) and (62258,10000), with 16 bits, an error of 2 and that range, take 4 bytes.
-- A looser job may get a larger table, but these, with a tight zone, get this many bytes or fewer.
-
-  | Points | Options | Bytes |
-  |-|-|-|
-  | (0,1171) (16383,93) | `--bits 14 --zone 1276..3284=0.5 --error 2` | 42 |
-  | (0,0) (16383,500) | `--bits 14 --zone 8000..9000=0.5 --error 10` | 32 |
-  | (0,0) (16383,500) | `--bits 14 --zone 8000..9000=0.5 --error 2 --zone 0..7999=10` | 32 |
-  | (0,207) (1150,169) (2529,76) (4095,53) | `--bits 12 --zone 3165..4033=0.5 --error 5` | 53 |
-
-- A large table is neither refused nor warned of, since its size is printed.
-- An entry has at most 32 bits, even with a width of 64. When that's why a job is refused, the
-  message says so, and doesn't say that no table at all can pass.
-- The search needn't find the smallest possible table, but a change to it may not make any job's
-  table larger. A 16-bit run with ordinary numbers stays under ten seconds. The effort is counted in
-  steps and never by the clock, so the same job always prints the same table.
-- An error of exactly the limit passes. It's measured from the exact curve, and not from a rounded
-  one, so a limit below 0.5 often allows no table.
-- A curve "only rises" if no value in the working range is below the one before. A curve that's
-  level there gets a level table, and the same one with `--below` and `--above` as without. Each of
-  the two lines on direction is printed for it just if it's true, steps included.
-- A tie in bytes goes to the even table, and a tie for the worst input goes to the lowest one.
-- A table with an entry for every input in the working range counts as an even one.
-- The comparison has no crowded row if none was found, as when one step overflows the width.
-- The input may not have more bits than the width. Indexes are unsigned, like inputs.
-- The last entry of an interpolated table stands for a place beyond the working range, so it may be
-  outside `--outputs`. A crowded table doesn't store that place, so its last row has no input.
-- Points may come in any order, and lie between or beyond the inputs. Two with the same input are
-  refused, and so is a heading that isn't a comment.
-- A line of points ends with LF, CR LF or a lone CR.
-- A number has at most 5,000 digits, and an exponent from -999 to 999. Its refusal names its option
-  or line, and the limit that it broke. Where a whole number is needed, zeros in front don't count.
-- Numbers are shown to four places, and errors are rounded up, allowed ones too. Where that isn't
-  exact, a refusal says "just over" or "just under" first, by the side that the true value is on:
-  2/3 is "just under 0.6667". That goes for a repeated input as well as the curve's value, but not
-  for the report or the C.
-- A zone's line gives its own error, even where a tighter zone overlaps it. "All N inputs were
-  checked" counts every input that `--bits` allows.
-- An even table of one segment takes the shortest step that covers the working range and was found
-  to pass.
-- The C takes a uint8_t for up to 8 bits, and otherwise a uint16_t. Any argument above the working
-  range gives the `--above` value, or else that end's output, but a number that's too large for that
-  type wraps at the call.
+- Where four places aren't exact, a refusal says "just over" or "just under" first, by the side that
+  the true value is on: 2/3 is "just under 0.6667". That goes for a repeated input as well as the
+  curve's value, but not for the report or the C.
