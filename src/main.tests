@@ -1,5 +1,5 @@
 // These tests run the real main on a simulated machine.
-import server/scenarios { CommandResult, run_command, start_command }
+import server/scenarios { CommandResult, run_command, start_command, write_file }
 
 const corner = "0 0\n8 800\n255 1047\n"
 
@@ -958,6 +958,228 @@ test "an option that's given twice is refused, however it's spelled, unless it's
           == refusal(2, "{option[0]} was given twice (see --help)")
       }
     }
+  })
+}
+
+test "a crowded table's C has the summary, three arrays and the function" with scenarios {
+  options = "--points tank.csv --bits 7 --error 0 --width 16 --c tank"
+  expected = """
+    // Smallest table found: crowded, 3 entries of int16_t, 10 bytes.
+    // Worst input: 0 gives -300, where the curve is -300. The error is 0.
+    // All 128 inputs were checked, and nothing overflows signed 16-bit arithmetic.
+    // The output never falls.
+    #include <stdint.h>
+
+    static const int16_t tank_entries[3] = \{
+        -300, 500, 628,
+    };
+
+    static const uint8_t tank_starts[2] = \{
+        0, 8,
+    };
+
+    static const uint8_t tank_shifts[2] = \{
+        3, 7,
+    };
+
+    int16_t tank_lookup(uint8_t x) \{
+        if (x > 127) x = 127;  // Don't read past the table.
+        uint16_t i = 0, last = 1;
+        while (i < last) \{
+            uint16_t middle = last - ((last - i) >> 1);
+            if (tank_starts[middle] <= x) i = middle; else last = middle - 1;
+        }
+        uint8_t shift = tank_shifts[i];
+        int16_t offset = (int16_t)(x - tank_starts[i]);
+        int16_t left = (int16_t)tank_entries[i];
+        int16_t rise = (int16_t)tank_entries[i + 1] - left;
+        int16_t product = rise * offset + (int16_t)(((uint16_t)1 << shift) >> 1);
+        return left + (product >> shift);  // >> must round a negative number down.
+    }
+
+    """
+  with_tool(() => {
+    write_file("tank.csv", "# reading, level\n0,-300\n8,500\n127,619\n")
+    expect run_command(options) == CommandResult { stdout: expected }
+  })
+}
+
+test "an even table's C returns the named values, and counts from the working range"
+    with scenarios {
+  options =
+    "--poly -520,1 --bits 11 --error 0 --inputs 20..2000 --below -1000 --above 4095 --c probe"
+  expected = """
+    // Smallest table found: even, 2 entries of int16_t, 4 bytes.
+    // Worst input: 20 gives -500, where the curve is -500. The error is 0.
+    // All 2048 inputs were checked, and nothing overflows signed 32-bit arithmetic.
+    // The output never falls.
+    // Inputs below 20 give -1000.
+    // Inputs above 2000 give 4095.
+    #include <stdint.h>
+
+    static const int16_t probe_entries[2] = \{
+        -500, 1548,
+    };
+
+    int32_t probe_lookup(uint16_t x) \{
+        if (x < 20) return -1000;
+        if (x > 2000) return 4095;
+        x = (uint16_t)(x - 20);  // Count from the first entry's input.
+        const uint8_t shift = 11;
+        uint32_t i = (uint32_t)x >> shift;
+        int32_t offset = (int32_t)(x & 2047u);
+        int32_t left = (int32_t)probe_entries[i];
+        int32_t rise = (int32_t)probe_entries[i + 1] - left;
+        int32_t product = rise * offset + (int32_t)(((uint32_t)1 << shift) >> 1);
+        return left + (product >> shift);  // >> must round a negative number down.
+    }
+
+    """
+  with_tool(() => {
+    expect run_command(options) == CommandResult { stdout: expected }
+  })
+}
+
+test "the entries move so that the steps to the named values keep the direction" with scenarios {
+  options = "--poly 130,10 --bits 4 --error 1 --inputs 4..11 --below 171 --above 239"
+  expected = """
+    layout   entries  bytes  worst error  at input
+    even           2      2            1         4
+    crowded        2      4            1         4
+
+    Smallest table found: even, 2 entries of uint8_t, 2 bytes.
+    Worst input: 4 gives 171, where the curve is 170. The error is 1.
+    All 16 inputs were checked, and nothing overflows signed 32-bit arithmetic.
+    The output never falls.
+    Inputs below 4 give 171.
+    Inputs above 11 give 239.
+
+    For an input x, where >> rounds down, and only x and i are unsigned:
+      if x < 4: output = 171, and stop
+      if x > 11: output = 239, and stop
+      x = min(max(x, 4), 11)
+      i = (x - 4) >> 3
+      offset = (x - 4) & 7
+      half = 4
+      rise = entry[i + 1] - entry[i]
+      output = entry[i] + ((rise * offset + half) >> 3)
+
+    i  input  entry
+    0      4    171
+    1     12    249
+
+    """
+  with_tool(() => {
+    expect run_command(options) == CommandResult { stdout: expected }
+    expect run_command("--poly 130,10 --bits 4 --error 1 --inputs 4..11 --below 172") == refusal(
+      1,
+      "no table can pass: --below 172 would make the output fall, and the curve never falls in the "
+        + "working range (it has to be at most 171)",
+    )
+  })
+}
+
+test "a tie in bytes goes to the even table, though it has more entries" with scenarios {
+  options = "--points - --bits 4 --error 0"
+  expected = """
+    layout   entries  bytes  worst error  at input
+    even          16     16            0         0
+    crowded        6     16            0         0
+
+    Smallest table found: even, 16 entries of uint8_t, 16 bytes.
+    Worst input: 0 gives 0, where the curve is 0. The error is 0.
+    All 16 inputs were checked, and nothing overflows signed 32-bit arithmetic.
+
+    For an input x, where only x is unsigned:
+      output = entry[x]
+
+     i  input  entry
+     0      0      0
+     1      1    200
+     2      2      0
+     3      3    200
+     4      4      0
+     5      5      0
+     6      6      0
+     7      7      0
+     8      8      0
+     9      9      0
+    10     10      0
+    11     11      0
+    12     12      0
+    13     13      0
+    14     14      0
+    15     15      0
+
+    """
+  with_tool(() => {
+    expect run_command(options, input: "0 0\n1 200\n2 0\n3 200\n4 0\n15 0\n")
+      == CommandResult { stdout: expected }
+  })
+}
+
+test "the comparison has no crowded row if a jump overflows the width" with scenarios {
+  options = "--points - --bits 2 --error 0 --width 8"
+  expected = """
+    layout  entries  bytes  worst error  at input
+    even          4      4            0         0
+
+    Smallest table found: even, 4 entries of int8_t, 4 bytes.
+    Worst input: 0 gives -100, where the curve is -100. The error is 0.
+    All 4 inputs were checked, and nothing overflows signed 8-bit arithmetic.
+    The output never falls.
+
+    For an input x, where only x is unsigned:
+      output = entry[x]
+
+    i  input  entry
+    0      0   -100
+    1      1   -100
+    2      2    100
+    3      3    100
+
+    """
+  with_tool(() => {
+    expect run_command(options, input: "0,-100\n1,-100\n2,100\n3,100\n")
+      == CommandResult { stdout: expected }
+  })
+}
+
+test "points may be out of order, between and beyond the inputs, and end with a lone CR"
+    with scenarios {
+  options = "--points - --bits 4 --error 0 --width 64"
+  expected = """
+    layout   entries  bytes  worst error  at input
+    even           2      8            0         0
+    crowded        2     10            0         0
+
+    Smallest table found: even, 2 entries of uint32_t, 8 bytes.
+    Worst input: 0 gives 3000000000, where the curve is 3000000000. The error is 0.
+    All 16 inputs were checked, and nothing overflows signed 64-bit arithmetic.
+    The output never rises.
+
+    For an input x, where >> rounds down, and only x and i are unsigned:
+      i = x >> 4
+      offset = x & 15
+      half = 8
+      rise = entry[i + 1] - entry[i]
+      output = entry[i] + ((rise * offset + half) >> 4)
+
+    i  input       entry
+    0      0  3000000000
+    1     16  1400000000
+
+    """
+  with_tool(() => {
+    expect run_command(options, input: "20, 1e9\r-1/2\t3.05e9\r\n")
+      == CommandResult { stdout: expected }
+  })
+}
+
+test "points that stop short are told the working range" with scenarios {
+  with_tool(() => {
+    expect run_command("--points - --bits 9 --error 1 --inputs 7..300", input: "0,0\n255,1047\n")
+      == refusal(2, "the points don't reach input 256, and have to cover 7 to 300")
   })
 }
 
