@@ -5,6 +5,7 @@ part proofs/corridor
 import big { Integer }
 import ./curve { Curve }
 import ./device { Device, Entry }
+import ./direction { Direction }
 import ./domain { Domain, Input, Side }
 import ./fraction { Fraction }
 import ./hull { Hull, Line }
@@ -34,8 +35,7 @@ pub data Corridor {
   domain: Domain,
   device: Device,
   storage: Storage,
-  only_rises: Bool,
-  only_falls: Bool,
+  direction: Direction,
   has_zones: Bool,
   windows: List<Window>,
   floor: Hull,    // Of the windows' low ends.
@@ -57,7 +57,7 @@ pub fn all_for(job: Job) -> List<Corridor> {
   claim if fails reason { is_true_of(job, reason) and names_lowest_input(job, reason) }
 
   // Only a curve that really rises or falls is refused for its direction.
-  claim if fails :against_direction(_, _, _) { job.curve.never_falls() != job.curve.never_rises() }
+  claim if fails :against_direction(_, _, _) { job.curve.true_direction() is :rising | :falling }
   claim if fails {
     every table: Table { not passes(job, table) }
   }
@@ -93,7 +93,8 @@ pub fn all_for(job: Job) -> List<Corridor> {
   for place, exact in job.curve.values { wide.push(wide_window(job, first + place, exact)) }
 
   between = between_named_values(job, wide)
-  corridors = Storage.all.filter_map(storage => narrowed(job, wide, between, storage))
+  direction = job.curve.direction()
+  corridors = Storage.all.filter_map(storage => narrowed(job, direction, wide, between, storage))
   if corridors.is_empty() { fail Impossible.outside_storage }
   corridors
 }
@@ -171,24 +172,25 @@ fn between_named_values(job: Job, wide: [WideWindow]) -> Span {
     every storage: Storage { not can_list(job, storage) }
   }
 
-  var first = Int.min_value(), last = Int.max_value()
-  if job.curve.is_level() { return Span { first, last } }
-
   // Whatever the table, some output is at most `dip`, and some output is at least `peak`.
   var dip = Int.max_value(), peak = Int.min_value()
   for window in wide { (dip, peak) = (min(dip, window.high), max(peak, window.low)) }
 
+  var first = Int.min_value(), last = Int.max_value()
   for side in Side.all {
     value = job.curve.domain.named_for(side) else continue
-    (is_lowest, is_highest) = match side {
-      :below => (job.curve.only_rises(), job.curve.only_falls())
-      :above => (job.curve.only_falls(), job.curve.only_rises())
+    match (job.curve.direction().at_steps(), side) {
+      (:rising, :below) | (:falling, :above) => {
+        if value > dip { fail Impossible.against_direction(side, value, dip) }
+        first = value
+      }
+      (:rising, :above) | (:falling, :below) => {
+        if value < peak { fail Impossible.against_direction(side, value, peak) }
+        last = value
+      }
+      else => continue
     }
 
-    if is_lowest and value > dip { fail Impossible.against_direction(side, value, dip) }
-    if is_highest and value < peak { fail Impossible.against_direction(side, value, peak) }
-    if is_lowest { first = value }
-    if is_highest { last = value }
     (dip, peak) = (min(dip, value), max(peak, value))
   }
 
@@ -196,7 +198,13 @@ fn between_named_values(job: Job, wide: [WideWindow]) -> Span {
 }
 
 // Returns none if some input has no output in `between` that this type can store.
-fn narrowed(job: Job, wide: [WideWindow], between: Span, storage: Storage) -> Corridor? {
+fn narrowed(
+  job: Job,
+  direction: Direction,
+  wide: [WideWindow],
+  between: Span,
+  storage: Storage,
+) -> Corridor? {
   proved require wide.size == job.curve.values.size
   proved require every place, window in wide {
     spans_usable_outputs(job, job.curve.domain.first + place, window)
@@ -219,9 +227,8 @@ fn narrowed(job: Job, wide: [WideWindow], between: Span, storage: Storage) -> Co
     })
   }
 
-  (only_rises, only_falls) = (job.curve.only_rises(), job.curve.only_falls())
-  if only_rises { trim_for_rising(edit windows) }
-  if only_falls {
+  if not direction.ever_falls { trim_for_rising(edit windows) }
+  if not direction.ever_rises {
     windows.reverse()
     trim_for_rising(edit windows)
     windows.reverse()
@@ -231,8 +238,7 @@ fn narrowed(job: Job, wide: [WideWindow], between: Span, storage: Storage) -> Co
     domain: job.curve.domain,
     device: job.device,
     storage,
-    only_rises,
-    only_falls,
+    direction,
     has_zones: not job.zones.given.is_empty(),
     floor: Hull(windows.map(window => window.low)),
     ceiling: Hull(windows.map(window => -window.high)),
@@ -331,5 +337,5 @@ fn Corridor.safe_rises(self, segment: Segment, left: Entry) -> (Int, Int)? {
   if low * last_offset < least { low = least / last_offset }
   if high * last_offset > greatest { high = greatest / last_offset }
 
-  (if @only_rises { 0 } else { low }, if @only_falls { 0 } else { high })
+  (if @direction.ever_falls { low } else { 0 }, if @direction.ever_rises { high } else { 0 })
 }

@@ -1,5 +1,7 @@
 import ./device { Rounding }
-import ./samples { job_for, limited, polynomial, polynomial_in, through, working, zone, zoned }
+import ./samples {
+  goes_with, job_for, limited, polynomial, polynomial_in, through, working, zone, zoned,
+}
 
 fn storages(job: Job) -> List<Storage> { all_for(job).map(corridor => corridor.storage) }
 
@@ -113,7 +115,7 @@ test "the right entries are just those that the device can use" (
   found = corridor.right_entries(segment, left)
 
   for right in -128..=127 {
-    var works = not (curve.only_rises() and right < left or curve.only_falls() and right > left)
+    var works = goes_with(curve, left, right)
     for input in segment.start..min(segment.end(), 8) {
       window = corridor.windows[input]
       output = job.device.interpolate(left, right, input - segment.start, shift)

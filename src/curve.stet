@@ -2,6 +2,7 @@
 part proofs/curve
 
 import big { Integer }
+import ./direction { Direction }
 import ./domain { Domain }
 import ./fraction { Fraction }
 import ./ratio { Ratio }
@@ -203,40 +204,27 @@ fn on_line(left: Point, right: Point, input: Fraction) -> Fraction {
   left.output.plus(right.output.minus(left.output).times(share))
 }
 
-// Level stretches are allowed, so a constant curve both only rises and only falls.
-pub fn Curve.only_rises(self) -> Bool {
-  claim result == @never_falls()
+// This compares every value with the next, so ask for it once and keep the answer.
+pub fn Curve.direction(self) -> Direction {
+  claim result == @true_direction()
 
+  var ever_rises = false, ever_falls = false
   for place in 1..@values.size {
-    if @values[place].is_below(@values[place - 1]) { return false }
+    invariant ever_rises != every done in 1..place { is_at_most(@values[done], @values[done - 1]) }
+    invariant ever_falls != every done in 1..place { is_at_most(@values[done - 1], @values[done]) }
+
+    ever_rises = ever_rises or @values[place - 1].is_below(@values[place])
+    ever_falls = ever_falls or @values[place].is_below(@values[place - 1])
   }
 
-  true
+  direction.of(ever_rises, ever_falls)
 }
 
-pub fn Curve.only_falls(self) -> Bool {
-  claim result == @never_rises()
-
-  for place in 1..@values.size {
-    if @values[place - 1].is_below(@values[place]) { return false }
-  }
-
-  true
-}
-
-// A level curve has no direction for the steps to its named values to keep.
-pub fn Curve.is_level(self) -> Bool {
-  claim result == (@never_falls() and @never_rises())
-
-  @only_rises() and @only_falls()
-}
-
-pub spec fn Curve.never_falls(self) -> Bool {
-  every place in 1..@values.size { is_at_most(@values[place - 1], @values[place]) }
-}
-
-pub spec fn Curve.never_rises(self) -> Bool {
-  every place in 1..@values.size { is_at_most(@values[place], @values[place - 1]) }
+pub spec fn Curve.true_direction(self) -> Direction {
+  never_falls = every place in 1..@values.size { is_at_most(@values[place - 1], @values[place]) }
+  never_rises = every place in 1..@values.size { is_at_most(@values[place], @values[place - 1]) }
+  if never_falls and never_rises { return :level }
+  if never_falls { :rising } else if never_rises { :falling } else { :turning }
 }
 
 spec fn is_at_most(a: Fraction, b: Fraction) -> Bool {

@@ -48,14 +48,14 @@ test "a curve's direction counts level stretches, and the smallest dip" {
     polynomial(2, "0 -1"),
     polynomial(2, "5"),
     through(2, [("0", "0"), ("1", "-1e-40"), ("3", "9")]),
-  ].map(curve => (curve.only_rises(), curve.only_falls()))
-  expect directions == [(true, false), (false, true), (true, true), (false, false)]
+  ].map(curve => curve.direction())
+  expect directions == [:rising, :falling, :level, :turning]
 }
 
 test "a curve has values, and a direction, only in its working range" {
   side = polynomial_in(working(4, 5, 8), "25 -10 1")
   expect shown(side) == "0 1 4 9" and side.at(7).decimal(:half_even) == "4"
-  expect side.only_rises() and not polynomial(4, "25 -10 1").only_rises()
+  expect side.direction() == :rising and polynomial(4, "25 -10 1").direction() == :turning
 }
 
 test "points have to cover only the working range" {

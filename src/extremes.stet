@@ -1,4 +1,4 @@
-// The extremes and directions of a passing table that the summary gives, besides its worst input.
+// The extremes of a passing table that the summary gives, besides its worst input.
 import ./domain { Input }
 import ./span { Span }
 import ./verify {
@@ -141,29 +141,4 @@ pub fn output_range(passed: Passed) -> Span {
   }
 
   Span { first: passed.output(lowest), last: passed.output(highest) }
-}
-
-// These two go by every input, and so by the steps to the named values too.
-pub fn never_falls(passed: Passed) -> Bool {
-  claim result == every x in 1..1 << passed.table.domain.bits {
-    passed.table.output(passed.job.device, x - 1) <= passed.table.output(passed.job.device, x)
-  }
-
-  for x in 1..1 << passed.table.domain.bits {
-    if passed.output(x) < passed.output(x - 1) { return false }
-  }
-
-  true
-}
-
-pub fn never_rises(passed: Passed) -> Bool {
-  claim result == every x in 1..1 << passed.table.domain.bits {
-    passed.table.output(passed.job.device, x - 1) >= passed.table.output(passed.job.device, x)
-  }
-
-  for x in 1..1 << passed.table.domain.bits {
-    if passed.output(x) > passed.output(x - 1) { return false }
-  }
-
-  true
 }

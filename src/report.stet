@@ -46,8 +46,7 @@ pub fn summary(chosen: Passed) -> Text {
     + "{curve.at(worst.input).decimal(:half_even)}. The error is {worst_error(chosen)}.\n"
     + "All {1 << curve.domain.bits} inputs were checked, and nothing overflows signed "
     + "{chosen.job.device.width}-bit arithmetic.\n"
-  if curve.only_rises() and extremes.never_falls(chosen) { text.add("The output never falls.\n") }
-  if curve.only_falls() and extremes.never_rises(chosen) { text.add("The output never rises.\n") }
+  text.add(direction_lines(chosen))
   if table.domain.is_chosen { text.add(outside_lines(table.domain)) }
 
   text.add(zone_lines(chosen))
@@ -62,6 +61,19 @@ pub fn summary(chosen: Passed) -> Text {
 // The library's `with_noun` would put commas in the number.
 fn counted(count: Int, singular: Str, plural: Str) -> Text {
   "{count} {if count == 1 { singular } else { plural }}"
+}
+
+// Each line has to hold of the curve, and of the output as well, since a level curve's steps are
+// free.
+fn direction_lines(chosen: Passed) -> Text {
+  of_curve = chosen.job.curve.direction()
+  if of_curve is :turning { return "" }
+
+  of_output = chosen.output_direction()
+  var text = ""
+  if not (of_curve.ever_falls or of_output.ever_falls) { text.add("The output never falls.\n") }
+  if not (of_curve.ever_rises or of_output.ever_rises) { text.add("The output never rises.\n") }
+  text
 }
 
 fn outside_lines(domain: Domain) -> Text {

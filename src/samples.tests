@@ -36,6 +36,16 @@ pub fn through_in(inputs: Domain, points: [(Str, Str)]) -> Curve {
   curve.from_points(inputs, points.map(((x, y)) => Point { input: number(x), output: number(y) }))
 }
 
+// For the slow models: whether a segment between these two entries keeps the curve's direction.
+pub fn goes_with(curve: Curve, left: Int, right: Int) -> Bool {
+  match curve.direction() {
+    :level => left == right
+    :rising => left <= right
+    :falling => left >= right
+    :turning => true
+  }
+}
+
 pub fn job_for(
   take curve: Curve,
   error: Str,

@@ -3,7 +3,9 @@ import ./curve { Curve }
 import ./device { Rounding, Width }
 import ./domain { InputBits }
 import ./notation
-import ./samples { job_for, polynomial, polynomial_in, through, through_in, working, zone, zoned }
+import ./samples {
+  goes_with, job_for, polynomial, polynomial_in, through, through_in, working, zone, zoned,
+}
 import ./zones { Zone }
 
 test "a straight line needs two entries" {
@@ -50,9 +52,7 @@ fn fewest_even_entries(job: Job) -> Int {
 }
 
 fn fits(job: Job, start: Int, shift: Int, left: Int, right: Int) -> Bool {
-  if job.curve.only_rises() and right < left or job.curve.only_falls() and right > left {
-    return false
-  }
+  if not goes_with(job.curve, left, right) { return false }
 
   for offset in 0..1 << shift {
     output = job.device.interpolate(left, right, offset, shift) else return false

@@ -2,6 +2,7 @@
 // here trusts the search that proposed the table.
 import ./curve { Curve }
 import ./device { Device }
+import ./direction { Direction }
 import ./domain { Input }
 import ./fraction { Fraction }
 import ./lookup { Table }
@@ -51,7 +52,7 @@ pub spec fn passes(job: Job, table: Table) -> Bool {
   table.domain == job.curve.domain
     and (every input in 0..1 << table.domain.bits { is_safe_at(job, table, input) })
     and (every input in table.domain.first..=table.domain.last { passes_at(job, table, input) })
-    and keeps_direction_at(job, table, table.domain.last + 1)
+    and keeps_direction(job, table, table.domain.last, table.domain.last + 1)
 }
 
 // This goes for any input at all, in the working range or not.
@@ -65,22 +66,22 @@ pub spec fn is_in_limits(job: Job, output: Int) -> Bool {
 }
 
 spec fn passes_at(job: Job, table: Table, input: Int) -> Bool {
-  is_close(job, input, table.output(job.device, input)) and keeps_direction_at(job, table, input)
+  is_close(job, input, table.output(job.device, input))
+    and keeps_direction(job, table, input - 1, input)
 }
 
-spec fn keeps_direction_at(job: Job, table: Table, input: Int) -> Bool {
-  if not is_held_to_direction(job.curve, input - 1, input) { return true }
-  output = table.output(job.device, input)
-  previous = table.output(job.device, input - 1)
-  (if job.curve.never_falls() { output >= previous } else { true })
-    and (if job.curve.never_rises() { output <= previous } else { true })
+// Whether the output goes the curve's way from one input to a higher one.
+pub spec fn keeps_direction(job: Job, table: Table, lower: Int, higher: Int) -> Bool {
+  (before, after) = (table.output(job.device, lower), table.output(job.device, higher))
+  match job.curve.true_direction() {
+    :rising => before <= after
+    :falling => before >= after
+    :level => before == after or is_named(job, lower) or is_named(job, higher)
+    :turning => true
+  }
 }
 
-// Any two inputs are, except that a level curve's named values may lie either way.
-pub spec fn is_held_to_direction(curve: Curve, lower: Int, higher: Int) -> Bool {
-  not (curve.never_falls() and curve.never_rises())
-    or (curve.domain.named_output(lower) is none and curve.domain.named_output(higher) is none)
-}
+spec fn is_named(job: Job, input: Int) -> Bool { job.curve.domain.named_output(input) is not none }
 
 // Whether an output is within the error of each zone that has the input, or the job's if none has.
 pub spec fn is_close(job: Job, input: Int, output: Int) -> Bool {
@@ -143,6 +144,26 @@ pub fn Passed.output(self, input: Input) -> Int {
   @table.run(@job.device, input) else panic("a passing table never overflows")
 }
 
+// This goes by every input, and so by the steps to the named values too.
+pub fn Passed.output_direction(self) -> Direction {
+  claim result.ever_rises != every x in 1..1 << @table.domain.bits {
+    @table.output(@job.device, x - 1) >= @table.output(@job.device, x)
+  }
+
+  claim result.ever_falls != every x in 1..1 << @table.domain.bits {
+    @table.output(@job.device, x - 1) <= @table.output(@job.device, x)
+  }
+
+  var ever_rises = false, ever_falls = false
+  for x in 1..1 << @table.domain.bits {
+    (before, after) = (@output(x - 1), @output(x))
+    ever_rises = ever_rises or before < after
+    ever_falls = ever_falls or after < before
+  }
+
+  direction.of(ever_rises, ever_falls)
+}
+
 // Each input beyond the working range gives exactly the value that the user named for its side.
 pub proof fn outside_gives_named_value(passed: Passed, x: Input) {
   spec asked = passed.job.curve.domain
@@ -154,23 +175,13 @@ pub proof fn outside_gives_named_value(passed: Passed, x: Input) {
   claim if x > asked.last and asked.above is some(value) { output == value }
 }
 
-// If the curve only rises, a higher input never gets a lower output, however far apart they are.
-pub proof fn output_never_falls(job: Job, table: Table, lower: Int, higher: Int) {
-  require passes(job, table), job.curve.never_falls(), lower <= higher
-  require is_held_to_direction(job.curve, lower, higher)
-  claim table.output(job.device, lower) <= table.output(job.device, higher)
+// The output keeps the curve's direction between any two inputs, however far apart they are.
+pub proof fn direction_holds_throughout(job: Job, table: Table, lower: Int, higher: Int) {
+  require passes(job, table), lower <= higher
+  claim keeps_direction(job, table, lower, higher)
   decreases higher - lower
 
-  if lower < higher { output_never_falls(job, table, lower, higher - 1) }
-}
-
-pub proof fn output_never_rises(job: Job, table: Table, lower: Int, higher: Int) {
-  require passes(job, table), job.curve.never_rises(), lower <= higher
-  require is_held_to_direction(job.curve, lower, higher)
-  claim table.output(job.device, lower) >= table.output(job.device, higher)
-  decreases higher - lower
-
-  if lower < higher { output_never_rises(job, table, lower, higher - 1) }
+  if lower < higher { direction_holds_throughout(job, table, lower, higher - 1) }
 }
 
 // Fails with the first input that breaks a rule.
@@ -189,14 +200,14 @@ pub fn verify(job: Job, take table: Table) -> Passed {
     }
   }
 
-  (only_rises, only_falls) = (job.curve.only_rises(), job.curve.only_falls())
-  (below, above) = if job.curve.is_level() { (none, none) } else { (domain.below, domain.above) }
-  var worst = read_input(job, table, domain.first), previous = below else worst.output
+  direction = job.curve.direction()
+  var worst = read_input(job, table, domain.first), previous = worst.output
+  if domain.below is some(value) {
+    check_move(direction.at_steps(), value, previous, domain.first)
+  }
+
   for input in domain.first..domain.last + 1 {
-    invariant previous == table.output(
-      job.device,
-      if below is none { max(input - 1, domain.first) } else { input - 1 },
-    )
+    invariant previous == table.output(job.device, max(input - 1, domain.first))
     invariant every done in domain.first..input { passes_at(job, table, done) }
     invariant every done in domain.first..input { is_within(job, table, done, worst.error) }
     invariant every done in domain.first..worst.input {
@@ -205,19 +216,22 @@ pub fn verify(job: Job, take table: Table) -> Passed {
 
     reading = read_input(job, table, input)
     if job.allowed_error_at(input).is_below(reading.error) { fail Fault.too_far(input) }
-    if only_rises and reading.output < previous { fail Fault.falls(input) }
-    if only_falls and reading.output > previous { fail Fault.rises(input) }
+    check_move(direction, previous, reading.output, input)
 
     previous = reading.output
     if worst.error.is_below(reading.error) { worst = reading }
   }
 
-  if above is some(value) {
-    if only_rises and value < previous { fail Fault.falls(domain.last + 1) }
-    if only_falls and value > previous { fail Fault.rises(domain.last + 1) }
+  if domain.above is some(value) {
+    check_move(direction.at_steps(), previous, value, domain.last + 1)
   }
 
   Passed { job, table, worst }
+}
+
+fn check_move(allowed: Direction, previous: Int, output: Int, input: Input) {
+  if output < previous and not allowed.ever_falls { fail Fault.falls(input) }
+  if output > previous and not allowed.ever_rises { fail Fault.rises(input) }
 }
 
 fn read_input(job: Job, table: Table, input: Input) -> Reading {

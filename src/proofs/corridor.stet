@@ -10,15 +10,13 @@ spec fn spans_usable_outputs(job: Job, input: Int, window: WideWindow) -> Bool {
   }
 }
 
-spec fn has_direction(curve: Curve) -> Bool { curve.never_falls() != curve.never_rises() }
-
 // Whether no output may be below the value named for this side, if the direction is to be kept.
 spec fn is_lowest_side(curve: Curve, side: Side) -> Bool {
-  has_direction(curve) and if side is :below { curve.never_falls() } else { curve.never_rises() }
+  curve.true_direction() == if side is :below { Direction.rising } else { Direction.falling }
 }
 
 spec fn is_highest_side(curve: Curve, side: Side) -> Bool {
-  has_direction(curve) and if side is :below { curve.never_rises() } else { curve.never_falls() }
+  curve.true_direction() == if side is :below { Direction.falling } else { Direction.rising }
 }
 
 // Whether the way between this output and a side's named value keeps the curve's direction.
@@ -135,15 +133,8 @@ proof fn output_suits_sides(job: Job, table: Table, input: Int) {
   require passes(job, table), table.domain.first <= input <= table.domain.last
   claim suits_sides(job.curve, table.output(job.device, input))
 
-  if has_direction(job.curve) and job.curve.never_falls() {
-    verify.output_never_falls(job, table, table.domain.first - 1, input)
-    verify.output_never_falls(job, table, input, table.domain.last + 1)
-  }
-
-  if has_direction(job.curve) and job.curve.never_rises() {
-    verify.output_never_rises(job, table, table.domain.first - 1, input)
-    verify.output_never_rises(job, table, input, table.domain.last + 1)
-  }
+  verify.direction_holds_throughout(job, table, table.domain.first - 1, input)
+  verify.direction_holds_throughout(job, table, input, table.domain.last + 1)
 }
 
 proof fn ceiling_is_least(bound: Ratio, ceiling: Int, number: Int) {
