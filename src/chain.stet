@@ -1,14 +1,15 @@
-// Finds the fewest segments that run through a corridor, and the entries at their ends.
+// Finds the fewest pieces that run through a corridor, and the entries at their ends.
 //
 // An entry doesn't have to lie on the curve. Moving it toward the outside of a bend shares the
-// error between the two sides of the line, which lets a segment be longer. So this is a shortest
-// path through knots, each of which is one possible entry at one input.
+// error between the two sides of the line, which lets a piece be longer. So this is a shortest
+// path through knots, each of which is one possible entry at one place.
 import ./corridor { Corridor, Range, Window }
 import ./device { Entry }
-import ./lookup { Segment }
+import ./fit
+import ./piece { Piece }
 
-// There's one more entry than there are segments.
-pub data Chain { segments: List<Segment>, entries: List<Entry> }
+// There's one more entry than there are pieces.
+pub data Chain { pieces: List<Piece>, entries: List<Entry> }
 
 // How many entries to try on each side of the best one: some that are spread evenly up to the
 // window's end, and some that are right beside the best. A narrower window has all of its tried.
@@ -17,7 +18,7 @@ pub data Tries { spread: Int, beside: Int = 0 }
 pub const usual_tries = Tries { spread: 8 }
 
 // About how many knots go on to the next round of `from_leaders`. Its time is in proportion, and
-// more than this seldom saves a segment.
+// more than this seldom saves a piece.
 const leaders_per_round = 512
 
 // An entry, how far it is from the curve, and the cheapest way that has been found to reach it.
@@ -25,37 +26,37 @@ const leaders_per_round = 512
 // arithmetic.
 data Knot { entry: Entry, drift: Int, arrival: Cost? = none, previous: Link? = none }
 
-// The segment that ends at a knot, and which of the knots at its start it comes from.
-data Link { segment: Segment, knot: Size }
+// The piece that ends at a knot, and which of the knots at its start it comes from.
+data Link { piece: Piece, knot: Size }
 
-// Fewer segments are better. Between equals, so are entries that drift less far from the curve.
-data Cost { segments: Int, drift: Int }
+// Fewer pieces are better. Between equals, so are entries that drift less far from the curve.
+data Cost { pieces: Int, drift: Int }
 
 Cost is Ordered
 
-// Returns none if the segments that are allowed can't get through.
+// Returns none if the pieces that are allowed can't get through.
 pub fn shortest(
   corridor: Corridor,
-  is_allowed: fn(Segment) -> Bool,
+  is_allowed: fn(Piece) -> Bool,
   tries: Tries = usual_tries,
 ) -> Chain? {
   var knots = starting_knots(corridor, tries), is_blocked = List<Bool>()
-  for start in 0..corridor.windows.size {
-    if knots[start].is_empty() { continue }
+  for place in 0..corridor.windows.size {
+    if knots[place].is_empty() { continue }
     is_blocked.clear()
-    is_blocked.grow_by(knots[start].size, false)
+    is_blocked.grow_by(knots[place].size, false)
     for shift in 0..=corridor.domain.bits {
-      segment = Segment { start, shift }
-      if not is_allowed(segment) { continue }
-      knots.edit_two(start, end_place(corridor, segment), (lefts, rights) => {
-        var to_beat = cost_to_beat(corridor, segment, rights)
+      piece = Piece { place, shift }
+      if not is_allowed(piece) { continue }
+      knots.edit_two(place, end_place(corridor, piece), (lefts, rights) => {
+        var to_beat = cost_to_beat(corridor, piece, rights)
         for index, left in lefts {
           onward = left.onward_cost() else continue
           if is_blocked[index] or (to_beat is some(known) and known <= onward) { continue }
-          match corridor.right_entries(segment, left.entry) {
+          match fit.right_entries(corridor, piece, left.entry) {
             :fits(range) => {
-              cross(corridor, Link { segment, knot: index }, left, range, tries, edit rights)
-              to_beat = cost_to_beat(corridor, segment, rights)
+              cross(corridor, Link { piece, knot: index }, left, range, tries, edit rights)
+              to_beat = cost_to_beat(corridor, piece, rights)
             }
             :near_miss => {}
             :blocked => is_blocked[index] = true
@@ -68,65 +69,63 @@ pub fn shortest(
   trace_back(knots)
 }
 
-// A beam search. Each round adds one segment, of any length, to the knots that have got furthest.
+// A beam search. Each round adds one piece, of any length, to the knots that have got furthest.
 // Those close in on a corner and then leave from it, wherever it is. The chain may not be the
 // shortest, and there's none if all the leaders get stuck.
 pub fn from_leaders(corridor: Corridor) -> Chain? {
-  var knots = starting_knots(corridor, usual_tries), ends: List<Size> = [0], segments = 0
+  var knots = starting_knots(corridor, usual_tries), ends: List<Size> = [0], pieces = 0
   while not ends.is_empty() and knots[corridor.windows.size].is_empty() {
-    leaders = furthest_knots(knots, ends, segments)
+    leaders = furthest_knots(knots, ends, pieces)
     ends.clear()
-    for (start, index) in leaders {
-      left = knots[start][index]
+    for (place, index) in leaders {
+      left = knots[place][index]
       for shift in 0..=corridor.domain.bits {
-        segment = Segment { start, shift }
-        range = match corridor.right_entries(segment, left.entry) {
+        piece = Piece { place, shift }
+        range = match fit.right_entries(corridor, piece, left.entry) {
           :fits(entries) => entries
           :near_miss => continue
           :blocked => break
         }
 
-        end = end_place(corridor, segment)
-        cross(corridor, Link { segment, knot: index }, left, range, usual_tries, edit knots[end])
+        end = end_place(corridor, piece)
+        cross(corridor, Link { piece, knot: index }, left, range, usual_tries, edit knots[end])
         ends.push(end)
       }
     }
 
     ends.sort()
     ends.dedup()
-    segments += 1
+    pieces += 1
   }
 
   trace_back(knots)
 }
 
-// Of the knots at these sorted inputs that take just so many segments to reach, returns the
-// furthest, each as its input and its index there.
-fn furthest_knots(knots: [List<Knot>], inputs: [Size], segments: Int) -> List<(Size, Size)> {
+// Of the knots at these sorted places that take just so many pieces to reach, returns the
+// furthest, each as its place and its index there.
+fn furthest_knots(knots: [List<Knot>], places: [Size], pieces: Int) -> List<(Size, Size)> {
   var furthest = List<(Size, Size)>()
-  for input in reverse inputs {
+  for place in reverse places {
     if furthest.size >= leaders_per_round { break }
-    for index, knot in knots[input] {
-      if knot.arrival?.segments == segments { furthest.push((input, index)) }
+    for index, knot in knots[place] {
+      if knot.arrival?.pieces == pieces { furthest.push((place, index)) }
     }
   }
 
   furthest
 }
 
-// Returns a place for the knots at each input, which are made when a segment first ends there. The
-// extra place is for the final entry, which lies beyond the inputs.
+// Returns a list for the knots at each place, which are made when a piece first ends there. The
+// extra list is for the final entry, which lies beyond the inputs.
 fn starting_knots(corridor: Corridor, tries: Tries) -> List<List<Knot>> {
   var knots = List.filled(corridor.windows.size + 1, List<Knot>())
   first = corridor.windows[0]
   knots[0] = entries_to_try(first, tries)
-    .map(entry => Knot { ..Knot(entry, first.best), arrival: Cost { segments: 0, drift: 0 } })
+    .map(entry => Knot { ..Knot(entry, first.best), arrival: Cost { pieces: 0, drift: 0 } })
   knots
 }
 
-fn end_place(corridor: Corridor, segment: Segment) -> Size {
-  min(segment.end(), corridor.windows.size)
-}
+fn end_place(corridor: Corridor, piece: Piece) -> Size { min(piece.end(), corridor.windows.size) }
 
 fn entries_to_try(window: Window, tries: Tries = usual_tries) -> List<Entry> {
   var entries = List<Entry>()
@@ -145,10 +144,10 @@ fn entries_to_try(window: Window, tries: Tries = usual_tries) -> List<Entry> {
   entries
 }
 
-// A segment that costs this much is no cheaper a way to any knot at its end. Most aren't, and this
+// A piece that costs this much is no cheaper a way to any knot at its end. Most aren't, and this
 // is much quicker than checking their inputs. It's none if any cost might do.
-fn cost_to_beat(corridor: Corridor, segment: Segment, rights: [Knot]) -> Cost? {
-  if segment.end() >= corridor.windows.size { return none }
+fn cost_to_beat(corridor: Corridor, piece: Piece, rights: [Knot]) -> Cost? {
+  if piece.end() >= corridor.windows.size { return none }
   var dearest = try rights.first()?.arrival
   for right in rights {
     cost = try right.arrival
@@ -158,7 +157,7 @@ fn cost_to_beat(corridor: Corridor, segment: Segment, rights: [Knot]) -> Cost? {
   dearest
 }
 
-// Draws a segment from a knot to the entries in a range, and improves the knots at its end.
+// Draws a piece from a knot to the entries in a range, and improves the knots at its end.
 fn cross(
   corridor: Corridor,
   link: Link,
@@ -167,13 +166,13 @@ fn cross(
   tries: Tries,
   edit rights: List<Knot>,
 ) {
-  cost = left.onward_cost() else panic("a segment starts at a knot that was reached")
-  if corridor.windows.get(link.segment.end()) is some(window) {
+  cost = left.onward_cost() else panic("a piece starts at a knot that was reached")
+  if corridor.windows.get(link.piece.end()) is some(window) {
     if rights.is_empty() {
       rights = entries_to_try(window, tries).map(entry => Knot(entry, window.best))
     }
 
-    // The limit is for time, which goes as the square of the number of knots at an input.
+    // The limit is for time, which goes as the square of the number of knots at a place.
     if corridor.has_zones and rights.size < 3 * (tries.spread + tries.beside) {
       add_missed_entry(window, range, edit rights)
     }
@@ -182,14 +181,14 @@ fn cross(
       if range.low <= right.entry <= range.high { right.offer(cost, link) }
     }
   } else {
-    aim = final_aim(corridor, link.segment, left.entry)
+    aim = final_aim(corridor, link.piece, left.entry)
     var last = Knot(range.closest_to(aim), aim)
     last.offer(cost, link)
     rights.push(last)
   }
 }
 
-// A segment that crosses a tight zone can end at only a few entries, which may all lie between the
+// A piece that crosses a tight zone can end at only a few entries, which may all lie between the
 // ones that a loose window tries.
 fn add_missed_entry(window: Window, range: Range, edit knots: List<Knot>) {
   entry = range.closest_to(window.best)
@@ -200,9 +199,9 @@ fn add_missed_entry(window: Window, range: Range, edit knots: List<Knot>) {
 
 fn Knot.new(entry: Entry, aim: Int) -> Knot { Knot { entry, drift: (entry - aim).abs() } }
 
-// The cost of arriving anywhere by one more segment from this knot. It's none if it wasn't reached.
+// The cost of arriving anywhere by one more piece from this knot. It's none if it wasn't reached.
 fn Knot.onward_cost(self) -> Cost? {
-  @arrival.map(so_far => Cost { segments: so_far.segments + 1, drift: so_far.drift + @drift })
+  @arrival.map(so_far => Cost { pieces: so_far.pieces + 1, drift: so_far.drift + @drift })
 }
 
 fn Knot.offer(edit self, cost: Cost, link: Link) {
@@ -212,22 +211,22 @@ fn Knot.offer(edit self, cost: Cost, link: Link) {
 }
 
 // The curve has no value at the final entry, so aim it at the curve's value for the last input.
-fn final_aim(corridor: Corridor, segment: Segment, left: Entry) -> Int {
-  last_offset = corridor.last_offset(segment)
+fn final_aim(corridor: Corridor, piece: Piece, left: Entry) -> Int {
+  last_offset = fit.last_offset_in(corridor, piece)
   if last_offset == 0 { return left }
-  last_rise = corridor.windows[segment.start + last_offset].best - left
-  left + last_rise * (1 << segment.shift) / last_offset
+  last_rise = corridor.windows[piece.place + last_offset].best - left
+  left + last_rise * (1 << piece.shift) / last_offset
 }
 
 fn trace_back(knots: [List<Knot>]) -> Chain? {
   var knot =
     try knots[knots.size - 1].min_by(last => last.onward_cost() else panic("it was reached"))
-  var segments = List<Segment>(), entries: List<Entry> = [knot.entry]
+  var pieces = List<Piece>(), entries: List<Entry> = [knot.entry]
   while knot.previous is some(link) {
-    knot = knots[link.segment.start][link.knot]
-    segments.push(link.segment)
+    knot = knots[link.piece.place][link.knot]
+    pieces.push(link.piece)
     entries.push(knot.entry)
   }
 
-  Chain { segments: segments.reversed(), entries: entries.reversed() }
+  Chain { pieces: pieces.reversed(), entries: entries.reversed() }
 }

@@ -8,21 +8,21 @@ fn signed16(job: Job) -> Corridor {
 
 test "entries stay on the curve if they can" {
   chain = try shortest(signed16(job_for(polynomial(8, "10 3"), "50")), _ => true)
-  expect chain == Chain { segments: [Segment { start: 0, shift: 8 }], entries: [10, 778] }
+  expect chain == Chain { pieces: [Piece { place: 0, shift: 8 }], entries: [10, 778] }
 }
 
-test "entries leave the curve if that saves a segment" {
+test "entries leave the curve if that saves a piece" {
   // The chord of this arch is 16 from its top, so its middle has to move up to 8, once rounded.
   arch = signed16(job_for(through(3, [("0", "0"), ("4", "16"), ("7", "0")]), "8"))
   expect (try shortest(arch, _ => true)).entries == [7, 8]
 }
 
-test "a segment ends at a corner" {
+test "a piece ends at a corner" {
   corner = signed16(job_for(through(4, [("0", "0"), ("2", "200"), ("15", "70")]), "0"))
   chain = try shortest(corner, _ => true)
-  expect chain.segments == [Segment { start: 0, shift: 1 }, Segment { start: 2, shift: 4 }]
+  expect chain.pieces == [Piece { place: 0, shift: 1 }, Piece { place: 2, shift: 4 }]
   expect chain.entries == [0, 200, 40]
-  expect shortest(corner, segment => segment.shift == 2) is none
+  expect shortest(corner, piece => piece.shift == 2) is none
 }
 
 test "a narrow window is tried in full, and a wide one at its ends and its best" {
@@ -36,16 +36,16 @@ test "the entries beside the best are tried too, as far as the window has them" 
   expect entries_to_try(window, Tries { spread: 2, beside: 2 }) == [76, 77, 78, 79, 577, 1077]
 }
 
-test "the leaders land on a corner by the bits of its input, and leave it in one segment" {
+test "the leaders land on a corner by the bits of its input, and leave it in one piece" {
   corner = signed16(job_for(through(8, [("0", "0"), ("37", "74"), ("255", "-144")]), "0"))
   chain = try from_leaders(corner)
-  expect chain.segments.map(segment => segment.shift) == [5, 2, 0, 8]
+  expect chain.pieces.map(piece => piece.shift) == [5, 2, 0, 8]
   expect chain.entries == [0, 64, 72, 74, -182]
 }
 
-test "the leaders try a long segment even though a shorter one's slopes are too coarse" {
+test "the leaders try a long piece even though a shorter one's slopes are too coarse" {
   line = signed16(job_for(polynomial(6, "0 11/64"), "0.5"))
-  expect line.right_entries(Segment { start: 0, shift: 4 }, 0) == :near_miss
+  expect fit.right_entries(line, Piece { place: 0, shift: 4 }, 0) == :near_miss
   expect (try from_leaders(line)).entries == [0, 11]
 }
 

@@ -8,8 +8,8 @@ import ./device { Device, Entry }
 import ./direction { Direction }
 import ./domain { Domain, Input, Side }
 import ./fraction { Fraction }
-import ./hull { Hull, Line }
-import ./lookup { Segment, Storage, Table }
+import ./hull { Hull }
+import ./lookup { Storage, Table }
 import ./ratio { Ratio }
 import ./span { Span }
 import ./verify { Job, is_close, is_in_limits, is_near, passes }
@@ -29,8 +29,8 @@ pub data Range { low: Entry, high: Entry } where low <= high
 // The outputs that one input may have, and the one of them that's closest to the curve.
 pub data Window { low: Entry, best: Entry, high: Entry } where low <= best <= high
 
-// The working range's windows, for a table whose entries are of one type. In a corridor, inputs and
-// the starts of segments count from the start of that range.
+// The working range's windows, for a table whose entries are of one type. A window's index is its
+// input's place.
 pub data Corridor {
   domain: Domain,
   device: Device,
@@ -41,12 +41,6 @@ pub data Corridor {
   floor: Hull,    // Of the windows' low ends.
   ceiling: Hull,  // Of their high ends, negated.
 }
-
-// Whether a segment can be drawn from a given entry.
-pub type Fit =
-  | fits(Range)  // These are the entries that it may end at.
-  | near_miss    // A longer segment might still fit, since it has finer slopes to choose from.
-  | blocked      // No longer segment fits either.
 
 // The same as a Window, before it's cut down to what can be stored.
 data WideWindow { low: Int, best: Int, high: Int }
@@ -264,6 +258,8 @@ fn trim_for_rising(edit windows: [Window]) {
   }
 }
 
+pub fn Corridor.usable_entries(self) -> Range { usable_entries(@device, @storage) }
+
 fn usable_entries(device: Device, storage: Storage) -> Range {
   Range { low: max(storage.lowest, device.lowest()), high: min(storage.highest, device.highest()) }
 }
@@ -284,58 +280,3 @@ fn closest_in(bounds: Span, number: Integer) -> Int {
 fn is_above(number: Integer, limit: Int) -> Bool { number.compare(Integer.from_int(limit)) > 0 }
 
 fn is_under(number: Integer, limit: Int) -> Bool { number.compare(Integer.from_int(limit)) < 0 }
-
-// The offset of the last input in a segment, which may reach past the inputs.
-pub fn Corridor.last_offset(self, segment: Segment) -> Int {
-  min(segment.end(), @windows.size) - 1 - segment.start
-}
-
-// Given the entry at a segment's start, returns the entries at its end that keep each input between
-// them in its window, with no overflow, and that don't go against the curve's direction.
-pub fn Corridor.right_entries(self, segment: Segment, left: Entry) -> Fit {
-  var (low, high) = @safe_rises(segment, left) else return :blocked
-  step = 1 << segment.shift
-  bias = @device.bias(segment.shift)
-
-  last_offset = @last_offset(segment)
-  if last_offset > hull.min_span {
-    last = segment.start + last_offset
-    upside_down = Line { segment, left: -left, bias: u16(step - 1 - bias) }
-    low = max(low, @floor.least_rise(Line { segment, left, bias: u16(bias) }, last))
-    high = min(high, -@ceiling.least_rise(upside_down, last))
-  } else {
-    // The last offset limits the rise most, so starting there saves most of the divisions.
-    for turn in 0..last_offset {
-      offset = if turn == 0 { last_offset } else { turn }
-      window = @windows[segment.start + offset]
-      least_product = (window.low - left) * step - bias
-      greatest_product = (window.high - left + 1) * step - 1 - bias
-      if low * offset < least_product { low = least_product.ceil_div(offset) }
-      if high * offset > greatest_product { high = greatest_product.floor_div(offset) }
-      if low > high { break }
-    }
-  }
-
-  // Rounding the two limits to whole rises can part them by one, but not by more.
-  if low > high {
-    return if low - high == 1 { :near_miss } else { :blocked }
-  }
-
-  :fits(Range { low: left + low, high: left + high })
-}
-
-// Returns the lowest and highest rise across a segment, whatever the windows inside it.
-fn Corridor.safe_rises(self, segment: Segment, left: Entry) -> (Int, Int)? {
-  _ = try @device.fit((1 << segment.shift) - 1)
-  usable = usable_entries(@device, @storage)
-  var low = max(usable.low - left, @device.lowest())
-  var high = min(usable.high - left, @device.highest())
-
-  // The product is largest at the last offset.
-  last_offset = @last_offset(segment)
-  (least, greatest) = (@device.lowest(), @device.highest() - @device.bias(segment.shift))
-  if low * last_offset < least { low = least / last_offset }
-  if high * last_offset > greatest { high = greatest / last_offset }
-
-  (if @direction.ever_falls { low } else { 0 }, if @direction.ever_rises { high } else { 0 })
-}

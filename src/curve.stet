@@ -7,7 +7,7 @@ import ./domain { Domain }
 import ./fraction { Fraction }
 import ./ratio { Ratio }
 
-// A value's index is its input's *place*, which counts from the start of the working range.
+// A value's index is its input's place in the working range.
 pub data Curve { domain: Domain, values: List<Fraction> } where values.size == domain.size()
 
 pub data Point { input: Fraction, output: Fraction }

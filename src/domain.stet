@@ -5,6 +5,9 @@ pub type InputBits = Int where 1 <= it <= 16, "must be from 1 to 16"
 
 pub type Input = Int where 0 <= it < 1 << 16
 
+// How far an input is from the start of the working range.
+pub type Place = Int where 0 <= it < 1 << 16
+
 pub type Side = below | above
 
 // The working range runs from first to last. It has every input, unless the user chose it.

@@ -3,7 +3,8 @@ import ./chain { Chain, Tries }
 import ./corridor { Corridor }
 import ./device { Entry, Shift }
 import ./domain { Domain }
-import ./lookup { Segment, Spacing, Storage, Table }
+import ./lookup { Spacing, Storage, Table }
+import ./piece { Piece }
 import ./verify { Job, Passed, passes }
 
 // The smallest passing table that was found of each kind. A narrow width may rule out crowded ones.
@@ -85,7 +86,7 @@ fn even_tables(corridor: Corridor) -> List<Table> {
 
   listing = table_in(corridor, :every_input, corridor.windows.map(window => window.best))
   for shift in even_shifts(corridor.domain) {
-    if chain.shortest(corridor, segment => segment.shift == shift, even_tries(corridor, shift))
+    if chain.shortest(corridor, piece => piece.shift == shift, even_tries(corridor, shift))
         is some(found) {
       return [listing, table_in(corridor, :even(shift), found.entries)]
     }
@@ -142,11 +143,8 @@ fn leaders_table(corridor: Corridor) -> Table? {
 fn grid_table(corridor: Corridor) -> Table? {
   claim if result is some(table) { table.spacing is :crowded(_) }
 
-  found = try chain.shortest(
-    corridor,
-    segment => is_on_grid(segment, corridor.domain),
-    grid_tries(corridor),
-  )
+  found =
+    try chain.shortest(corridor, piece => is_on_grid(piece, corridor.domain), grid_tries(corridor))
   crowded_table(corridor, found)
 }
 
@@ -165,9 +163,9 @@ fn any_start_table(corridor: Corridor) -> Table? {
 // Trying every length at every start, with all the usual entries, would take too long. So each
 // length gets at most 2^19 inputs' worth of segments, at evenly spread starts. For a 16-bit working
 // range those are an eighth of the length apart, and up to 9 bits every start is tried.
-fn is_on_grid(segment: Segment, domain: Domain) -> Bool {
+fn is_on_grid(piece: Piece, domain: Domain) -> Bool {
   bits = domain.working_bits()
-  segment.start % (1 << max(min(segment.shift, bits) + bits - 19, 0)) == 0
+  piece.place % (1 << max(min(piece.shift, bits) + bits - 19, 0)) == 0
 }
 
 // A segment that crosses a tight zone can start at only a few of a loose window's entries. So with
@@ -187,10 +185,8 @@ fn even_tries(corridor: Corridor, shift: Shift) -> Tries {
   Tries { spread: (1 << shift).clamp(on_grid, 4 * on_grid) }
 }
 
-// A table's segments start at real inputs, and a chain's count from the start of the working range.
 fn crowded_table(corridor: Corridor, found: Chain) -> Table {
-  first = corridor.domain.first
-  segments = found.segments.map(segment => Segment { ..segment, start: first + segment.start })
+  segments = found.pieces.map(piece => piece.to_segment(corridor.domain))
   table_in(corridor, :crowded(segments), found.entries)
 }
 
