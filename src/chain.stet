@@ -3,10 +3,11 @@
 // An entry doesn't have to lie on the curve. Moving it toward the outside of a bend shares the
 // error between the two sides of the line, which lets a piece be longer. So this is a shortest
 // path through knots, each of which is one possible entry at one place.
-import ./corridor { Corridor, Range, Window }
+import ./corridor { Corridor, Window }
 import ./device { Entry }
 import ./fit
 import ./piece { Piece }
+import ./span { Span }
 
 // There's one more entry than there are pieces.
 pub data Chain { pieces: List<Piece>, entries: List<Entry> }
@@ -162,7 +163,7 @@ fn cross(
   corridor: Corridor,
   link: Link,
   left: Knot,
-  range: Range,
+  range: Span,
   tries: Tries,
   edit rights: List<Knot>,
 ) {
@@ -178,7 +179,7 @@ fn cross(
     }
 
     for edit right in rights {
-      if range.low <= right.entry <= range.high { right.offer(cost, link) }
+      if range.has(right.entry) { right.offer(cost, link) }
     }
   } else {
     aim = final_aim(corridor, link.piece, left.entry)
@@ -190,10 +191,10 @@ fn cross(
 
 // A piece that crosses a tight zone can end at only a few entries, which may all lie between the
 // ones that a loose window tries.
-fn add_missed_entry(window: Window, range: Range, edit knots: List<Knot>) {
+fn add_missed_entry(window: Window, range: Span, edit knots: List<Knot>) {
   entry = range.closest_to(window.best)
   if not (window.low <= entry <= window.high) { return }
-  if knots.any(knot => range.low <= knot.entry <= range.high) { return }
+  if knots.any(knot => range.has(knot.entry)) { return }
   knots.push(Knot(entry, window.best))
 }
 

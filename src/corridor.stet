@@ -23,9 +23,6 @@ pub type Impossible =
   | against_direction(side: Side, value: Int, bound: Int)  // The value may not pass the bound.
   | outside_storage  // No one type of entry holds all the outputs.
 
-// Both ends are included.
-pub data Range { low: Entry, high: Entry } where low <= high
-
 // The outputs that one input may have, and the one of them that's closest to the curve.
 pub data Window { low: Entry, best: Entry, high: Entry } where low <= best <= high
 
@@ -140,9 +137,9 @@ fn wide_window(job: Job, input: Input, exact: Fraction) -> WideWindow {
     max(low.value(), bounds.first),
   )
   WideWindow {
-    low: closest_in(bounds, low),
-    best: closest_in(bounds, exact.rounded(:half_even)),
-    high: closest_in(bounds, high),
+    low: bounds.closest_to(closest_int(low)),
+    best: closest_int(exact.rounded(:half_even)),
+    high: bounds.closest_to(closest_int(high)),
   }
 }
 
@@ -210,15 +207,12 @@ fn narrowed(
     corridor.storage == storage and corridor.domain == job.curve.domain
   }
 
-  usable = try usable_entries(job.device, storage).within(between)
+  usable = try storage.range().overlap(between)
   var windows = List<Window>()
   for window in wide {
-    if window.low > usable.high or window.high < usable.low { return none }
-    windows.push(Window {
-      low: usable.closest_to(window.low),
-      best: usable.closest_to(window.best),
-      high: usable.closest_to(window.high),
-    })
+    outputs = try usable.overlap(Span { first: window.low, last: window.high })
+    best = outputs.closest_to(window.best)
+    windows.push(Window { low: outputs.first, best, high: outputs.last })
   }
 
   if not direction.ever_falls { trim_for_rising(edit windows) }
@@ -258,23 +252,8 @@ fn trim_for_rising(edit windows: [Window]) {
   }
 }
 
-pub fn Corridor.usable_entries(self) -> Range { usable_entries(@device, @storage) }
-
-fn usable_entries(device: Device, storage: Storage) -> Range {
-  Range { low: max(storage.lowest, device.lowest()), high: min(storage.highest, device.highest()) }
-}
-
-pub fn Range.closest_to(self, number: Int) -> Entry { number.clamp(@low, @high) }
-
-fn Range.within(self, bounds: Span) -> Range? {
-  (low, high) = (max(@low, bounds.first), min(@high, bounds.last))
-  if low <= high { Range { low, high } } else { none }
-}
-
-fn closest_in(bounds: Span, number: Integer) -> Int {
-  if is_under(number, bounds.first) { return bounds.first }
-  if is_above(number, bounds.last) { return bounds.last }
-  number.to_int() else panic("a number between two Ints is an Int")
+fn closest_int(number: Integer) -> Int {
+  number.to_int() else if number.negative { Int.min_value() } else { Int.max_value() }
 }
 
 fn is_above(number: Integer, limit: Int) -> Bool { number.compare(Integer.from_int(limit)) > 0 }

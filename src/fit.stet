@@ -1,15 +1,16 @@
 // Works out where a piece may end, for the search. None of this is proved, since `verify` checks
 // each table that comes of it.
-import ./corridor { Corridor, Range }
+import ./corridor { Corridor }
 import ./device { Entry }
 import ./hull { Line }
 import ./piece { Piece }
+import ./span { Span }
 
 // Whether a piece can be drawn from a given entry.
 pub type Fit =
-  | fits(Range)  // These are the entries that it may end at.
-  | near_miss    // A longer piece might still fit, since it has finer slopes to choose from.
-  | blocked      // No longer piece fits either.
+  | fits(Span)  // These are the entries that it may end at.
+  | near_miss   // A longer piece might still fit, since it has finer slopes to choose from.
+  | blocked     // No longer piece fits either.
 
 // The offset of the last input in a piece, which may reach past the inputs.
 pub fn last_offset_in(corridor: Corridor, piece: Piece) -> Int {
@@ -50,25 +51,23 @@ pub fn right_entries(corridor: Corridor, piece: Piece, left: Entry) -> Fit {
     return if low - high == 1 { :near_miss } else { :blocked }
   }
 
-  :fits(Range { low: left + low, high: left + high })
+  :fits(Span { first: left + low, last: left + high })
 }
 
 // Returns the lowest and highest rise across a piece, whatever the windows inside it.
 fn safe_rises(corridor: Corridor, piece: Piece, left: Entry) -> (Int, Int)? {
-  _ = try corridor.device.fit((1 << piece.shift) - 1)
-  usable = corridor.usable_entries()
-  var low = max(usable.low - left, corridor.device.lowest())
-  var high = min(usable.high - left, corridor.device.highest())
+  (device, storage, direction) = (corridor.device, corridor.storage, corridor.direction)
+  _ = try device.fit((1 << piece.shift) - 1)
+
+  // The right entry has to fit its type and the width, and the rise has to fit the width too.
+  var low = max(max(storage.lowest, device.lowest()) - left, device.lowest())
+  var high = min(min(storage.highest, device.highest()) - left, device.highest())
 
   // The product is largest at the last offset.
   last_offset = last_offset_in(corridor, piece)
-  (least, greatest) =
-    (corridor.device.lowest(), corridor.device.highest() - corridor.device.bias(piece.shift))
+  (least, greatest) = (device.lowest(), device.highest() - device.bias(piece.shift))
   if low * last_offset < least { low = least / last_offset }
   if high * last_offset > greatest { high = greatest / last_offset }
 
-  (
-    if corridor.direction.ever_falls { low } else { 0 },
-    if corridor.direction.ever_rises { high } else { 0 },
-  )
+  (if direction.ever_falls { low } else { 0 }, if direction.ever_rises { high } else { 0 })
 }

@@ -26,7 +26,7 @@ test "the right entries are just those that the device can use" (
       if not (output is some(value) and window.low <= value <= window.high) { works = false }
     }
 
-    expect works == (found is :fits(range) and range.low <= right <= range.high)
+    expect works == (found is :fits(range) and range.has(right))
   }
 }
 
@@ -51,14 +51,14 @@ test "a long piece doesn't miss a narrow window among wide ones, wherever it is"
       if not (window.low <= output <= window.high) { works = false }
     }
 
-    expect works == (found is :fits(range) and range.low <= right <= range.high)
+    expect works == (found is :fits(range) and range.has(right))
   }
 }
 
 test "a piece with one input can rise by the whole width" {
   corridor = all_for(job_for(polynomial(3, "0 1/7"), "1", width: 8))[0]
   expect right_entries(corridor, Piece { place: 7, shift: 2 }, 0)
-    == :fits(Range { low: 0, high: 127 })
+    == :fits(Span { first: 0, last: 127 })
 }
 
 type Start = Int where 0 <= it < 64

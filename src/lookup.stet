@@ -1,6 +1,7 @@
 // A lookup table, and the output that the device gets from it.
 import ./device { Device, Entry, Shift, line_stays_between }
 import ./domain { Domain, Input, InputBits }
+import ./span { Span }
 
 // The integer types that entries can be stored in.
 pub table Storage | c_name: Str | bytes: Int | lowest: Entry  | highest: Entry {
@@ -23,6 +24,8 @@ claim every storage: Storage {
     storage.c_name == "uint{bits}_t" and storage.lowest == 0 and storage.highest == (1 << bits) - 1
   }
 }
+
+pub fn Storage.range(self) -> Span { Span { first: @lowest, last: @highest } }
 
 // The inputs from one entry up to the next. The last segment may reach past the working range.
 pub data Segment { start: Input, shift: Shift }
