@@ -113,6 +113,10 @@ pub fn Fraction.rounded(self, rounding: Round) -> Integer {
   @top.div_rounded(@bottom, rounding) else panic("a fraction's bottom is never zero")
 }
 
+pub fn closest_int(number: Integer) -> Int {
+  number.to_int() else if number.negative { Int.min_value() } else { Int.max_value() }
+}
+
 // Rounds the number to four decimal places. The result is in ten-thousandths.
 fn Fraction.shown(self, rounding: Round) -> Fraction {
   scale = whole(10.pow(shown_places))

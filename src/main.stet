@@ -3,10 +3,10 @@ import cli
 import io
 import system
 import ./c_source
-import ./corridor { Impossible }
 import ./curve { Curve, PointsError }
 import ./device { Device, Rounding, Width }
 import ./domain { Domain, InputBits, Side }
+import ./feasibility { Impossible }
 import ./fraction { Fraction, Limit }
 import ./notation
 import ./report

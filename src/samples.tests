@@ -61,6 +61,11 @@ pub fn job_for(
   }
 }
 
+// A job with the working range 1..3, and a width that any named value fits.
+pub fn stepped_job(coefficients: Str, error: Str, below: Int?, above: Int?) -> Job {
+  job_for(polynomial_in(working(3, 1, 3, below, above), coefficients), error, width: 64)
+}
+
 pub fn limited(take job: Job, first: Int, last: Int) -> Job {
   Job { ..job, output_limits: Span { first, last } }
 }

@@ -3,6 +3,7 @@ import ./chain { Chain, Tries }
 import ./corridor { Corridor }
 import ./device { Entry, Shift }
 import ./domain { Domain }
+import ./feasibility
 import ./lookup { Spacing, Storage, Table }
 import ./piece { Piece }
 import ./verify { Job, Passed, passes }
@@ -17,7 +18,7 @@ pub fn find(job: Job) -> Found {
   }
 
   claim if fails reason {
-    corridor.is_true_of(job, reason) and corridor.names_lowest_input(job, reason)
+    feasibility.is_true_of(job, reason) and feasibility.names_lowest_input(job, reason)
   }
 
   claim if succeeds {

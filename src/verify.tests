@@ -1,5 +1,7 @@
 import ./device { Entry }
-import ./samples { job_for, limited, polynomial, polynomial_in, through, working, zone, zoned }
+import ./samples {
+  job_for, limited, polynomial, polynomial_in, stepped_job, through, working, zone, zoned,
+}
 
 fn listed(take entries: List<Entry>) -> Table {
   Table { domain: domain.whole(2), spacing: :every_input, storage: :signed32, entries }
@@ -80,9 +82,9 @@ test "a zone's error takes the place of the job's, at just its inputs" {
   expect verify(job, listed([1, 13, 20, 32])) fails :too_far(3)
 }
 
-// The working range is 1..3, and the table gives just the curve there.
+// The table gives just the curve in the working range.
 fn verify_with(coefficients: Str, below: Int?, above: Int?) -> Reading {
-  job = limited(job_for(polynomial_in(working(3, 1, 3, below, above), coefficients), "0"), -99, 99)
+  job = limited(stepped_job(coefficients, "0", below, above), -99, 99)
   entries = job.curve.values.map(exact => Entry(exact.rounded(:floor).to_int() else panic("small")))
   table = Table { domain: job.curve.domain, spacing: :every_input, storage: :signed8, entries }
   verify(job, table).worst

@@ -1,12 +1,12 @@
-part of corridor
+part of feasibility
 
 spec fn is_usable(job: Job, input: Int, output: Int) -> Bool {
   is_close(job, input, output) and job.device.holds(output) and is_in_limits(job, output)
 }
 
-spec fn spans_usable_outputs(job: Job, input: Int, window: WideWindow) -> Bool {
+spec fn spans_usable_outputs(job: Job, input: Int, outputs: Span) -> Bool {
   every output: Int {
-    if is_usable(job, input, output) { window.low <= output <= window.high }
+    if is_usable(job, input, output) { outputs.first <= output <= outputs.last }
   }
 }
 
