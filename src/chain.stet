@@ -5,22 +5,13 @@
 // path through knots, each of which is one possible entry at one place.
 import ./corridor { Corridor, Window }
 import ./device { Entry }
+import ./effort { Tries, leaders_per_round, usual_tries }
 import ./fit
 import ./piece { Piece }
 import ./span { Span }
 
 // There's one more entry than there are pieces.
 pub data Chain { pieces: List<Piece>, entries: List<Entry> }
-
-// How many entries to try on each side of the best one: some that are spread evenly up to the
-// window's end, and some that are right beside the best. A narrower window has all of its tried.
-pub data Tries { spread: Int, beside: Int = 0 }
-
-pub const usual_tries = Tries { spread: 8 }
-
-// About how many knots go on to the next round of `from_leaders`. Its time is in proportion, and
-// more than this seldom saves a piece.
-const leaders_per_round = 512
 
 // An entry, how far it is from the curve, and the cheapest way that has been found to reach it.
 // That way's cost leaves out the entry's own drift, so that two ways can be compared with no
@@ -73,8 +64,8 @@ pub fn shortest(
 // A beam search. Each round adds one piece, of any length, to the knots that have got furthest.
 // Those close in on a corner and then leave from it, wherever it is. The chain may not be the
 // shortest, and there's none if all the leaders get stuck.
-pub fn from_leaders(corridor: Corridor) -> Chain? {
-  var knots = starting_knots(corridor, usual_tries), ends: List<Size> = [0], pieces = 0
+pub fn from_leaders(corridor: Corridor, tries: Tries = usual_tries) -> Chain? {
+  var knots = starting_knots(corridor, tries), ends: List<Size> = [0], pieces = 0
   while not ends.is_empty() and knots[corridor.windows.size].is_empty() {
     leaders = furthest_knots(knots, ends, pieces)
     ends.clear()
@@ -89,7 +80,7 @@ pub fn from_leaders(corridor: Corridor) -> Chain? {
         }
 
         end = end_place(corridor, piece)
-        cross(corridor, Link { piece, knot: index }, left, range, usual_tries, edit knots[end])
+        cross(corridor, Link { piece, knot: index }, left, range, tries, edit knots[end])
         ends.push(end)
       }
     }
@@ -173,10 +164,7 @@ fn cross(
       rights = entries_to_try(window, tries).map(entry => Knot(entry, window.best))
     }
 
-    // The limit is for time, which goes as the square of the number of knots at a place.
-    if corridor.has_zones and rights.size < 3 * (tries.spread + tries.beside) {
-      add_missed_entry(window, range, edit rights)
-    }
+    if tries.may_add_knot(rights.size) { add_missed_entry(window, range, edit rights) }
 
     for edit right in rights {
       if range.has(right.entry) { right.offer(cost, link) }

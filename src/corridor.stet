@@ -19,7 +19,6 @@ pub data Corridor {
   device: Device,
   storage: Storage,
   direction: Direction,
-  has_zones: Bool,
   windows: List<Window>,
   floor: Hull,    // Of the windows' low ends.
   ceiling: Hull,  // Of their high ends, negated.
@@ -58,7 +57,6 @@ fn corridor_in(room: Room, job: Job, direction: Direction, rounded_curve: [Int])
     device: job.device,
     storage: room.storage,
     direction,
-    has_zones: not job.zones.given.is_empty(),
     floor: Hull(windows.map(window => window.low)),
     ceiling: Hull(windows.map(window => -window.high)),
     windows,

@@ -187,7 +187,7 @@ test "a wider type of entry wins if it lets one segment run from a corner to the
 
 test "the grid's table is kept unless a smaller one is found" {
   job = job_for(polynomial(12, "0 0 1/{each(700, 5000, 40_000)}"), "3")
-  on_grid = corridor.all_for(job).filter_map(each => grid_table(each))
+  on_grid = corridor.all_for(job).filter_map(each => grid_table(each, Effort(job)))
   smallest = try on_grid.min_by(table => table.bytes())
   found = try find(job).crowded
   expect found.table == smallest or found.table.bytes() < smallest.bytes()
