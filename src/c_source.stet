@@ -54,13 +54,13 @@ fn function(passed: Passed, prefix: Str) -> Text {
 
   // A compiler may warn of a comparison that can't be true.
   var lines = List<Text>()
-  if table.domain.below is some(value) {
+  if table.named.below is some(value) {
     lines.push("if (x < {first}) return {constant(value)};")
   } else if first > 0 {
     lines.push("if (x < {first}) x = {first};")
   }
 
-  if table.domain.above is some(value) {
+  if table.named.above is some(value) {
     lines.push("if (x > {last}) return {constant(value)};")
   } else if last < input.highest {
     lines.push("if (x > {last}) x = {last};  // Don't read past the table.")

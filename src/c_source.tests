@@ -1,23 +1,20 @@
 // The proof in c_steps.stet is about exactly these lines. If one changes, change that file with it.
 import ./device { Entry, Rounding }
 import ./domain { Domain, whole }
-import ./lookup { Spacing, Table }
-import ./samples { job_for, polynomial_in, working }
+import ./lookup { Spacing }
+import ./samples { job_for, polynomial_in, stepped, table_for, working }
 import ./verify
 
 fn function_for(
-  inputs: Domain,
+  domain: Domain,
   take spacing: Spacing,
   entry_count: Size,
   rounding: Rounding,
+  below: Int? = none,
+  above: Int? = none,
 ) -> Text {
-  job = job_for(polynomial_in(inputs, "0"), "0", width: 16, rounding)
-  table = Table {
-    domain: job.curve.domain,
-    spacing,
-    storage: :unsigned8,
-    entries: List.filled(entry_count, Entry(0)),
-  }
+  job = stepped(job_for(polynomial_in(domain, "0"), "0", width: 16, rounding), below, above)
+  table = table_for(job, spacing, :unsigned8, List.filled(entry_count, Entry(0)))
 
   function(verify.verify(job, table), "f")
 }
@@ -96,7 +93,7 @@ test "the C for a working range is what was proved" {
 }
 
 test "the C for named values is what was proved" {
-  expect function_for(working(8, 5, 8, 0, 0), :every_input, 4, :nearest) == """
+  expect function_for(working(8, 5, 8), :every_input, 4, :nearest, below: 0, above: 0) == """
     int16_t f_lookup(uint8_t x) \{
         if (x < 5) return 0;
         if (x > 8) return 0;
@@ -105,9 +102,9 @@ test "the C for named values is what was proved" {
     }
 
     """
-  expect function_for(working(8, 5, 8, below: 0), :every_input, 4, :nearest)
+  expect function_for(working(8, 5, 8), :every_input, 4, :nearest, below: 0)
     .contains("    if (x < 5) return 0;\n    if (x > 8) x = 8;")
-  expect function_for(working(8, 5, 8, above: 0), :every_input, 4, :nearest)
+  expect function_for(working(8, 5, 8), :every_input, 4, :nearest, above: 0)
     .contains("    if (x < 5) x = 5;\n    if (x > 8) return 0;\n")
 }
 

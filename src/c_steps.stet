@@ -27,15 +27,15 @@ pub proof fn gives_checked_output(c: Compiler, passed: Passed, x: Input) {
   claim function(c, table, device, x) returns output and is_in_limits(passed.job, output)
 
   // Any argument beyond the working range gives exactly the value that the user named for its side.
-  claim if x < passed.job.curve.domain.first and passed.job.curve.domain.below is some(value) {
+  claim if x < passed.job.curve.domain.first and passed.job.named.below is some(value) {
     function(c, table, device, x) returns output and output == value
   }
 
-  claim if x > passed.job.curve.domain.last and passed.job.curve.domain.above is some(value) {
+  claim if x > passed.job.curve.domain.last and passed.job.named.above is some(value) {
     function(c, table, device, x) returns output and output == value
   }
 
-  if table.domain.named_output(x) is some(value) {
+  if table.named_output(x) is some(value) {
     // An argument may have more bits than an input, so go by the nearest input that was checked.
     prove table.stays_in_width(device, x.clamp(table.domain.first - 1, table.domain.last + 1))
     named_value_is_right(c, table, device, x, value)
@@ -56,13 +56,13 @@ spec fn input_type(table: Table) -> CType { of_storage(lookup.input_storage(tabl
 spec fn function(c: Compiler, table: Table, device: Device, argument: Int) -> Int fails OutOfRange {
   (first, last) = (c.literal(table.domain.first), c.literal(table.domain.last))
   var x = input_type(table).make(argument)
-  if table.domain.below is some(value) {
+  if table.named.below is some(value) {
     if c.is_less(x, first) { return constant(c, value).cast(signed(device)).number }
   } else if first.number > 0 {
     if c.is_less(x, first) { x = first.cast(x.type) }
   }
 
-  if table.domain.above is some(value) {
+  if table.named.above is some(value) {
     if c.is_less(last, x) { return constant(c, value).cast(signed(device)).number }
   } else if last.number < lookup.input_storage(table.domain.bits).highest {
     if c.is_less(last, x) { x = last.cast(x.type) }

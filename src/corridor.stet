@@ -7,6 +7,7 @@ import ./feasibility { Room }
 import ./fraction
 import ./hull { Hull }
 import ./lookup { Storage }
+import ./named { NamedValues }
 import ./verify { Job }
 
 // The outputs that one input may have, and the one of them that's closest to the curve.
@@ -16,6 +17,7 @@ pub data Window { low: Entry, best: Entry, high: Entry } where low <= best <= hi
 // input's place.
 pub data Corridor {
   domain: Domain,
+  named: NamedValues,
   device: Device,
   storage: Storage,
   direction: Direction,
@@ -27,7 +29,9 @@ pub data Corridor {
 // Returns a corridor for each room, and fails just as `feasibility.rooms_for` does.
 pub fn all_for(job: Job) -> List<Corridor> {
   claim if succeeds {
-    every corridor in result { corridor.domain == job.curve.domain }
+    every corridor in result {
+      corridor.domain == job.curve.domain and corridor.named == job.named
+    }
   }
 
   rooms = feasibility.rooms_for(job)
@@ -37,7 +41,9 @@ pub fn all_for(job: Job) -> List<Corridor> {
 }
 
 fn corridor_in(room: Room, job: Job, direction: Direction, rounded_curve: [Int]) -> Corridor {
-  claim result.storage == room.storage and result.domain == job.curve.domain
+  claim result.storage == room.storage
+    and result.domain == job.curve.domain
+    and result.named == job.named
 
   var windows = List<Window>()
   for place, outputs in room.outputs {
@@ -54,6 +60,7 @@ fn corridor_in(room: Room, job: Job, direction: Direction, rounded_curve: [Int])
 
   Corridor {
     domain: job.curve.domain,
+    named: job.named,
     device: job.device,
     storage: room.storage,
     direction,

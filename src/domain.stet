@@ -11,19 +11,8 @@ pub type Place = Int where 0 <= it < 1 << 16
 pub type Side = below | above
 
 // The working range runs from first to last. It has every input, unless the user chose it.
-pub data Domain {
-  bits: InputBits,
-  first: Input,
-  last: Input,
-  is_chosen: Bool,
-  // The values that the user named for the inputs on each side of the working range.
-  below: Int? = none,
-  above: Int? = none,
-}
-  where first <= last < 1 << bits,
-    is_chosen or (first == 0 and last == (1 << bits) - 1),
-    below is none or first > 0,
-    above is none or last < (1 << bits) - 1
+pub data Domain { bits: InputBits, first: Input, last: Input, is_chosen: Bool }
+  where first <= last < 1 << bits, is_chosen or (first == 0 and last == (1 << bits) - 1)
 
 pub fn whole(bits: InputBits) -> Domain {
   Domain { bits, first: 0, last: (1 << bits) - 1, is_chosen: false }
@@ -43,18 +32,6 @@ pub fn Domain.has_inputs(self, side: Side) -> Bool {
     :below => @first > 0
     :above => @last < (1 << @bits) - 1
   }
-}
-
-pub fn Domain.named_for(self, side: Side) -> Int? {
-  match side {
-    :below => @below
-    :above => @above
-  }
-}
-
-// The value that the user named for this input. It's none in the working range.
-pub fn Domain.named_output(self, input: Int) -> Int? {
-  if input < @first { @below } else if input > @last { @above } else { none }
 }
 
 // The input in the working range whose output this one gets, unless a value is named for it.

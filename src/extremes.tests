@@ -1,17 +1,11 @@
 import random
 import ./device { Entry }
-import ./lookup { Table }
-import ./samples { job_for, polynomial, polynomial_in, working, zone, zoned }
+import ./samples { job_for, polynomial, polynomial_in, table_for, working, zone, zoned }
 import ./verify { verify }
 
 test "the outputs' range is that of real outputs, and leaves out the last entry" {
   job = job_for(polynomial(3, "0 9 -1"), "99")
-  table = Table {
-    domain: job.curve.domain,
-    spacing: :even(2),
-    storage: :signed8,
-    entries: [1, 9, -31],
-  }
+  table = table_for(job, :even(2), :signed8, [1, 9, -31])
 
   expect output_range(verify(job, table)) == Span { first: -21, last: 9 }
 }
@@ -29,12 +23,7 @@ test "the worst inputs are the first with the largest error, in zones of any len
 
   bowl = "{(first + 1).pow(2)} {-2 * (first + 1)} 1"
   job = zoned(job_for(polynomial_in(working(11, first, first + count - 1), bowl), "60"), zones)
-  passed = verify(job, Table {
-    domain: job.curve.domain,
-    spacing: :every_input,
-    storage: :signed32,
-    entries,
-  })
+  passed = verify(job, table_for(job, :every_input, :signed32, entries))
 
   inputs = List.filled_by(count, place => first + place)
   for index, found in worst_in_zones(passed) {

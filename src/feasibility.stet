@@ -50,7 +50,7 @@ pub fn rooms_for(job: Job) -> List<Room> {
   }
 
   for side in Side.all {
-    if job.curve.domain.named_for(side) is some(value)
+    if job.named.for_side(side) is some(value)
         and job.output_limits is some(limits)
         and not limits.has(value) {
       fail Impossible.named_outside_limits(side, value, limits)
@@ -129,7 +129,7 @@ fn between_named_values(job: Job, usable: [Span]) -> Span {
   }
 
   claim if succeeds {
-    every output: Int { result.has(output) == suits_sides(job.curve, output) }
+    every output: Int { result.has(output) == suits_sides(job, output) }
   }
 
   claim if fails reason {
@@ -148,7 +148,7 @@ fn between_named_values(job: Job, usable: [Span]) -> Span {
 
   var first = Int.min_value(), last = Int.max_value()
   for side in Side.all {
-    value = job.curve.domain.named_for(side) else continue
+    value = job.named.for_side(side) else continue
     match (job.curve.direction().at_steps(), side) {
       (:rising, :below) | (:falling, :above) => {
         if value > dip { fail Impossible.against_direction(side, value, dip) }
@@ -174,7 +174,7 @@ fn room_in(job: Job, usable: [Span], between: Span, storage: Storage) -> Room? {
     spans_usable_outputs(job, job.curve.domain.first + place, outputs)
   }
 
-  proved require every output: Int { between.has(output) == suits_sides(job.curve, output) }
+  proved require every output: Int { between.has(output) == suits_sides(job, output) }
   claim if can_list(job, storage) { result is not none }
   claim if result is some(room) { room.storage == storage }
 

@@ -1,6 +1,7 @@
 // A lookup table, and the output that the device gets from it.
 import ./device { Device, Entry, Shift, line_stays_between }
 import ./domain { Domain, Input, InputBits }
+import ./named { NamedValues }
 import ./span { Span }
 
 // The integer types that entries can be stored in.
@@ -37,8 +38,15 @@ pub type Spacing =
   | even(shift: Shift)      // Every segment has the same length.
   | crowded(List<Segment>)  // The device searches the segments, so they're stored too.
 
-pub data Table { domain: Domain, spacing: Spacing, storage: Storage, entries: List<Entry> }
-  where covers_inputs(domain, spacing, entries.size),
+pub data Table {
+  domain: Domain,
+  named: NamedValues = NamedValues {},
+  spacing: Spacing,
+  storage: Storage,
+  entries: List<Entry>,
+}
+  where named.suit(domain),
+    covers_inputs(domain, spacing, entries.size),
     entries.all(entry => storage.lowest <= entry <= storage.highest)
 
 // Whether each input in the working range is in exactly one segment, each segment starts in that
@@ -135,12 +143,14 @@ pub proof fn rows_agree_with_locate(table: Table, input: Input) {
   claim if table.spacing is not :every_input { table.input_at(index + 1) == segment.end() }
 }
 
+pub fn Table.named_output(self, x: Int) -> Int? { @named.for_input(@domain, x) }
+
 // Returns the device's output for an input, or none if any value on the way would overflow.
 pub fn Table.run(self, device: Device, x: Input) -> Int? {
   claim (result is not none) == @stays_in_width(device, x)
   claim if result is some(output) { output == @output(device, x) }
 
-  if @domain.named_output(x) is some(value) { return device.fit(value) }
+  if @named_output(x) is some(value) { return device.fit(value) }
   input = @domain.nearest(x)
   (index, segment) = @locate(input)
   if @spacing is :every_input { return device.fit(@entries[index]) }
@@ -148,7 +158,7 @@ pub fn Table.run(self, device: Device, x: Input) -> Int? {
 }
 
 pub spec fn Table.output(self, device: Device, x: Int) -> Int {
-  if @domain.named_output(x) is some(value) { return value }
+  if @named_output(x) is some(value) { return value }
   input = min(max(x, @domain.first), @domain.last)
   if @spacing is :every_input { return @entries[input - @domain.first] }
   (index, segment) = @locate(input)
@@ -156,7 +166,7 @@ pub spec fn Table.output(self, device: Device, x: Int) -> Int {
 }
 
 pub spec fn Table.stays_in_width(self, device: Device, x: Int) -> Bool {
-  if @domain.named_output(x) is some(value) { return device.holds(value) }
+  if @named_output(x) is some(value) { return device.holds(value) }
   input = min(max(x, @domain.first), @domain.last)
   if @spacing is :every_input { return device.holds(@entries[input - @domain.first]) }
   (index, segment) = @locate(input)
@@ -165,11 +175,11 @@ pub spec fn Table.stays_in_width(self, device: Device, x: Int) -> Bool {
 
 // On a side that has no named value, an input gives exactly the output of the nearer end.
 pub proof fn outside_gives_nearer_end(table: Table, device: Device, x: Input) {
-  claim if x < table.domain.first and table.domain.below is none {
+  claim if x < table.domain.first and table.named.below is none {
     table.run(device, x) == table.run(device, table.domain.first)
   }
 
-  claim if x > table.domain.last and table.domain.above is none {
+  claim if x > table.domain.last and table.named.above is none {
     table.run(device, x) == table.run(device, table.domain.last)
   }
 }

@@ -63,11 +63,11 @@ test "every layout starts at the working range, and holds each end's output beyo
 }
 
 test "no segment starts outside the working range" {
-  inputs = working(4, 3, 7)
-  expect covers_inputs(inputs, crowded([(3, 2), (7, 4)]), 3)
-  expect not covers_inputs(inputs, crowded([(3, 2), (7, 0), (8, 0)]), 4)
-  expect not covers_inputs(inputs, crowded([(0, 3)]), 2)
-  expect [2, 3, 4].filter(count => covers_inputs(inputs, :even(2), count)) == [3]
+  domain = working(4, 3, 7)
+  expect covers_inputs(domain, crowded([(3, 2), (7, 4)]), 3)
+  expect not covers_inputs(domain, crowded([(3, 2), (7, 0), (8, 0)]), 4)
+  expect not covers_inputs(domain, crowded([(0, 3)]), 2)
+  expect [2, 3, 4].filter(count => covers_inputs(domain, :even(2), count)) == [3]
 }
 
 test "a named value takes the place of the nearer end's output, on just its side" {
@@ -77,7 +77,13 @@ test "a named value takes the place of the nearer end's output, on just its side
     (0, 32_767, [0, 0, 10, 20, 30, 34, 32_767, 32_767]),
     (0, 32_768, [0, 0, 10, 20, 30, 34, none, none]),
   )
-  inputs = working(3, 2, 5, below, above)
-  table = Table { domain: inputs, spacing: :even(1), storage: :unsigned8, entries: [10, 30, 38] }
+  table = Table {
+    domain: working(3, 2, 5),
+    named: NamedValues { below, above },
+    spacing: :even(1),
+    storage: :unsigned8,
+    entries: [10, 30, 38],
+  }
+
   expect outputs(table) == expected and table.bytes() == 3
 }

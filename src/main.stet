@@ -8,6 +8,7 @@ import ./device { Device, Rounding, Width }
 import ./domain { Domain, InputBits, Side }
 import ./feasibility { Impossible }
 import ./fraction { Fraction, Limit }
+import ./named { NamedValues }
 import ./notation
 import ./report
 import ./search
@@ -57,10 +58,15 @@ fn read_job(options: Options) -> Job {
 
   allowed_error = read_error("--error", options.error)
   device = Device { width: options.width, rounding: options.rounding }
-  inputs = read_domain(options, device)
-  zones = Zones(options.zones.map(text => read_zone(text, inputs)))
+  domain = read_domain(options)
+  named = NamedValues {
+    below: options.below.map(text => read_named_value(:below, text, domain, device)),
+    above: options.above.map(text => read_named_value(:above, text, domain, device)),
+  }
+
+  zones = Zones(options.zones.map(text => read_zone(text, domain)))
   output_limits = options.outputs.map(text => read_span("--outputs", text, device.range()))
-  Job { curve: read_curve(options, inputs), allowed_error, zones, output_limits, device }
+  Job { curve: read_curve(options, domain), named, allowed_error, zones, output_limits, device }
 }
 
 fn read_error(name: Str, text: Str) -> Fraction {
@@ -89,18 +95,11 @@ fn read_zone(text: Str, domain: Domain) -> Zone {
   Zone { inputs, allowed_error: read_error("the error in --zone {inputs}", error) }
 }
 
-fn read_domain(options: Options, device: Device) -> Domain {
-  var inputs = domain.whole(options.bits)
-  if options.inputs is some(text) {
-    range = read_span("--inputs", text, inputs.working_range())
-    inputs = Domain { bits: options.bits, first: range.first, last: range.last, is_chosen: true }
-  }
-
-  Domain {
-    ..inputs,
-    below: options.below.map(text => read_named_value(:below, text, inputs, device)),
-    above: options.above.map(text => read_named_value(:above, text, inputs, device)),
-  }
+fn read_domain(options: Options) -> Domain {
+  whole = domain.whole(options.bits)
+  text = options.inputs else return whole
+  inputs = read_span("--inputs", text, whole.working_range())
+  Domain { bits: options.bits, first: inputs.first, last: inputs.last, is_chosen: true }
 }
 
 fn read_named_value(side: Side, text: Str, domain: Domain, device: Device) -> Int {

@@ -1,7 +1,6 @@
 // Describes passing tables for a person to read.
 import unicode
 import ./device { Device }
-import ./domain { Domain }
 import ./extremes
 import ./fraction { Fraction }
 import ./lookup { Table }
@@ -47,7 +46,7 @@ pub fn summary(chosen: Passed) -> Text {
     + "All {1 << curve.domain.bits} inputs were checked, and nothing overflows signed "
     + "{chosen.job.device.width}-bit arithmetic.\n"
   text.add(direction_lines(chosen))
-  if table.domain.is_chosen { text.add(outside_lines(table.domain)) }
+  if table.domain.is_chosen { text.add(outside_lines(table)) }
 
   text.add(zone_lines(chosen))
   if chosen.job.output_limits is some(limits) {
@@ -76,14 +75,15 @@ fn direction_lines(chosen: Passed) -> Text {
   text
 }
 
-fn outside_lines(domain: Domain) -> Text {
+fn outside_lines(table: Table) -> Text {
+  (domain, named) = (table.domain, table.named)
   nearer_end = "the output of the nearer end"
-  if domain.below is none and domain.above is none {
+  if named.below is none and named.above is none {
     return "Inputs outside {domain.working_range()} give {nearer_end}.\n"
   }
 
-  below = domain.below.map(value => "{value}") else nearer_end
-  above = domain.above.map(value => "{value}") else nearer_end
+  below = named.below.map(value => "{value}") else nearer_end
+  above = named.above.map(value => "{value}") else nearer_end
   "Inputs below {domain.first} give {below}.\nInputs above {domain.last} give {above}.\n"
 }
 
@@ -122,7 +122,7 @@ fn layout_name(table: Table) -> Str {
 fn arithmetic(table: Table, device: Device) -> Text {
   first = table.domain.first
   (opening, place, operand) = if table.domain.is_chosen {
-    (outside_steps(table.domain), "x - {first}", "(x - {first})")
+    (outside_steps(table), "x - {first}", "(x - {first})")
   } else {
     ("", "x", "x")
   }
@@ -154,11 +154,11 @@ fn arithmetic(table: Table, device: Device) -> Text {
     + "  output = entry[i] + (({product}) >> {shift})\n"
 }
 
-fn outside_steps(domain: Domain) -> Text {
-  (first, last) = (domain.first, domain.last)
+fn outside_steps(table: Table) -> Text {
+  (first, last) = (table.domain.first, table.domain.last)
   var text = ""
-  if domain.below is some(value) { text.add("  if x < {first}: output = {value}, and stop\n") }
-  if domain.above is some(value) { text.add("  if x > {last}: output = {value}, and stop\n") }
+  if table.named.below is some(value) { text.add("  if x < {first}: output = {value}, and stop\n") }
+  if table.named.above is some(value) { text.add("  if x > {last}: output = {value}, and stop\n") }
   text + "  x = min(max(x, {first}), {last})\n"
 }
 

@@ -1,22 +1,18 @@
 // Short ways for tests to write numbers, curves and jobs.
 import ./curve { Curve, Point }
-import ./device { Device, Rounding, Width }
+import ./device { Device, Entry, Rounding, Width }
 import ./domain { Domain, Input, InputBits }
 import ./fraction { Fraction }
+import ./lookup { Spacing, Storage, Table }
+import ./named { NamedValues }
 import ./span { Span }
 import ./verify { Job }
 import ./zones { Zone, Zones }
 
 pub fn number(text: Str) -> Fraction { fraction.parse(text) else panic("not a number") }
 
-pub fn working(
-  bits: InputBits,
-  first: Input,
-  last: Input,
-  below: Int? = none,
-  above: Int? = none,
-) -> Domain {
-  Domain { bits, first, last, is_chosen: true, below, above }
+pub fn working(bits: InputBits, first: Input, last: Input) -> Domain {
+  Domain { bits, first, last, is_chosen: true }
 }
 
 pub fn polynomial(bits: InputBits, coefficients: Str) -> Curve {
@@ -24,16 +20,16 @@ pub fn polynomial(bits: InputBits, coefficients: Str) -> Curve {
 }
 
 // The coefficients have spaces between them.
-pub fn polynomial_in(inputs: Domain, coefficients: Str) -> Curve {
-  curve.from_polynomial(inputs, coefficients.words().map(word => number(word)))
+pub fn polynomial_in(domain: Domain, coefficients: Str) -> Curve {
+  curve.from_polynomial(domain, coefficients.words().map(word => number(word)))
 }
 
 pub fn through(bits: InputBits, points: [(Str, Str)]) -> Curve {
   through_in(domain.whole(bits), points)
 }
 
-pub fn through_in(inputs: Domain, points: [(Str, Str)]) -> Curve {
-  curve.from_points(inputs, points.map(((x, y)) => Point { input: number(x), output: number(y) }))
+pub fn through_in(domain: Domain, points: [(Str, Str)]) -> Curve {
+  curve.from_points(domain, points.map(((x, y)) => Point { input: number(x), output: number(y) }))
 }
 
 // For the slow models: whether a segment between these two entries keeps the curve's direction.
@@ -54,6 +50,7 @@ pub fn job_for(
 ) -> Job {
   Job {
     curve,
+    named: NamedValues {},
     allowed_error: number(error),
     zones: Zones([]),
     output_limits: none,
@@ -61,9 +58,13 @@ pub fn job_for(
   }
 }
 
+pub fn stepped(take job: Job, below: Int?, above: Int?) -> Job {
+  Job { ..job, named: NamedValues { below, above } }
+}
+
 // A job with the working range 1..3, and a width that any named value fits.
 pub fn stepped_job(coefficients: Str, error: Str, below: Int?, above: Int?) -> Job {
-  job_for(polynomial_in(working(3, 1, 3, below, above), coefficients), error, width: 64)
+  stepped(job_for(polynomial_in(working(3, 1, 3), coefficients), error, width: 64), below, above)
 }
 
 pub fn limited(take job: Job, first: Int, last: Int) -> Job {
@@ -75,3 +76,12 @@ pub fn zone(first: Input, last: Input, error: Str) -> Zone {
 }
 
 pub fn zoned(take job: Job, take zones: List<Zone>) -> Job { Job { ..job, zones: Zones(zones) } }
+
+pub fn table_for(
+  job: Job,
+  take spacing: Spacing,
+  storage: Storage,
+  take entries: List<Entry>,
+) -> Table {
+  Table { domain: job.curve.domain, named: job.named, spacing, storage, entries }
+}

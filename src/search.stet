@@ -140,7 +140,13 @@ fn crowded_table(corridor: Corridor, found: Chain) -> Table {
 }
 
 fn table_in(corridor: Corridor, take spacing: Spacing, take entries: List<Entry>) -> Table {
-  Table { domain: corridor.domain, spacing, storage: corridor.storage, entries }
+  Table {
+    domain: corridor.domain,
+    named: corridor.named,
+    spacing,
+    storage: corridor.storage,
+    entries,
+  }
 }
 
 fn smallest_passed(job: Job, tables: [Table]) -> Passed? {

@@ -4,7 +4,7 @@ import ./device { Rounding, Width }
 import ./domain { InputBits }
 import ./notation
 import ./samples {
-  goes_with, job_for, polynomial, polynomial_in, through, through_in, working, zone, zoned,
+  goes_with, job_for, polynomial, polynomial_in, stepped, through, through_in, working, zone, zoned,
 }
 import ./zones { Zone }
 
@@ -257,7 +257,11 @@ test "named values get a table just when some list of outputs keeps the directio
   heights = drawn.map(pair => Height(pair.0))
   points = notation.parse_points("1,{heights[0]}\n2,{heights[1]}\n3,{heights[2]}")
   zones = List.filled_by(3, index => zone(index + 1, index + 1, "{drawn[index].1}"))
-  job = zoned(job_for(curve.from_points(working(3, 1, 3, below, above), points), "0"), zones)
+  job = stepped(
+    zoned(job_for(curve.from_points(working(3, 1, 3), points), "0"), zones),
+    below,
+    above,
+  )
   if has_passing_list(heights, drawn.map(pair => Int(pair.1)), below, above) {
     chosen = find(job).smallest()
     expect chosen.output(0) == (below else chosen.output(1))

@@ -6,18 +6,21 @@ import ./direction { Direction }
 import ./domain { Input }
 import ./fraction { Fraction }
 import ./lookup { Table }
+import ./named { NamedValues }
 import ./span { Span }
 import ./zones { Zones }
 
 // What the user asked for.
 pub data Job {
   curve: Curve,
+  named: NamedValues,
   allowed_error: Fraction,
   zones: Zones,
   output_limits: Span?,
   device: Device,
 }
-  where zones.given.all(zone => curve.domain.working_range().contains(zone.inputs)),
+  where named.suit(curve.domain),
+    zones.given.all(zone => curve.domain.working_range().contains(zone.inputs)),
     if output_limits is some(limits) { device.range().contains(limits) }
 
 // A zone's error takes the place of the job's, whether it's tighter or looser.
@@ -50,6 +53,7 @@ pub data Reading { input: Input, output: Int, error: Fraction }
 
 pub spec fn passes(job: Job, table: Table) -> Bool {
   table.domain == job.curve.domain
+    and table.named == job.named
     and (every input in 0..1 << table.domain.bits { is_safe_at(job, table, input) })
     and (every input in table.domain.first..=table.domain.last { passes_at(job, table, input) })
     and keeps_direction(job, table, table.domain.last, table.domain.last + 1)
@@ -81,7 +85,9 @@ pub spec fn keeps_direction(job: Job, table: Table, lower: Int, higher: Int) -> 
   }
 }
 
-spec fn is_named(job: Job, input: Int) -> Bool { job.curve.domain.named_output(input) is not none }
+spec fn is_named(job: Job, input: Int) -> Bool {
+  job.named.for_input(job.curve.domain, input) is not none
+}
 
 // Whether an output is within the error of each zone that has the input, or the job's if none has.
 pub spec fn is_close(job: Job, input: Int, output: Int) -> Bool {
@@ -171,8 +177,8 @@ pub proof fn outside_gives_named_value(passed: Passed, x: Input) {
 
   require x < 1 << asked.bits
 
-  claim if x < asked.first and asked.below is some(value) { output == value }
-  claim if x > asked.last and asked.above is some(value) { output == value }
+  claim if x < asked.first and passed.job.named.below is some(value) { output == value }
+  claim if x > asked.last and passed.job.named.above is some(value) { output == value }
 }
 
 // The output keeps the curve's direction between any two inputs, however far apart they are.
@@ -186,7 +192,7 @@ pub proof fn direction_holds_throughout(job: Job, table: Table, lower: Int, high
 
 // Fails with the first input that breaks a rule.
 pub fn verify(job: Job, take table: Table) -> Passed {
-  require table.domain == job.curve.domain
+  require table.domain == job.curve.domain, table.named == job.named
   claim succeeds == passes(job, old table)
   claim if succeeds { result.table == old table and result.job == job }
 
@@ -202,7 +208,7 @@ pub fn verify(job: Job, take table: Table) -> Passed {
 
   direction = job.curve.direction()
   var worst = read_input(job, table, domain.first), previous = worst.output
-  if domain.below is some(value) {
+  if job.named.below is some(value) {
     check_move(direction.at_steps(), value, previous, domain.first)
   }
 
@@ -222,7 +228,7 @@ pub fn verify(job: Job, take table: Table) -> Passed {
     if worst.error.is_below(reading.error) { worst = reading }
   }
 
-  if domain.above is some(value) {
+  if job.named.above is some(value) {
     check_move(direction.at_steps(), previous, value, domain.last + 1)
   }
 

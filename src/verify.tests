@@ -1,6 +1,7 @@
 import ./device { Entry }
 import ./samples {
-  job_for, limited, polynomial, polynomial_in, stepped_job, through, working, zone, zoned,
+  job_for, limited, polynomial, polynomial_in, stepped, stepped_job, table_for, through, working,
+  zone, zoned,
 }
 
 fn listed(take entries: List<Entry>) -> Table {
@@ -54,12 +55,7 @@ test "a table that is accurate still fails if it overflows" {
 
 test "errors and the worst input count only in the working range" {
   job = job_for(polynomial_in(working(4, 5, 7), "0 10"), "2")
-  table = Table {
-    domain: job.curve.domain,
-    spacing: :every_input,
-    storage: :signed8,
-    entries: [52, 60, 68],
-  }
+  table = table_for(job, :every_input, :signed8, [52, 60, 68])
 
   expect verify(job, table).worst.input == 5
   expect verify(job, Table { ..table, entries: [50, 60, 67] }) fails :too_far(7)
@@ -67,7 +63,7 @@ test "errors and the worst input count only in the working range" {
 
 test "every output has to be within the limits, but the last entry doesn't" {
   job = job_for(polynomial(2, "0 10"), "1")
-  table = Table { domain: job.curve.domain, spacing: :even(2), storage: :signed8, entries: [0, 40] }
+  table = table_for(job, :even(2), :signed8, [0, 40])
   expect verify(limited(job, 0, 30), table).table == table
   expect verify(limited(job, 1, 30), table) fails :outside_limits(0)
   expect verify(limited(job, 0, 29), table) fails :outside_limits(3)
@@ -86,7 +82,7 @@ test "a zone's error takes the place of the job's, at just its inputs" {
 fn verify_with(coefficients: Str, below: Int?, above: Int?) -> Reading {
   job = limited(stepped_job(coefficients, "0", below, above), -99, 99)
   entries = job.curve.values.map(exact => Entry(exact.rounded(:floor).to_int() else panic("small")))
-  table = Table { domain: job.curve.domain, spacing: :every_input, storage: :signed8, entries }
+  table = table_for(job, :every_input, :signed8, entries)
   verify(job, table).worst
 }
 
@@ -109,13 +105,8 @@ test "the step to a named value may turn back only if the curve does" {
 test "a level curve's steps may go either way, but its table has to be level" {
   expect verify_with("10", each(9, 10, 11), each(9, 10, 11)).input == 1
 
-  job = job_for(polynomial_in(working(3, 1, 2, -99, 99), "10"), "5")
-  table = Table {
-    domain: job.curve.domain,
-    spacing: :every_input,
-    storage: :signed8,
-    entries: [9, 10],
-  }
+  job = stepped(job_for(polynomial_in(working(3, 1, 2), "10"), "5"), -99, 99)
+  table = table_for(job, :every_input, :signed8, [9, 10])
 
   expect verify(job, table) fails :rises(2)
   expect verify(job, Table { ..table, entries: [10, 9] }) fails :falls(2)

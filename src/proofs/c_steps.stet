@@ -13,7 +13,7 @@ spec fn location_of(table: Table, device: Device, input: Input) -> Location {
 }
 
 proof fn named_value_is_right(c: Compiler, table: Table, device: Device, x: Input, value: Int) {
-  require table.domain.named_output(x) == value, device.holds(value), input_type(table).holds(x)
+  require table.named_output(x) == value, device.holds(value), input_type(table).holds(x)
   claim function(c, table, device, x) returns output and output == value
 
   prove constant(c, value) returns written and written.number == value

@@ -20,19 +20,19 @@ spec fn is_highest_side(curve: Curve, side: Side) -> Bool {
 }
 
 // Whether the way between this output and a side's named value keeps the curve's direction.
-spec fn suits_side(curve: Curve, side: Side, output: Int) -> Bool {
-  value = curve.domain.named_for(side) else return true
-  (not is_lowest_side(curve, side) or value <= output)
-    and (not is_highest_side(curve, side) or output <= value)
+spec fn suits_side(job: Job, side: Side, output: Int) -> Bool {
+  value = job.named.for_side(side) else return true
+  (not is_lowest_side(job.curve, side) or value <= output)
+    and (not is_highest_side(job.curve, side) or output <= value)
 }
 
-spec fn suits_sides(curve: Curve, output: Int) -> Bool {
-  suits_side(curve, :below, output) and suits_side(curve, :above, output)
+spec fn suits_sides(job: Job, output: Int) -> Bool {
+  suits_side(job, :below, output) and suits_side(job, :above, output)
 }
 
 spec fn names_values_in_limits(job: Job) -> Bool {
   every side: Side {
-    if job.curve.domain.named_for(side) is some(value) { is_in_limits(job, value) }
+    if job.named.for_side(side) is some(value) { is_in_limits(job, value) }
   }
 }
 
@@ -41,7 +41,7 @@ spec fn can_list(job: Job, storage: Storage) -> Bool {
   every input in job.curve.domain.first..=job.curve.domain.last {
     any output: Int {
       is_usable(job, input, output)
-        and suits_sides(job.curve, output)
+        and suits_sides(job, output)
         and storage.lowest <= output <= storage.highest
     }
   }
@@ -60,10 +60,10 @@ pub spec fn is_true_of(job: Job, reason: Impossible) -> Bool {
       and every output: Int {
         not (is_close(job, input, output) and job.device.holds(output))
       }
-    :named_outside_limits(side, value, limits) => job.curve.domain.named_for(side) == value
+    :named_outside_limits(side, value, limits) => job.named.for_side(side) == value
       and job.output_limits == limits
       and not is_in_limits(job, value)
-    :against_direction(side, value, bound) => job.curve.domain.named_for(side) == value
+    :against_direction(side, value, bound) => job.named.for_side(side) == value
       and if value > bound {
         is_lowest_side(job.curve, side) and must_dip_to(job, bound)
       } else {
@@ -75,7 +75,7 @@ pub spec fn is_true_of(job: Job, reason: Impossible) -> Bool {
 
 // Whether some input's output has to be this low or lower.
 spec fn must_dip_to(job: Job, bound: Int) -> Bool {
-  job.curve.domain.below == bound or any input in job.curve.domain.first..=job.curve.domain.last {
+  job.named.below == bound or any input in job.curve.domain.first..=job.curve.domain.last {
     every output: Int {
       if is_usable(job, input, output) { output <= bound }
     }
@@ -83,7 +83,7 @@ spec fn must_dip_to(job: Job, bound: Int) -> Bool {
 }
 
 spec fn must_peak_at(job: Job, bound: Int) -> Bool {
-  job.curve.domain.below == bound or any input in job.curve.domain.first..=job.curve.domain.last {
+  job.named.below == bound or any input in job.curve.domain.first..=job.curve.domain.last {
     every output: Int {
       if is_usable(job, input, output) { output >= bound }
     }
@@ -120,7 +120,7 @@ proof fn passing_table_can_be_listed(job: Job, table: Table) {
     prove every input in job.curve.domain.first..=job.curve.domain.last {
       output = table.output(job.device, input)
       is_usable(job, input, output)
-        and suits_sides(job.curve, output)
+        and suits_sides(job, output)
         and table.storage.lowest <= output <= table.storage.highest
     } by {
       lookup.output_fits_storage(table, job.device, input)
@@ -131,7 +131,7 @@ proof fn passing_table_can_be_listed(job: Job, table: Table) {
 
 proof fn output_suits_sides(job: Job, table: Table, input: Int) {
   require passes(job, table), table.domain.first <= input <= table.domain.last
-  claim suits_sides(job.curve, table.output(job.device, input))
+  claim suits_sides(job, table.output(job.device, input))
 
   verify.direction_holds_throughout(job, table, table.domain.first - 1, input)
   verify.direction_holds_throughout(job, table, input, table.domain.last + 1)
