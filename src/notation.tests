@@ -2,7 +2,9 @@ import ./samples { number }
 
 test "reads coefficients" {
   expect parse_coefficients("-1, 0.5,1/3") == [number("-1"), number("0.5"), number("1/3")]
-  expect parse_coefficients(each("", "1,", "1,,2", "1 2", "x")) is none
+  expect parse_coefficients(each("", "1,", "1,,2", "1 2", "x")) fails BadNumber {
+    broken_limit: none,
+  }
 }
 
 test "reads points with commas, spaces, comments and a spreadsheet's line ends" {
@@ -34,17 +36,28 @@ test "reads a range within its bounds" {
   bounds = Span { first: -9, last: 9 }
   expect parse_span("-9..9", bounds) == bounds
   expect parse_span("-3..-3", bounds) == Span { first: -3, last: -3 }
-  expect parse_span(each("-10..0", "0..10", "2..1", "0..99999999999999999999"), bounds) is none
+  expect parse_span(
+    each("-10..0", "0..10", "2..1", "0..99999999999999999999"),
+    bounds,
+  ) fails BadNumber { broken_limit: none }
 }
 
 test "a range is two whole numbers" {
   text = each("", "1", "..", "1..", "..1", "1...2", "1..2..3", "1.5..2", "1-2", "1..=2", "a..b")
-  expect parse_span(text, Span { first: -9, last: 9 }) is none
+  expect parse_span(text, Span { first: -9, last: 9 }) fails BadNumber { broken_limit: none }
+}
+
+test "zeros in front of a whole number count toward its digits only if it's refused" {
+  (zeros, bounds) = ("0".repeat(5001), Span { first: 0, last: 9 })
+  expect parse_whole("{zeros}9", bounds) == 9
+  expect parse_span("0..{zeros}9", bounds) == bounds
+  expect parse_whole("{zeros}10", bounds) fails BadNumber { broken_limit: some(:digits) }
 }
 
 test "no text makes a parser panic" (text: Text) {
-  _ = parse_coefficients(text) catch _ { none }
-  _ = parse_span(text, Span { first: 0, last: 9 })
+  _ = parse_coefficients(text) catch _ { [] }
+  _ = parse_whole(text, Span { first: 0, last: 9 }) catch _ { 0 }
+  _ = parse_span(text, Span { first: 0, last: 9 }) catch _ {}
   _ = parse_points(text) catch _ { [] }
 }
 
