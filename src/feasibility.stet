@@ -146,10 +146,20 @@ fn between_named_values(job: Job, usable: [Span]) -> Span {
     (dip, peak) = (min(dip, outputs.last), max(peak, outputs.first))
   }
 
+  prove must_dip_to(job, dip) and must_peak_at(job, peak)
+
+  direction = job.curve.direction().at_steps()
   var first = Int.min_value(), last = Int.max_value()
-  for side in Side.all {
+  for done, side in Side.all {
+    invariant if done < 2 { must_dip_to(job, dip) and must_peak_at(job, peak) }
+    invariant every output: Int {
+      (first <= output <= last)
+        == ((done < 1 or suits_side(job, :below, output))
+          and (done < 2 or suits_side(job, :above, output)))
+    }
+
     value = job.named.for_side(side) else continue
-    match (job.curve.direction().at_steps(), side) {
+    match (direction, side) {
       (:rising, :below) | (:falling, :above) => {
         if value > dip { fail Impossible.against_direction(side, value, dip) }
         first = value

@@ -55,9 +55,14 @@ pub fn find(job: Job) -> Found {
     result.smallest().table.entries.size <= job.curve.domain.size()
   }
 
-  (corridors, effort) = (corridor.all_for(job), Effort(job))
-  even = smallest_passed(job, corridors.flat_map(each => even_tables(each, effort)))
-    else panic("every corridor has an even table")
+  corridors = corridor.all_for(job)
+  effort = Effort(job)
+  evens = corridors.flat_map(each => even_tables(each, effort))
+  prove every each in corridors {
+    every table in even_tables(each, effort) { evens.has(table) }
+  }
+
+  even = smallest_passed(job, evens) else panic("every corridor has an even table")
   Found { even, crowded: smallest_passed(job, crowded_tables(corridors, effort)) }
 }
 
