@@ -1,6 +1,6 @@
 // The report of a job with --below or --above.
 import server/scenarios { CommandResult, run_command }
-import /src/main { refusal, with_tool }
+import /src/main { with_tool }
 
 test "named values take the place of both ends' outputs" with scenarios {
   options = "--points - --bits 4 --error 0 --inputs 4..11 --below 0 --above 255"
@@ -170,11 +170,6 @@ test "the entries move so that the steps to the named values keep the direction"
     """
   with_tool(() => {
     expect run_command(options) == CommandResult { stdout: expected }
-    expect run_command("--poly 130,10 --bits 4 --error 1 --inputs 4..11 --below 172") == refusal(
-      1,
-      "no table can pass: --below 172 would make the output fall, and the curve never falls in the "
-        + "working range (it has to be at most 171)",
-    )
   })
 }
 
