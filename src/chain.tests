@@ -13,12 +13,12 @@ test "entries stay on the curve if they can" {
 
 test "entries leave the curve if that saves a piece" {
   // The chord of this arch is 16 from its top, so its middle has to move up to 8, once rounded.
-  arch = signed16(job_for(through(3, [("0", "0"), ("4", "16"), ("7", "0")]), "8"))
+  arch = signed16(job_for(through(3, "0,0 4,16 7,0"), "8"))
   expect (try shortest(arch, _ => true)).entries == [7, 8]
 }
 
 test "a piece ends at a corner" {
-  corner = signed16(job_for(through(4, [("0", "0"), ("2", "200"), ("15", "70")]), "0"))
+  corner = signed16(job_for(through(4, "0,0 2,200 15,70"), "0"))
   chain = try shortest(corner, _ => true)
   expect chain.pieces == [Piece { place: 0, shift: 1 }, Piece { place: 2, shift: 4 }]
   expect chain.entries == [0, 200, 40]
@@ -37,7 +37,7 @@ test "the entries beside the best are tried too, as far as the window has them" 
 }
 
 test "the leaders land on a corner by the bits of its input, and leave it in one piece" {
-  corner = signed16(job_for(through(8, [("0", "0"), ("37", "74"), ("255", "-144")]), "0"))
+  corner = signed16(job_for(through(8, "0,0 37,74 255,-144"), "0"))
   chain = try from_leaders(corner)
   expect chain.pieces.map(piece => piece.shift) == [5, 2, 0, 8]
   expect chain.entries == [0, 64, 72, 74, -182]
@@ -50,6 +50,6 @@ test "the leaders try a long piece even though a shorter one's slopes are too co
 }
 
 test "the leaders give up at a jump that overflows the width" {
-  jump = through(2, [("0", "-100"), ("1", "-100"), ("2", "100"), ("3", "100")])
+  jump = through(2, "0,-100 1,-100 2,100 3,100")
   expect from_leaders(signed16(job_for(jump, "1", width: 8))) is none
 }

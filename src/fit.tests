@@ -11,7 +11,7 @@ test "the right entries are just those that the device can use" (
   start: Small,
   shift: Small,
 ) {
-  curve = through(3, [("0", "{heights[0]}"), ("4", "{heights[1]}"), ("7", "{heights[2]}")])
+  curve = through(3, "0,{heights[0]} 4,{heights[1]} 7,{heights[2]}")
   job = job_for(curve, "{error / 8}.5", width: 8, rounding)
   corridor = try all_for(job).first_where(corridor => corridor.storage is :signed8)
   piece = Piece { place: start * 2 + 1, shift }
@@ -36,7 +36,7 @@ test "a long piece doesn't miss a narrow window among wide ones, wherever it is"
   start: Start,
   rounding: Rounding,
 ) {
-  curve = through(8, [("0", "{heights[0]}/4"), ("99", "40"), ("255", "{heights[1]}/4")])
+  curve = through(8, "0,{heights[0]}/4 99,40 255,{heights[1]}/4")
   job = zoned(job_for(curve, "90", rounding: rounding), [zone(pinned, pinned, "2")])
   corridor = try all_for(job).first_where(corridor => corridor.storage is :signed8)
   piece = Piece { place: start, shift: each(7, 8) }
@@ -69,7 +69,7 @@ test "no piece fits once a shorter one is blocked" (
   rounding: Rounding,
   start: Start,
 ) {
-  curve = through(6, [("0", "{heights[0]}/4"), ("37", "{heights[1]}/4"), ("63", "{heights[2]}/4")])
+  curve = through(6, "0,{heights[0]}/4 37,{heights[1]}/4 63,{heights[2]}/4")
   for corridor in all_for(job_for(curve, "{error}.5", width: each(8, 32), rounding)) {
     for left in corridor.windows[start].low..=corridor.windows[start].high {
       var is_blocked = false

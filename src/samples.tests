@@ -1,10 +1,11 @@
 // Short ways for tests to write numbers, curves and jobs.
-import ./curve { Curve, Point }
+import ./curve { Curve }
 import ./device { Device, Entry, Rounding, Width }
 import ./domain { Domain, Input, InputBits }
 import ./fraction { Fraction }
 import ./lookup { Spacing, Storage, Table }
 import ./named { NamedValues }
+import ./notation
 import ./span { Span }
 import ./verify { Job }
 import ./zones { Zone, Zones }
@@ -24,12 +25,11 @@ pub fn polynomial_in(domain: Domain, coefficients: Str) -> Curve {
   curve.from_polynomial(domain, coefficients.words().map(word => number(word)))
 }
 
-pub fn through(bits: InputBits, points: [(Str, Str)]) -> Curve {
-  through_in(domain.whole(bits), points)
-}
+pub fn through(bits: InputBits, points: Str) -> Curve { through_in(domain.whole(bits), points) }
 
-pub fn through_in(domain: Domain, points: [(Str, Str)]) -> Curve {
-  curve.from_points(domain, points.map(((x, y)) => Point { input: number(x), output: number(y) }))
+// Each point is written as x,y, and they have spaces between them.
+pub fn through_in(domain: Domain, points: Str) -> Curve {
+  curve.from_points(domain, notation.parse_points(points.replace(" ", "\n")))
 }
 
 // For the slow models: whether a segment between these two entries keeps the curve's direction.

@@ -1,8 +1,6 @@
 import random
-import ./curve { Curve }
 import ./device { Rounding, Width }
 import ./domain { InputBits }
-import ./notation
 import ./samples {
   goes_with, job_for, polynomial, polynomial_in, stepped, through, through_in, working, zone, zoned,
 }
@@ -20,14 +18,14 @@ test "a narrow width forces shorter segments" {
 }
 
 test "a jagged curve gets an entry for every input" {
-  job = job_for(through(2, [("0", "0"), ("1", "99.5"), ("2", "-7"), ("3", "50")]), "0.5")
+  job = job_for(through(2, "0,0 1,99.5 2,-7 3,50"), "0.5")
   table = find(job).even.table
   expect table.spacing == :every_input and table.storage == :signed8
   expect table.entries == [0, 100, -7, 50]
 }
 
 test "the allowed error can buy a narrower type of entry" {
-  job = job_for(through(2, [("0", "-1"), ("1", "256"), ("3", "0")]), "1")
+  job = job_for(through(2, "0,-1 1,256 3,0"), "1")
   expect find(job).even.table.storage == :unsigned8
 }
 
@@ -69,13 +67,13 @@ test "no even table is smaller, by trying them all" (
   error: Tenths,
   rounding: Rounding,
 ) {
-  curve = through(3, [("0", "{heights[0]}"), ("3", "{heights[1]}"), ("7", "{heights[2]}")])
+  curve = through(3, "0,{heights[0]} 3,{heights[1]} 7,{heights[2]}")
   job = job_for(curve, "{error}/10", width: 8, rounding)
   expect find(job).even.table.bytes() == fewest_even_entries(job)
 }
 
 test "entries crowd around a bend" {
-  job = job_for(through(12, [("0", "0"), ("16", "1600"), ("4095", "5679")]), "0")
+  job = job_for(through(12, "0,0 16,1600 4095,5679"), "0")
   found = find(job)
   expect found.even.table.entries.size == 257
   expect found.smallest().table.entries.size <= 5
@@ -88,7 +86,7 @@ test "an even table wins on an even bend" {
 }
 
 test "a tie in bytes goes to the even table" {
-  zigzag = [("0", "0"), ("1", "90"), ("2", "0"), ("3", "90"), ("4", "0"), ("15", "0")]
+  zigzag = "0,0 1,90 2,0 3,90 4,0 15,0"
   job = job_for(through(4, zigzag), "0")
   found = find(job)
   expect found.even.table.bytes() == 16 and found.crowded?.table.bytes() == 16
@@ -96,7 +94,7 @@ test "a tie in bytes goes to the even table" {
 }
 
 test "a jump that overflows the width leaves only a table of every input" {
-  job = job_for(through(1, [("0", "-100"), ("1", "100")]), "1", width: 8)
+  job = job_for(through(1, "0,-100 1,100"), "1", width: 8)
   found = find(job)
   expect found.crowded is none and found.smallest().table.entries == [-100, 100]
 }
@@ -113,8 +111,8 @@ test "a table is found whenever the rounded curve would pass" (
   rounding: Rounding,
 ) {
   scale = 1 << (shrink.0 % 32)
-  points = List.filled_by(4, i => ("{i * ((1 << bits) - 1)}/3", "{heights[i]}/{scale}"))
-  curve = through(bits, points.map(point => (point.0[..], point.1[..])))
+  points = List.filled_by(4, i => "{i * ((1 << bits) - 1)}/3,{heights[i]}/{scale}")
+  curve = through(bits, points.join(" "))
   job = job_for(curve, "{error}/{1 << (shrink.1 % 34)}", width, rounding)
 
   is_possible = curve.values.all(exact => {
@@ -128,6 +126,10 @@ test "a table is found whenever the rounded curve would pass" (
   } else {
     expect find(job) fails _
   }
+}
+
+fn bytes_for(points: Str, bits: InputBits, error: Str, width: Width = 32) -> Int {
+  find(job_for(through(bits, points), error, width)).smallest().table.bytes()
 }
 
 test "corners at awkward inputs don't swell a 16-bit table" {
@@ -172,7 +174,7 @@ test "curves with corners get tables as small as trying every start would give" 
   var rng = random.new(each(0..12))
   inputs = [0, 1 + rng.below(2700), 2701 + rng.below(2700), 5401 + rng.below(2700), 8191]
   points = inputs.map(input => "{input},{300 + rng.below(4000)}").join(" ")
-  job = job_for(joined(points, 13), "{1 + rng.below(2)}")
+  job = job_for(through(13, points), "{1 + rng.below(2)}")
 
   found = try find(job).crowded
   same_type = try corridor.all_for(job).first_where(each => each.storage == found.table.storage)
@@ -180,7 +182,7 @@ test "curves with corners get tables as small as trying every start would give" 
 }
 
 test "a wider type of entry wins if it lets one segment run from a corner to the end" {
-  job = job_for(joined("0,0 1,60 2,31 4095,65519", 12), "0")
+  job = job_for(through(12, "0,0 1,60 2,31 4095,65519"), "0")
   table = find(job).smallest().table
   expect table.storage == :unsigned32 and table.entries == [0, 60, 31, 65567]
 }
@@ -194,7 +196,7 @@ test "the grid's table is kept unless a smaller one is found" {
 }
 
 test "a line between two corners takes 4 bytes if that's the working range" {
-  line = through_in(working(16, 3277, 62_258), [("3277", "0"), ("62258", "10000")])
+  line = through_in(working(16, 3277, 62_258), "3277,0 62258,10000")
   job = job_for(line, "2")
   expect find(job).smallest().table.bytes() == 4
 }
@@ -204,7 +206,7 @@ test "a segment is longer than the working range needs only if that makes it fit
   expect find(whole_slope).even.table.spacing == :even(6)
 
   // Rounding down, only a slope from 2/5 up to 1/2 gives these outputs, and no eighth is one.
-  stairs = [("8", "0"), ("10", "0"), ("11", "1"), ("12", "1"), ("13", "2")]
+  stairs = "8,0 10,0 11,1 12,1 13,2"
   job = job_for(through_in(working(8, 8, 13), stairs), "0", rounding: :down)
   expect find(job).even.table.spacing == :even(4)
 }
@@ -213,6 +215,11 @@ test "a working range of one input gets one entry" {
   input = each(0, 77, 255)
   job = job_for(polynomial_in(working(8, input, input), "0 1"), "3")
   expect find(job).smallest().table.entries == [input]
+}
+
+fn bend_from(first: Int, heights: [i8; 3], error: Tenths) -> Job {
+  points = "{first},{heights[0]} {first + 13},{heights[1]} {first + 50},{heights[2]}"
+  job_for(through_in(working(9, first, first + 50), points), "{error}/10")
 }
 
 test "moving a curve and its working range along changes only where the segments start" (
@@ -255,13 +262,9 @@ test "named values get a table just when some list of outputs keeps the directio
   above: Near?,
 ) {
   heights = drawn.map(pair => Height(pair.0))
-  points = notation.parse_points("1,{heights[0]}\n2,{heights[1]}\n3,{heights[2]}")
+  curve = through_in(working(3, 1, 3), "1,{heights[0]} 2,{heights[1]} 3,{heights[2]}")
   zones = List.filled_by(3, index => zone(index + 1, index + 1, "{drawn[index].1}"))
-  job = stepped(
-    zoned(job_for(curve.from_points(working(3, 1, 3), points), "0"), zones),
-    below,
-    above,
-  )
+  job = stepped(zoned(job_for(curve, "0"), zones), below, above)
   if has_passing_list(heights, drawn.map(pair => Int(pair.1)), below, above) {
     chosen = find(job).smallest()
     expect chosen.output(0) == (below else chosen.output(1))
@@ -293,7 +296,7 @@ test "more room beside a tight zone doesn't swell these tables" {
     ("0,0 16383,500", 14, "2", [middle, zone(0, 7999, "10")], 32),
     ("0,207 1150,169 2529,76 4095,53", 12, "5", [zone(3165, 4033, "0.5")], 53),
   )
-  job = zoned(job_for(joined(points, bits), error), zones)
+  job = zoned(job_for(through(bits, points), error), zones)
   expect find(job).smallest().table.bytes() <= most
 }
 
@@ -309,27 +312,8 @@ test "a looser error beside a tight zone costs at most a segment more than any t
 
   var fewest = Int.max_value()
   for error in ["1", "3", "10", "300"] {
-    table = find(zoned(job_for(joined(points, 12), error), zones)).smallest().table
+    table = find(zoned(job_for(through(12, points), error), zones)).smallest().table
     expect table.bytes() - (table.storage.bytes + 3) <= fewest
     fewest = min(fewest, table.bytes())
   }
-}
-
-fn bend_from(first: u8, heights: [i8; 3], error: Tenths) -> Job {
-  start = Int(first)
-  points = "{start},{heights[0]}\n{start + 13},{heights[1]}\n{start + 50},{heights[2]}"
-  job_for(
-    curve.from_points(working(9, start, start + 50), notation.parse_points(points)),
-    "{error}/10",
-  )
-}
-
-// The points have spaces between them.
-fn joined(points: Str, bits: InputBits) -> Curve {
-  curve.from_points(domain.whole(bits), notation.parse_points(points.replace(" ", "\n")))
-}
-
-fn bytes_for(points: Str, bits: InputBits, error: Str, width: Width = 32) -> Int {
-  job = job_for(joined(points, bits), error, width)
-  find(job).smallest().table.bytes()
 }

@@ -23,13 +23,13 @@ test "the first and the last input are checked" {
 }
 
 test "the worst input is found among fractions with different bottoms" {
-  job = job_for(through(2, [("0", "0.1"), ("1", "2/7"), ("2", "0.3"), ("3", "0.29")]), "1")
+  job = job_for(through(2, "0,0.1 1,2/7 2,0.3 3,0.29"), "1")
   worst = verify(job, listed([0, 0, 0, 0])).worst
   expect (worst.input, worst.output, worst.error.decimal(:ceiling)) == (2, 0, "0.3")
 }
 
 test "of equally bad inputs the lowest is the worst, however their errors are written" {
-  job = job_for(through(2, [("0", "0.1"), ("1", "2/4"), ("2", "-1/2"), ("3", "0.50")]), "1")
+  job = job_for(through(2, "0,0.1 1,2/4 2,-1/2 3,0.50"), "1")
   expect verify(job, listed([0, 0, 0, 0])).worst.input == 1
 }
 
