@@ -1,6 +1,8 @@
 #!/usr/bin/env python3
 """Rechecks tables whose long segments start at corners, and that a job always gets the same one."""
-from recheck import points, recheck, run
+from model import points
+from printed import run
+from recheck import recheck
 
 tank = [(0, 0), (9001, 1200), (20345, 5100), (33333, 12000), (47011, 18200), (58777, 22400)]
 arguments, stdin, _ = curve = points(16, [*tank, (65535, 23000)])

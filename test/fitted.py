@@ -4,7 +4,9 @@ import collections
 import random
 import re
 
-from recheck import Fit, points, polynomial, random_curve, random_fit, recheck
+from draw import random_curve, random_fit
+from model import Fit, points, polynomial
+from recheck import recheck
 
 # The ticket's jobs: a calibration that covers only its range, and a PWM curve that's off at 0.
 line = points(16, [(3277, 0), (62258, 10000)])

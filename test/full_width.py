@@ -3,7 +3,8 @@
 import random
 import re
 
-from recheck import points, recheck
+from model import points
+from recheck import recheck
 
 
 def bend_and_long_stretch(rng):

@@ -3,7 +3,8 @@
 import math
 import random
 
-from recheck import points, polynomial, recheck
+from model import points, polynomial
+from recheck import recheck
 
 rng = random.Random(1)
 square_root = [(x, f"{256 * math.sqrt(x):.3f}") for x in range(1 << 16)]

@@ -4,7 +4,9 @@ import collections
 import random
 import re
 
-from recheck import Fit, points, polynomial, random_curve, random_named, recheck
+from draw import random_curve, random_named
+from model import Fit, points, polynomial
+from recheck import recheck
 
 # The ticket's fan takes no more room than its line alone.
 fan = points(12, [(1000, 800), (3000, 3600)])

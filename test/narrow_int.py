@@ -3,7 +3,8 @@
 
 Each case names the C that it's there to try, so that a change to the search can't make it idle.
 """
-from recheck import points, recheck
+from model import points
+from recheck import recheck
 
 recheck(points(16, [(0, 0), (65535, 60000)]), "1", 64, "nearest", "shift = 16;")
 recheck(points(16, [(0, 7), (65535, 7)]), "0", 16, "nearest", "shift = 15;")

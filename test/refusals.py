@@ -1,13 +1,13 @@
 #!/usr/bin/env python3
 """Draws jobs that are refused, and checks what each refusal says in Python's exact fractions."""
 import collections
-import os
 import random
 import re
-import subprocess
 from fractions import Fraction
 
-from recheck import Fit, between_named, polynomial, random_fit, random_named
+from draw import random_fit, random_named
+from model import WIDEST_ENTRIES, Fit, can_list, polynomial
+from printed import run_program
 
 seen = collections.Counter()
 
@@ -15,8 +15,7 @@ seen = collections.Counter()
 def refusal(arguments, stdin=""):
     """Returns the exit code and the message, which is empty if there's a table."""
     print(*arguments, repr(stdin), flush=True)
-    command = [os.environ["PROGRAM"], *arguments]
-    done = subprocess.run(command, input=stdin, text=True, capture_output=True)
+    done = run_program(arguments, stdin)
     return done.returncode, done.stderr.removeprefix("fixtab: ").removesuffix("\n")
 
 
@@ -27,14 +26,6 @@ def check_number(words, exact):
     is_true = {"just over ": exact > shown, "just under ": exact < shown, "": exact == shown}
     assert is_true[side], f"{exact} isn't {words}"
     seen[side or "exact"] += 1
-
-
-def can_list(values, error, fit, low, high):
-    if not fit.is_named_in_limits():
-        return False
-    lowest, highest = between_named(values, fit)
-    low, high = max(low, lowest), min(high, highest)
-    return all(fit.has_output(values, error, x, low, high) for x in fit.working_range(values))
 
 
 def check_verdict(verdict, values, error, width, fit):
@@ -76,7 +67,7 @@ def check_reason(reason, values, error, width, fit):
     if reason.startswith("--"):
         return check_named(reason, values, error, width, fit)
     if reason == "the outputs fit neither int32_t nor uint32_t":
-        for low, high in [(-(1 << 31), (1 << 31) - 1), (0, (1 << 32) - 1)]:
+        for low, high in WIDEST_ENTRIES:
             assert not can_list(values, error, fit, low, high)
         seen["entries"] += 1
         return
