@@ -6,19 +6,106 @@ has to give the same outputs, both when gcc compiles it and when it's run with a
 import math
 import re
 from fractions import Fraction
+from typing import NamedTuple
 
 import strict_c
 from model import Fit, can_pass
 from printed import compiled_outputs, printed_columns, printed_outputs, run, stored_bytes
 
 
-def recheck_c(source, outputs):
-    # An input above the range counts as the highest one.
-    count, highest = len(outputs), 255 if len(outputs) <= 256 else 65535
-    inputs = [*range(count), min(count, highest), highest]
-    expected = [*outputs, outputs[-1], outputs[-1]]
-    assert compiled_outputs(source, inputs) == expected
-    assert list(map(strict_c.Program(source, int_bits=16).call, inputs)) == expected
+class Result(NamedTuple):
+    """A job, its report, the printed formula's outputs, and their errors in the working range."""
+
+    values: list
+    error: str
+    fit: Fit
+    working: range
+    report: str
+    outputs: list
+    errors: dict
+
+    def heights(self):
+        return [self.values[x] for x in self.working]
+
+    def summary(self):
+        return self.report.split("\n\n")[1].splitlines()
+
+    def smallest_size(self):
+        comparison = self.report.split("\n\n")[0].splitlines()[1:]
+        return min(int(line.split()[2]) for line in comparison)
+
+
+def recheck(curve, error, width, rounding, c_pattern="", may_refuse=False, fit=Fit()):
+    """Returns the report, or None if the tool was right to refuse."""
+    arguments = [*curve.arguments, "--error", error, "--width", str(width), "--rounding", rounding]
+    arguments += fit.arguments()
+    print(*arguments, flush=True)
+    if may_refuse and not can_pass(curve.values, Fraction(error), width, fit):
+        assert run(arguments, curve.stdin, exit_code=1) == ""
+        return None
+
+    report = run(arguments, curve.stdin)
+    outputs = printed_outputs(report, len(curve.values), width)
+    working = fit.working_range(curve.values)
+    errors = {x: abs(outputs[x] - curve.values[x]) for x in working}
+    result = Result(curve.values, error, fit, working, report, outputs, errors)
+
+    check_outside(result)
+    check_errors(result)
+    check_direction(result)
+    check_worst(result)
+    check_summary(result)
+    check_rows(result)
+
+    source = run([*arguments, "--c", "curve"], curve.stdin)
+    assert re.search(c_pattern, source), f"the C has no {c_pattern}"
+    check_c(result, source)
+    return report
+
+
+def check_outside(result):
+    first, last = result.working[0], result.working[-1]
+    for x, output in enumerate(result.outputs):
+        side = "below" if x < first else "above" if x > last else None
+        assert output == result.fit.named().get(side, result.outputs[min(max(x, first), last)])
+
+
+def check_errors(result):
+    for x, error in result.errors.items():
+        assert error <= min(result.fit.zone_errors(x), default=Fraction(result.error))
+
+
+def check_direction(result):
+    heights, held = result.heights(), result.outputs
+    if min(heights) == max(heights):
+        # A level curve's steps may go either way.
+        held = [result.outputs[x] for x in result.working]
+    assert turns_never_made(heights) <= turns_never_made(held)
+
+
+def turns_never_made(numbers):
+    orders = {"falls": sorted(numbers), "rises": sorted(numbers, reverse=True)}
+    return {turn for turn, order in orders.items() if numbers == order}
+
+
+def check_worst(result):
+    worst = max(result.working, key=result.errors.get)
+    line = r"Worst input: (\d+) gives (\S+), .* (\S+)\. The error is (\S+)\.\n"
+    shown = re.search(line, result.report)
+    assert (int(shown[1]), int(shown[2])) == (worst, result.outputs[worst])
+    assert Fraction(shown[3]) == round(result.values[worst], 4)
+    assert 0 <= Fraction(shown[4]) - result.errors[worst] < Fraction(1, 10_000)
+
+
+def check_summary(result):
+    size, summary = result.smallest_size(), result.summary()
+    assert (", 1 byte." if size == 1 else f", {size} bytes.") in result.report
+    assert summary[2].startswith(f"All {len(result.values)} inputs were checked")
+
+    turns = turns_never_made(result.heights()) & turns_never_made(result.outputs)
+    directions = [f"The output never {turn}." for turn in sorted(turns)]
+    fitted = fit_lines(result.fit, result.error, result.errors, result.outputs)
+    assert summary[3:] == directions + fitted
 
 
 def fit_lines(fit, error, errors, outputs):
@@ -52,57 +139,20 @@ def fit_lines(fit, error, errors, outputs):
     return lines
 
 
-def recheck(curve, error, width, rounding, c_pattern="", may_refuse=False, fit=Fit()):
-    """Returns the report, or None if the tool was right to refuse."""
-    arguments, stdin, values = curve
-    arguments = [*arguments, "--error", error, "--width", str(width), "--rounding", rounding]
-    arguments += fit.arguments()
-    print(*arguments, flush=True)
-    if may_refuse and not can_pass(values, Fraction(error), width, fit):
-        assert run(arguments, stdin, exit_code=1) == ""
-        return None
+def check_rows(result):
+    rows = printed_columns(result.report.split("\n\n")[3])
+    assert rows["input"][0] == result.working[0]
+    assert all(start in result.working for start in rows["input"][: len(rows["entry"]) - 1])
 
-    report = run(arguments, stdin)
-    outputs = printed_outputs(report, len(values), width)
 
-    working = fit.working_range(values)
-    for x, output in enumerate(outputs):
-        side = "below" if x < working[0] else "above" if x > working[-1] else None
-        assert output == fit.named().get(side, outputs[min(max(x, working[0]), working[-1])])
+def check_c(result, source):
+    assert source.startswith("".join(f"// {line}\n" for line in result.summary()) + "#include")
+    assert stored_bytes(source) == result.smallest_size()
 
-    errors = {x: abs(outputs[x] - values[x]) for x in working}
-    for x in working:
-        assert errors[x] <= min(fit.zone_errors(x), default=Fraction(error))
-
-    heights, directions = [values[x] for x in working], []
-    for is_reversed, turn in [(False, "falls"), (True, "rises")]:
-        if heights == sorted(heights, reverse=is_reversed):
-            # A level curve's steps may go either way.
-            held = [outputs[x] for x in working] if min(heights) == max(heights) else outputs
-            assert held == sorted(held, reverse=is_reversed)
-            if outputs == sorted(outputs, reverse=is_reversed):
-                directions.append(f"The output never {turn}.")
-
-    summary = report.split("\n\n")[1].splitlines()
-    assert summary[2].startswith(f"All {len(values)} inputs were checked")
-    assert summary[3:] == directions + fit_lines(fit, error, errors, outputs)
-
-    rows = printed_columns(report.split("\n\n")[3])
-    assert rows["input"][0] == working[0]
-    assert all(start in working for start in rows["input"][: len(rows["entry"]) - 1])
-
-    worst = max(working, key=errors.get)
-    shown = re.search(r"Worst input: (\d+) gives (\S+), .* (\S+)\. The error is (\S+)\.\n", report)
-    assert (int(shown[1]), int(shown[2])) == (worst, outputs[worst])
-    assert Fraction(shown[3]) == round(values[worst], 4)
-    assert 0 <= Fraction(shown[4]) - errors[worst] < Fraction(1, 10_000)
-
-    sizes = [int(line.split()[2]) for line in report.split("\n\n")[0].splitlines()[1:]]
-    assert (", 1 byte." if min(sizes) == 1 else f", {min(sizes)} bytes.") in report
-
-    source = run([*arguments, "--c", "curve"], stdin)
-    assert re.search(c_pattern, source), f"the C has no {c_pattern}"
-    assert source.startswith("".join(f"// {line}\n" for line in summary) + "#include")
-    recheck_c(source, outputs)
-    assert stored_bytes(source) == min(sizes)
-    return report
+    # An input above the range counts as the highest one.
+    outputs = result.outputs
+    count, highest = len(outputs), 255 if len(outputs) <= 256 else 65535
+    inputs = [*range(count), min(count, highest), highest]
+    expected = [*outputs, outputs[-1], outputs[-1]]
+    assert compiled_outputs(source, inputs) == expected
+    assert list(map(strict_c.Program(source, int_bits=16).call, inputs)) == expected
