@@ -1,7 +1,10 @@
-"""Draws curves and options at random."""
+"""Draws curves and options at random, and rechecks the jobs that they make."""
+import collections
+import random
 from fractions import Fraction
 
 from model import Fit, points, polynomial
+from recheck import recheck
 
 
 def random_curve(rng, width):
@@ -54,3 +57,20 @@ def random_named(rng, values, width):
 
     first, last = fit.inputs
     return fit._replace(below=named(first, first > 0), above=named(last, last < len(values) - 1))
+
+
+def recheck_drawn(draw_fit):
+    """Returns each job's fit and its report, which is None if it was rightly refused."""
+    rng, jobs = random.Random(1), []
+    for _ in range(240):
+        width, rounding = rng.choice([8, 16, 32, 64]), rng.choice(["nearest", "down"])
+        curve, error = random_curve(rng, width), rng.choice(["0.5", "1", "3", "20", "1e6"])
+        fit = draw_fit(rng, curve.values, width)
+        jobs.append((fit, recheck(curve, error, width, rounding, may_refuse=True, fit=fit)))
+    return jobs
+
+
+def check_variety(kinds, count):
+    """The drawn jobs have to be of this many kinds, and have a few of each."""
+    seen = collections.Counter(kinds)
+    assert len(seen) == count and min(seen.values()) >= 3, seen

@@ -1,14 +1,11 @@
 #!/usr/bin/env python3
 """Rechecks jobs with --below and --above, alone and together."""
-import collections
-import random
-import re
-
-from draw import random_curve, random_named
+from draw import check_variety, random_named, recheck_drawn
 from model import Fit, points, polynomial
+from printed import layout_in
 from recheck import recheck
 
-# The ticket's fan takes no more room than its line alone.
+# A fan that's off below its range and full on above it takes no more room than its line alone.
 fan = points(12, [(1000, 800), (3000, 3600)])
 assert ", 4 bytes." in recheck(fan, "1", 32, "nearest", fit=Fit((1000, 3000), below=0, above=4095))
 
@@ -24,16 +21,7 @@ for width in [8, 16, 32, 64]:
         fit = Fit((130, 254), below=below, above=above)
         recheck(polynomial(8, curve), "1", width, "nearest", "uint8_t curve_entries", fit=fit)
 
-rng = random.Random(1)
-seen = collections.Counter()
-for _ in range(240):
-    width, rounding = rng.choice([8, 16, 32, 64]), rng.choice(["nearest", "down"])
-    curve, error = random_curve(rng, width), rng.choice(["0.5", "1", "3", "20", "1e6"])
-    fit = random_named(rng, curve[2], width)
-    report = recheck(curve, error, width, rounding, may_refuse=True, fit=fit)
-    seen[tuple(fit.named()) if report else "refused"] += 1
-    if report and fit.named():
-        seen[re.search(r"min\(max.*\n  (output|i = the|i =)", report)[1]] += 1
-
-# That's refusals, the four mixes of the options, and the three layouts with a named value.
-assert len(seen) == 1 + 4 + 3 and min(seen.values()) >= 3, seen
+# That's refusals and the four mixes of the options, and the three layouts with a named value.
+jobs = recheck_drawn(random_named)
+check_variety([tuple(fit.named()) if report else "refused" for fit, report in jobs], 1 + 4)
+check_variety([layout_in(report) for fit, report in jobs if report and fit.named()], 3)

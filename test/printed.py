@@ -81,6 +81,11 @@ def printed_outputs(report, count, width):
     return list(map(strict_c.Program(source, width, arrays).call, range(count)))
 
 
+def layout_in(report):
+    """Tells the three layouts apart by the formula's step after it clamps x to the working range."""
+    return re.search(r"min\(max.*\n  (output|i = the|i =)", report)[1]
+
+
 def compiled_outputs(source, inputs):
     with open("table.c", "w") as file:
         file.write(f"""{source}
