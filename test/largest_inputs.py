@@ -1,15 +1,13 @@
 #!/usr/bin/env python3
 """Rechecks the largest inputs: 16 bits, with as many points as inputs, and the widest outputs."""
-import math
 import random
 
-from model import points, polynomial
+from model import points, polynomial, square_root
 from recheck import recheck
 
 rng = random.Random(1)
-square_root = [(x, f"{256 * math.sqrt(x):.3f}") for x in range(1 << 16)]
 noise = [(x, rng.randint(0, 100)) for x in range(1 << 16)]
-recheck(points(16, square_root), "1", 32, "nearest")
+recheck(square_root(), "1", 32, "nearest")
 recheck(points(16, noise), "40", 16, "down")
 recheck(polynomial(16, "0,0,1"), "1000", 64, "nearest")
 recheck(polynomial(16, "-32768,1"), "0", 16, "nearest")

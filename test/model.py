@@ -73,6 +73,11 @@ def points(bits, pairs):
     return Curve(["--bits", str(bits), "--points", "-"], text, values)
 
 
+def square_root():
+    """A smooth curve of the largest size, with a point at each of the 65,536 inputs."""
+    return points(16, [(x, f"{256 * math.sqrt(x):.3f}") for x in range(1 << 16)])
+
+
 def between_named(values, fit):
     """The lowest and highest output that keep the curve's direction, given the named values."""
     heights = [values[x] for x in fit.working_range(values)]
