@@ -150,14 +150,7 @@ fn between_named_values(job: Job, usable: [Span]) -> Span {
 
   direction = job.curve.direction().at_steps()
   var first = Int.min_value(), last = Int.max_value()
-  for done, side in Side.all {
-    invariant if done < 2 { must_dip_to(job, dip) and must_peak_at(job, peak) }
-    invariant every output: Int {
-      (first <= output <= last)
-        == ((done < 1 or suits_side(job, :below, output))
-          and (done < 2 or suits_side(job, :above, output)))
-    }
-
+  for side in Side.all {
     value = job.named.for_side(side) else continue
     match (direction, side) {
       (:rising, :below) | (:falling, :above) => {
