@@ -82,7 +82,7 @@ def printed_outputs(report, count, width):
 
 
 def layout_in(report):
-    """Tells the three layouts apart by the formula's step after it clamps x to the working range."""
+    """Tells the three layouts apart by the step that follows the clamping of x."""
     return re.search(r"min\(max.*\n  (output|i = the|i =)", report)[1]
 
 
