@@ -53,8 +53,7 @@ const even_boost = 4
 // Trying every start has far more pieces, so it tries this many times fewer.
 const any_start_thinning = 4
 
-// Every start is tried for the best type of entry, and one more for each spare bit, up to this
-// many.
+// That search takes the best type of entry, and one more for each spare bit, up to this many.
 const max_any_start_types = 3
 
 // Each try gives two knots, one on each side. Time goes as the square of the number of knots at a

@@ -140,6 +140,10 @@ fn between_named_values(job: Job, usable: [Span]) -> Span {
     every storage: Storage { not can_list(job, storage) }
   }
 
+  // With long numbers the direction is slow to work out, so that's left until it's needed.
+  var first = Int.min_value(), last = Int.max_value()
+  if job.named.below is none and job.named.above is none { return Span { first, last } }
+
   // Whatever the table, some output is at most `dip`, and some output is at least `peak`.
   var dip = Int.max_value(), peak = Int.min_value()
   for outputs in usable {
@@ -149,7 +153,6 @@ fn between_named_values(job: Job, usable: [Span]) -> Span {
   prove must_dip_to(job, dip) and must_peak_at(job, peak)
 
   direction = job.curve.direction().at_steps()
-  var first = Int.min_value(), last = Int.max_value()
   for side in Side.all {
     value = job.named.for_side(side) else continue
     match (direction, side) {
